@@ -1,4 +1,7 @@
 // These tests run the real server on a simulated network, disk and clock.
+import json
+import server/access_test { Customer }
+import server/request_search
 import server/scenarios { TestClient, anonymous, as_user }
 
 fn with_server(scenario: fn()) { scenarios.run(main, scenario) }
@@ -7,11 +10,78 @@ fn sign_up(name: Str) -> TestClient {
   as_user(name).with_login(anonymous().post("/join", "name={name}&password={name}+password", :form))
 }
 
+// A club's owner, and the path that its routes begin with.
+data TestClub { owner: TestClient, path: Text }
+
+fn found_club(name: Str) -> TestClub {
+  owner = sign_up(name)
+  id = owner.post("/clubs", json.object().put("name", "{name}'s club").finish()).text_at("id")
+  TestClub { owner, path: "/clubs/{id}" }
+}
+
+// Returns the new member, and the path of their membership.
+fn TestClub.add_member(self, name: Str) -> (TestClient, Text) {
+  member = sign_up(name)
+  added = @owner.post("{@path}/members", json.object().put("name", name).finish())
+  (member, "{@path}/members/{added.text_at("id")}")
+}
+
 test "someone who is signed in can found a club" with scenarios {
   with_server(() => {
     ann = sign_up("ann")
     expect ann.post("/clubs", `{"name":"Hilltop"}`).text_at("name") == "Hilltop"
+    expect ann.get("/clubs").text_at("items.0.role") == "owner"
     expect ann.post("/clubs", `{"name":" "}`).status() == 400
     expect anonymous().post("/clubs", `{"name":"Hilltop"}`).status() == 401
+
+    for _ in 1..20 { expect ann.post("/clubs", `{"name":"More"}`).status() == 201 }
+    expect ann.post("/clubs", `{"name":"Too many"}`).text_at("error") == "quota"
   })
+}
+
+test "a club's owner says who its members are, and a member may leave" with scenarios {
+  with_server(() => {
+    club = found_club("ann")
+    members = "{club.path}/members"
+    (bo, bos_seat) = club.add_member("bo")
+    (cy, cys_seat) = club.add_member("cy")
+    expect bo.get(members).int_at("items.size") == 3
+    expect club.owner.post(members, `{"name":"bo"}`).status() == 409
+    expect club.owner.post(members, `{"name":"nobody"}`).status() == 422
+    expect bo.delete(cys_seat).status() == 403
+
+    expect club.owner.delete(cys_seat).status() == 204
+    expect cy.get(members).status() == 404
+    expect bo.post(members, `{"name":"cy"}`).status() == 403
+    expect bo.delete(bos_seat).status() == 204
+
+    owner_id = club.owner.get(members).text_at("items.0.id")
+    expect club.owner.delete("{members}/{owner_id}").text_at("error") == "is_owner"
+  })
+}
+
+// The next two tests find each route by themselves. If one of them can't make a request work, send
+// that route one here.
+fn set_up_customer(name: Str) -> Customer {
+  club = found_club(name)
+  (member, _) = club.add_member("{name}_member")
+  (spare, spares_seat) = club.add_member("{name}_spare")
+  Customer {
+    people: [club.owner, member],
+    leavers: [(spare, club.owner.new_request("DELETE", spares_seat, ""))],
+  }
+}
+
+test "each route keeps clubs apart" with scenarios {
+  set_time_limit(5m)
+
+  // An owner may add anyone by name, including someone who is in another club.
+  access_test.run(with_server, set_up_customer, [
+    :shared_input("POST /clubs/:club/members", "name"),
+  ])
+}
+
+// This fails if a generated request breaks a rule in state.stet, causes a panic or gets a 500.
+test "no sequence of requests breaks a rule" (seed: request_search.Seed) with scenarios {
+  request_search.run(with_server, seed, set_up_customer)
 }

@@ -8,8 +8,27 @@ pub type Name = Text where not it.is_blank() and it.size <= 200, "must be 1 to 2
 
 pub data Club { name: Name }
 
+// A club has one owner, who founded it and says who its members are.
+pub type Role = owner | member
+
+pub data RoleIndexes { club: store.Index<Text>, owner: store.Index<Text> }
+
+pub RoleIndexes is store.Indexes<(Text, Text), Role> {
+  fn add_keys(edit self, key: (Text, Text), role: Role) {
+    (member, club) = key
+    @club.add(club)
+    if role is :owner { @owner.add(member) }
+  }
+}
+
 // A `Private` row belongs to its club, and can only be read through access.stet.
-pub type State { pub clubs: store.Table<Text, Private<Club>> = store.Table() }
+pub type State {
+  pub clubs: store.Table<Text, Private<Club>> = store.Table(),
+
+  // By member and club.
+  pub roles: store.Table<(Text, Text), Role, store.InMemory, RoleIndexes> = store.Table(),
+}
+
 pub State is store.Tables
 
 pub const database = saved_state.Database<State>.new()
@@ -19,8 +38,20 @@ pub State is saved_state.Stored {
 
   // This runs after every change. If a rule is broken, nothing is saved.
   fn rules(before: State, after: State, edit tx: Tx) {
-    State { clubs } = after  // A new table won't compile until it's listed here.
+    State { clubs, roles } = after  // A new table won't compile until it's listed here.
 
     tx.guard_rule("a club is never replaced", clubs.all_old_rows(before.clubs, _ => false))
+
+    by_owner = roles.all_changes(before.roles, ((member, club), was, now) => {
+      is_owner = before.roles.get((tx.user_id, club)) == :owner
+      match (was, now) {
+        (none, some(:owner)) => member == tx.user_id and not before.clubs.has(club)
+        (none, some(:member)) => is_owner
+        (some(:member), none) => is_owner or member == tx.user_id
+        else => was == now
+      }
+    })
+
+    tx.guard_rule("only its owner lets someone into a club, or puts them out", by_owner)
   }
 }

@@ -1,0 +1,37 @@
+// Who may do what. Handlers look inside rows only through these functions, and don't test the
+// caller themselves.
+import error
+import server/http { SignedIn }
+import server/private_rows { Private, Reader }
+import ./state { State }
+
+// The right to work with one club's rows, which each of its members has.
+pub check Viewer { reader: Reader }
+
+// Someone who isn't a member gets 404, as if the club didn't exist.
+pub fn viewer_for(state: State, caller: SignedIn<Text>, club: Str) -> Viewer {
+  claim if succeeds { state.roles.has((caller.id, result.reader.owner)) }
+
+  if not state.roles.has((caller.id, club)) { fail error.not_found() }
+  Viewer { reader: private_rows.read_as(club) }
+}
+
+pub fn Viewer.club(self) -> Str { @reader.owner }
+
+// Looks inside a row that was stored under the viewer's club.
+pub fn Viewer.open<T>(self, stored: Private<T>) -> read T {
+  from stored
+
+  stored.read(@reader) else panic("a row is stored under the club that it belongs to")
+}
+
+pub fn require_owner(state: State, caller: SignedIn<Text>, club: Str) {
+  if error.found(state.roles.get((caller.id, club))) is not :owner {
+    fail error.forbidden("only the club's owner may do that", code: "not_owner")
+  }
+}
+
+// Anyone may leave a club, but only its owner may remove someone else.
+pub fn require_may_remove(state: State, caller: SignedIn<Text>, club: Str, member: Str) {
+  if member != caller.id { require_owner(state, caller, club) }
+}

@@ -1,0 +1,18 @@
+// How a list is asked for and sent, a page at a time.
+import json { Json }
+import server/http
+import server/store
+
+pub type PageSize = Int where 1 <= it <= 500
+
+// `from` is the `next` of the page before.
+pub data Wanted { from: Text = "", limit: PageSize = 100 }
+pub Wanted is http.Query
+
+pub data Listing<T> { items: List<T>, next: Text? }
+pub Listing<T: Json> is Json { writes_null = true }
+
+pub fn listing<T: Owned>(take page: store.Page<T>) -> Listing<T> {
+  store.Page { items, next } = take page
+  Listing { items, next }
+}

@@ -1,0 +1,34 @@
+// These tests break each rule in `State.rules` on purpose. The routes never do, so nothing else
+// would notice if a rule were weakened or removed.
+
+// Ann owns the club "hill", and Bo is a member of it.
+fn hill_club() -> State {
+  var state = State {}
+  state.clubs.insert("hill", Private("hill", Club { name: "Hilltop" }))
+  state.roles.insert(("ann", "hill"), :owner)
+  state.roles.insert(("bo", "hill"), :member)
+  state
+}
+
+// Returns whether the rules let `user_id` make this edit to `hill_club()`.
+fn is_allowed(user_id: Str, make_edit: fn(edit State)) -> Bool {
+  before = hill_club()
+  var after = copy before, tx = saved_state.fake_tx(user_id, Moment.epoch())
+  make_edit(edit after)
+  saved_state.run_rules(before, after, edit tx)
+  tx.broken_rule is none
+}
+
+test "a club is never replaced" {
+  expect not is_allowed("cy", state => state.clubs.put("hill", Private("hill", Club { name: "X" })))
+}
+
+test "only its owner lets someone into a club, or puts them out" {
+  expect is_allowed("ann", state => state.roles.insert(("cy", "hill"), :member))
+  expect not is_allowed("bo", state => state.roles.insert(("cy", "hill"), :member))
+  expect not is_allowed("cy", state => state.roles.insert(("cy", "hill"), each(Role.all)))
+  expect not is_allowed("bo", state => state.roles.put(("bo", "hill"), :owner))
+  expect is_allowed(each("ann", "bo"), state => state.roles.remove(("bo", "hill")))
+  expect not is_allowed("cy", state => state.roles.remove(("bo", "hill")))
+  expect not is_allowed("ann", state => state.roles.remove(("ann", "hill")))
+}
