@@ -1,0 +1,35 @@
+fn relay(
+  name: CallSign,
+  take heard_by: List<CallSign> = [],
+  take rules: List<Rule> = [],
+) -> Description {
+  Description { name, dupe_window_seconds: 30, heard_by, rules }
+}
+
+test "relays are put in order of name, whatever their case" {
+  relays = build([relay("b", ["C", "a", "c"], [Rule { alias: "wide" }]), relay("C"), relay("a")])
+  expect describe(relays)
+    == [relay("A"), relay("B", ["A", "C"], [Rule { alias: "WIDE" }]), relay("C")]
+}
+
+test "a rule set that makes no sense is refused" {
+  expect build([]) fails error.Error { status: 400, .. }
+  expect build([relay("A"), relay("a")]) fails error.Error { status: 400, .. }
+  expect build([relay("A", [each("a", "B")])]) fails error.Error { status: 400, .. }
+}
+
+test "a rule set may have 200 relays, each with 32 rules" {
+  rules = List.filled(32, Rule { alias: "WIDE" })
+  expect build(List.filled_by(200, i => relay("R{i}", [], rules))).size == 200
+  expect build(List.filled_by(201, i => relay("R{i}"))) fails error.Error { status: 400, .. }
+  expect build([relay("A", [], rules + rules[..1])]) fails error.Error { status: 400, .. }
+}
+
+test "the first rule that accepts an alias and its count is the one that fires" {
+  rules: List<Rule> = [Rule { alias: "WIDE", max_hops: 2 }, Rule { alias: "WIDE", max_hops: 3 }]
+  hill = build([relay("HILL", [], rules)])[0]
+  expect hill.rule_for(Leg { alias: "WIDE", hops: 2 }) == 0
+  expect hill.rule_for(Leg { alias: "WIDE", hops: 3 }) == 1
+  expect hill.rule_for(Leg { alias: "WIDE", hops: 4 }) is none
+  expect hill.rule_for(Leg { alias: "WIDE2", hops: 1 }) is none
+}
