@@ -3,7 +3,7 @@
 import error
 import server/http { SignedIn }
 import server/private_rows { Private, Reader }
-import ./state { State }
+import ./state { Key, RuleSet, State }
 
 // The right to work with one club's rows, which each of its members has.
 pub check Viewer { reader: Reader }
@@ -18,11 +18,17 @@ pub fn viewer_for(state: State, caller: SignedIn<Text>, club: Str) -> Viewer {
 
 pub fn Viewer.club(self) -> Str { @reader.owner }
 
+pub fn Viewer.key(self, id: Str) -> Key { (@club(), id) }
+
 // Looks inside a row that was stored under the viewer's club.
 pub fn Viewer.open<T>(self, stored: Private<T>) -> read T {
   from stored
 
   stored.read(@reader) else panic("a row is stored under the club that it belongs to")
+}
+
+pub fn Viewer.rule_set(self, state: State, id: Str) -> RuleSet {
+  @open(error.found(state.rule_sets.get(@key(id))))
 }
 
 pub fn require_owner(state: State, caller: SignedIn<Text>, club: Str) {

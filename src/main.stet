@@ -12,6 +12,7 @@ import server/saved_state
 import ./access
 import ./accounts
 import ./clubs
+import ./rule_sets
 import ./state { database }
 
 // A club's rows can only be read through this, and its claim says for whom.
@@ -20,6 +21,7 @@ claim never uses private_rows.read_as except [access.viewer_for]
 fn add_routes(edit router: http.Router<Text>) {
   accounts.add_routes(edit router)
   clubs.add_routes(edit router)
+  rule_sets.add_routes(edit router)
   router.health("/healthz", () => true)
 }
 

@@ -2,7 +2,7 @@
 import json
 import server/access_test { Customer }
 import server/request_search
-import server/scenarios { TestClient, anonymous, as_user }
+import server/scenarios { TestClient, anonymous, as_user, kill, start }
 
 fn with_server(scenario: fn()) { scenarios.run(main, scenario) }
 
@@ -60,12 +60,60 @@ test "a club's owner says who its members are, and a member may leave" with scen
   })
 }
 
+// HILL, MILL and TOWN are in a line, and each hears only the next.
+fn line_of_relays(name: Str = "line", window: Int = 30) -> Text {
+  """
+    \{"name": "{name}", "relays": [
+      \{"name": "hill", "dupe_window_seconds": {window}, "heard_by": ["MILL"],
+        "rules": [\{"alias": "WIDE", "max_hops": 3}, \{"alias": "SPARE"}]},
+      \{"name": "MILL", "dupe_window_seconds": {window}, "heard_by": ["HILL", "TOWN"],
+        "rules": [\{"alias": "WIDE"}]},
+      \{"name": "TOWN", "dupe_window_seconds": {window}, "heard_by": ["MILL"],
+        "rules": [\{"alias": "WIDE"}]}]}
+    """
+}
+
+fn TestClub.add_rules(self, rule_set: Str = line_of_relays()) -> Text {
+  @owner.post("{@path}/rule-sets", rule_set).text_at("id")
+}
+
+test "a rule set is kept until it's removed" with scenarios {
+  with_server(() => {
+    club = found_club("ann")
+    path = "{club.path}/rule-sets/{club.add_rules()}"
+    kill()
+    start([])
+
+    expect club.owner.get("{club.path}/rule-sets").int_at("items.0.relays") == 3
+    saved = club.owner.get(path)
+    expect saved.text_at("relays.0.name") == "HILL"
+    expect saved.json_at("relays.1.heard_by") == `["HILL","TOWN"]`
+    expect club.owner.delete(path).status() == 204
+    expect club.owner.get(path).status() == 404
+  })
+}
+
+test "a bad rule set is refused, with the field at fault" with scenarios {
+  with_server(() => {
+    club = found_club("ann")
+    for (rule_set, field) in [
+      (line_of_relays(window: -1), "relays[0].dupe_window_seconds"),
+      (line_of_relays().replace(`"HILL", "TOWN"`, `"HULL"`), "relays[1].heard_by"),
+      (line_of_relays().replace("SPARE", "WIDE-2"), "relays[0].rules[1].alias"),
+    ] {
+      refusal = club.owner.post("{club.path}/rule-sets", rule_set)
+      expect refusal.status() == 400 and refusal.text_at("field") == field
+    }
+  })
+}
+
 // The next two tests find each route by themselves. If one of them can't make a request work, send
 // that route one here.
 fn set_up_customer(name: Str) -> Customer {
   club = found_club(name)
   (member, _) = club.add_member("{name}_member")
   (spare, spares_seat) = club.add_member("{name}_spare")
+  _ = club.add_rules(line_of_relays("{name}'s rules"))
   Customer {
     people: [club.owner, member],
     leavers: [(spare, club.owner.new_request("DELETE", spares_seat, ""))],

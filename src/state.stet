@@ -2,6 +2,7 @@
 import server/private_rows { Private }
 import server/saved_state { Tx }
 import server/store
+import ./network { Relay }
 
 // What a club calls itself, or something that it uploads.
 pub type Name = Text where not it.is_blank() and it.size <= 200, "must be 1 to 200 bytes of text"
@@ -21,12 +22,19 @@ pub RoleIndexes is store.Indexes<(Text, Text), Role> {
   }
 }
 
+pub data RuleSet { name: Name, relays: List<Relay> }
+
+// The club that something belongs to, and its id.
+pub type Key = (Text, Text)
+
 // A `Private` row belongs to its club, and can only be read through access.stet.
 pub type State {
   pub clubs: store.Table<Text, Private<Club>> = store.Table(),
 
   // By member and club.
   pub roles: store.Table<(Text, Text), Role, store.InMemory, RoleIndexes> = store.Table(),
+
+  pub rule_sets: store.Table<Key, Private<RuleSet>> = store.Table(),
 }
 
 pub State is store.Tables
@@ -38,7 +46,7 @@ pub State is saved_state.Stored {
 
   // This runs after every change. If a rule is broken, nothing is saved.
   fn rules(before: State, after: State, edit tx: Tx) {
-    State { clubs, roles } = after  // A new table won't compile until it's listed here.
+    State { clubs, roles, rule_sets } = after  // A new table won't compile until it's listed here.
 
     tx.guard_rule("a club is never replaced", clubs.all_old_rows(before.clubs, _ => false))
 
@@ -53,5 +61,16 @@ pub State is saved_state.Stored {
     })
 
     tx.guard_rule("only its owner lets someone into a club, or puts them out", by_owner)
+
+    by_member = rule_sets.all_changes(before.rule_sets, ((club, _), was, now) => {
+      before.is_fair_upload(tx, club, was, now)
+    })
+
+    tx.guard_rule("only a member adds or removes an upload, and nobody edits one", by_member)
   }
+}
+
+// Whether a member of `club` is adding a row that belongs to it, or removing one.
+fn State.is_fair_upload<T>(self, tx: Tx, club: Str, was: Private<T>?, now: Private<T>?) -> Bool {
+  @roles.has((tx.user_id, club)) and (now is none or (was is none and now?.owner == club))
 }

@@ -1,12 +1,17 @@
 // These tests break each rule in `State.rules` on purpose. The routes never do, so nothing else
 // would notice if a rule were weakened or removed.
 
+fn rule_set(club: Str, name: Name) -> Private<RuleSet> {
+  Private(club, RuleSet { name, relays: [] })
+}
+
 // Ann owns the club "hill", and Bo is a member of it.
 fn hill_club() -> State {
   var state = State {}
   state.clubs.insert("hill", Private("hill", Club { name: "Hilltop" }))
   state.roles.insert(("ann", "hill"), :owner)
   state.roles.insert(("bo", "hill"), :member)
+  state.rule_sets.insert(("hill", "old"), rule_set("hill", "Old"))
   state
 }
 
@@ -31,4 +36,17 @@ test "only its owner lets someone into a club, or puts them out" {
   expect is_allowed(each("ann", "bo"), state => state.roles.remove(("bo", "hill")))
   expect not is_allowed("cy", state => state.roles.remove(("bo", "hill")))
   expect not is_allowed("ann", state => state.roles.remove(("ann", "hill")))
+}
+
+test "only a member adds or removes an upload, and nobody edits one" {
+  stored: Key = ("hill", "old")
+  fresh: Key = ("hill", "new")
+  expect is_allowed("bo", state => state.rule_sets.insert(fresh, rule_set("hill", "New")))
+  expect is_allowed("bo", state => state.rule_sets.remove(stored))
+  expect not is_allowed("bo", state => state.rule_sets.insert(fresh, rule_set("dale", "New")))
+  expect not is_allowed("bo", state => state.rule_sets.put(stored, rule_set("hill", "New")))
+
+  outsider = each("cy", "")
+  expect not is_allowed(outsider, state => state.rule_sets.insert(fresh, rule_set("hill", "New")))
+  expect not is_allowed(outsider, state => state.rule_sets.remove(stored))
 }
