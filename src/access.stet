@@ -3,7 +3,7 @@
 import error
 import server/http { SignedIn }
 import server/private_rows { Private, Reader }
-import ./state { Key, RuleSet, State }
+import ./state { BatchKey, FrameLog, Key, RuleSet, State }
 
 // The right to work with one club's rows, which each of its members has.
 pub check Viewer { reader: Reader }
@@ -20,6 +20,8 @@ pub fn Viewer.club(self) -> Str { @reader.owner }
 
 pub fn Viewer.key(self, id: Str) -> Key { (@club(), id) }
 
+pub fn Viewer.batch_key(self, id: Str, batch: Int) -> BatchKey { (@club(), id, batch) }
+
 // Looks inside a row that was stored under the viewer's club.
 pub fn Viewer.open<T>(self, stored: Private<T>) -> read T {
   from stored
@@ -29,6 +31,10 @@ pub fn Viewer.open<T>(self, stored: Private<T>) -> read T {
 
 pub fn Viewer.rule_set(self, state: State, id: Str) -> RuleSet {
   @open(error.found(state.rule_sets.get(@key(id))))
+}
+
+pub fn Viewer.log(self, state: State, id: Str) -> FrameLog {
+  @open(error.found(state.logs.get(@key(id))))
 }
 
 pub fn require_owner(state: State, caller: SignedIn<Text>, club: Str) {

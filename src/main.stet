@@ -9,9 +9,11 @@ import server/http
 import server/members
 import server/private_rows
 import server/saved_state
+import server/saved_state_disk
 import ./access
 import ./accounts
 import ./clubs
+import ./logs
 import ./rule_sets
 import ./state { database }
 
@@ -22,6 +24,7 @@ fn add_routes(edit router: http.Router<Text>) {
   accounts.add_routes(edit router)
   clubs.add_routes(edit router)
   rule_sets.add_routes(edit router)
+  logs.add_routes(edit router)
   router.health("/healthz", () => true)
 }
 
@@ -41,7 +44,7 @@ fn main() {
 
   // A session is a cookie, so that a browser can follow a replay and download its sheet.
   options = saved_state.Options { members: members.Options { token_transport: :cookie } }
-  with saved_state.Store = database.open(options) {
+  with saved_state.Store = saved_state_disk.open(database, options) {
     cores.each(config.core_count(port), _ => {
       http.serve(
         host,

@@ -107,6 +107,43 @@ test "a bad rule set is refused, with the field at fault" with scenarios {
   })
 }
 
+const morning_log = """
+  time,source,path,heard_by,content
+  2027-01-07T09:00:00Z,N0CALL,WIDE-3,HILL,Good morning
+  2027-01-07T09:00:20Z,N0CALL,WIDE-1,TOWN,Good morning
+  2027-01-07T09:05:00Z,N0CALL,WIDE-0,HILL,Spent
+  2027-01-07T09:01:00Z,K1ABC,WIDE-2,HILL,=1+1
+  2027-01-07T09:06:00Z,K1ABC,WIDE-2,FARM,Out of range
+  """
+
+fn TestClub.add_log(self, log: Str = morning_log, name: Str = "morning") -> Text {
+  @owner.post("{@path}/logs?name={name}", log, :text).text_at("id")
+}
+
+test "a log is kept until it's removed" with scenarios {
+  with_server(() => {
+    club = found_club("ann")
+    path = "{club.path}/logs/{club.add_log()}"
+    kill()
+    start([])
+
+    expect club.owner.get("{club.path}/logs").text_at("items.0.name") == "morning"
+    saved = club.owner.get(path)
+    expect saved.int_at("frames") == 5 and saved.text_at("last_at") == "2027-01-07T09:06:00.000Z"
+    expect club.owner.delete(path).status() == 204
+    expect club.owner.get(path).status() == 404
+  })
+}
+
+test "none of a bad log is kept" with scenarios {
+  with_server(() => {
+    club = found_club("ann")
+    refusal = club.owner.post("{club.path}/logs?name=x", morning_log.replace("-0,", ","), :text)
+    expect refusal.status() == 400 and refusal.text_at("message").starts_with("line 4: path")
+    expect club.owner.get("{club.path}/logs").int_at("items.size") == 0
+  })
+}
+
 // The next two tests find each route by themselves. If one of them can't make a request work, send
 // that route one here.
 fn set_up_customer(name: Str) -> Customer {
@@ -114,6 +151,7 @@ fn set_up_customer(name: Str) -> Customer {
   (member, _) = club.add_member("{name}_member")
   (spare, spares_seat) = club.add_member("{name}_spare")
   _ = club.add_rules(line_of_relays("{name}'s rules"))
+  _ = club.add_log(morning_log.replace("morning", name), name)
   Customer {
     people: [club.owner, member],
     leavers: [(spare, club.owner.new_request("DELETE", spares_seat, ""))],

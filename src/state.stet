@@ -2,6 +2,7 @@
 import server/private_rows { Private }
 import server/saved_state { Tx }
 import server/store
+import ./frames { Frame }
 import ./network { Relay }
 
 // What a club calls itself, or something that it uploads.
@@ -24,8 +25,19 @@ pub RoleIndexes is store.Indexes<(Text, Text), Role> {
 
 pub data RuleSet { name: Name, relays: List<Relay> }
 
+// A log's frames are stored in batches of this many, and a replay does one batch at each turn.
+pub const batch_size = 500
+
+// `bytes` is the size of the upload.
+pub data FrameLog { name: Name, frames: Int, bytes: Int, first_at: Moment, last_at: Moment }
+
+pub fn FrameLog.batches(self) -> Int { @frames.ceil_div(batch_size) }
+
 // The club that something belongs to, and its id.
 pub type Key = (Text, Text)
+
+// The same, and then the batch's position, from 0.
+pub type BatchKey = (Text, Text, Int)
 
 // A `Private` row belongs to its club, and can only be read through access.stet.
 pub type State {
@@ -35,6 +47,8 @@ pub type State {
   pub roles: store.Table<(Text, Text), Role, store.InMemory, RoleIndexes> = store.Table(),
 
   pub rule_sets: store.Table<Key, Private<RuleSet>> = store.Table(),
+  pub logs: store.Table<Key, Private<FrameLog>> = store.Table(),
+  pub frames: store.Table<BatchKey, Private<List<Frame>>, store.OnDisk> = store.Table(),
 }
 
 pub State is store.Tables
@@ -46,7 +60,9 @@ pub State is saved_state.Stored {
 
   // This runs after every change. If a rule is broken, nothing is saved.
   fn rules(before: State, after: State, edit tx: Tx) {
-    State { clubs, roles, rule_sets } = after  // A new table won't compile until it's listed here.
+    // A new table won't compile until it's listed here. Batches are left out, since a rule would
+    // read a whole log while other writers wait. They come and go with the row that they're under.
+    State { clubs, roles, rule_sets, logs, frames: _ } = after
 
     tx.guard_rule("a club is never replaced", clubs.all_old_rows(before.clubs, _ => false))
 
@@ -65,6 +81,9 @@ pub State is saved_state.Stored {
     by_member = rule_sets.all_changes(before.rule_sets, ((club, _), was, now) => {
       before.is_fair_upload(tx, club, was, now)
     })
+      and logs.all_changes(before.logs, ((club, _), was, now) => {
+        before.is_fair_upload(tx, club, was, now)
+      })
 
     tx.guard_rule("only a member adds or removes an upload, and nobody edits one", by_member)
   }

@@ -49,4 +49,9 @@ test "only a member adds or removes an upload, and nobody edits one" {
   outsider = each("cy", "")
   expect not is_allowed(outsider, state => state.rule_sets.insert(fresh, rule_set("hill", "New")))
   expect not is_allowed(outsider, state => state.rule_sets.remove(stored))
+
+  at = Moment.epoch()
+  log = Private("hill", FrameLog { name: "Day", frames: 1, bytes: 80, first_at: at, last_at: at })
+  expect is_allowed("bo", state => state.logs.insert(fresh, log))
+  expect not is_allowed(outsider, state => state.logs.insert(fresh, log))
 }

@@ -1,0 +1,88 @@
+// The routes for a club's frame logs. One can't be edited, so a replay's frames never change.
+import error
+import json { Json }
+import server/http { Created, Reply, Request, Response, SignedIn }
+import server/private_rows { Private }
+import server/verbs { Verbs }
+import ./access
+import ./frames { Frame }
+import ./paging { Listing, Wanted }
+import ./state { FrameLog, Name, batch_size, database }
+
+const max_logs = 1_000
+
+pub fn add_routes(edit router: http.Router<Text>) {
+  router.with(http.Options { max_body: 32 << 20, memory: 1 << 30, cpu: 10s }, group => {
+    group.write("POST /clubs/:club/logs", create)
+  })
+
+  router.read("GET /clubs/:club/logs", list)
+  router.read("GET /clubs/:club/logs/:id", show)
+  router.write("DELETE /clubs/:club/logs/:id", delete)
+}
+
+data NewLog is http.Query { name: Name }
+data LogView is Json { id: Text, name: Text, frames: Int, first_at: Moment, last_at: Moment }
+
+fn view(id: Str, log: FrameLog) -> LogView {
+  LogView { id, name: log.name, frames: log.frames, first_at: log.first_at, last_at: log.last_at }
+}
+
+fn create(
+  caller: SignedIn<Text>,
+  request: Request,
+  club: Str,
+  new: NewLog,
+  body: http.Body,
+) -> Response {
+  _ = access.viewer_for(database.state(), caller, club)  // Don't parse a stranger's upload.
+  parsed = request.compute(() => Frozen.of(frames.parse_log(body.bytes)))
+  log = FrameLog {
+    name: new.name,
+    frames: parsed.size,
+    bytes: body.bytes.size,
+    first_at: parsed[0].at,
+    last_at: parsed[parsed.size - 1].at,
+  }
+
+  database.write(request, caller, (state, tx) => {
+    viewer = access.viewer_for(state, caller, club)
+    if state.logs.count_under(viewer.club()) >= max_logs {
+      fail error.conflict("a club can keep at most {max_logs} logs", code: "quota")
+    }
+
+    id = tx.new_id()
+    state.logs.insert(viewer.key(id), Private(viewer.club(), log))
+    for at, batch in parsed.chunks(batch_size) {
+      state.frames.insert(viewer.batch_key(id, at), Private<List<Frame>>(viewer.club(), batch))
+    }
+
+    Created(view(id, log)).respond()
+  })
+}
+
+fn list(caller: SignedIn<Text>, request: Request, club: Str, wanted: Wanted) -> Listing<LogView> {
+  database.read(request, state => {
+    viewer = access.viewer_for(state, caller, club)
+    rows = state.logs.all().under(viewer.club())
+    paging.listing(rows.page(wanted.from, wanted.limit, ((_, id), stored) => {
+      view(id, viewer.open(stored))
+    }))
+  })
+}
+
+fn show(caller: SignedIn<Text>, request: Request, club: Str, id: Str) -> LogView {
+  database.read(request, state => view(id, access.viewer_for(state, caller, club).log(state, id)))
+}
+
+fn delete(caller: SignedIn<Text>, request: Request, club: Str, id: Str) -> Response {
+  database.write(request, caller, (state, _) => {
+    viewer = access.viewer_for(state, caller, club)
+    for batch in 0..viewer.log(state, id).batches() {
+      state.frames.remove(viewer.batch_key(id, batch))
+    }
+
+    state.logs.remove(viewer.key(id))
+    http.empty(204)
+  })
+}
