@@ -1,0 +1,160 @@
+import ./aliases { Leg }
+import ./network { Rule }
+
+fn relay(name: Str, window: network.WindowSeconds) -> Relay {
+  Relay {
+    name,
+    dupe_window_seconds: window,
+    heard_by: [],
+    rules: [Rule { alias: "WIDE" }, Rule { alias: "AREA" }],
+  }
+}
+
+// Returns the reach of each row of a log, when A's window is 30 s and B's is 0.
+fn reaches(rows: [Str]) -> List<Int> {
+  log = "time,source,path,heard_by,content\n" + rows.map(row => "2027-01-07T09:{row}").join("\n")
+  var replayer = Replayer([relay("A", 30), relay("B", 0)])
+  frames.parse_log(log).map(frame => replayer.replay(frame).outcome.reach())
+}
+
+test "a frame within the window isn't repeated, however its path differs" {
+  expect reaches(["00:00Z,K1,WIDE-2,A,hi", "00:10Z,k1,AREA-1 WIDE-1,A,hi"]) == [1, 0]
+}
+
+test "a frame with another source or other content is repeated" {
+  expect reaches(["00:00Z,K1,WIDE-2,A,2hi", "00:00Z,K12,WIDE-2,A,hi", "00:00Z,K1,WIDE-2,A,2Hi"])
+    == [1, 1, 1]
+}
+
+test "the window includes its last instant, and a suppressed frame doesn't extend it" {
+  rows = ["00:00Z", "00:30Z", "00:30.000001Z", "01:00Z"].map(at => "{at},K1,WIDE-2,A,hi")
+  expect reaches(rows.map(row => row[..])) == [1, 0, 1, 0]
+}
+
+test "each relay has its own window, and remembers only what it repeated" {
+  expect reaches(["00:00Z,K1,WIDE-2,A B,hi", "00:00Z,K1,WIDE-2,A B,hi", "00:01Z,K1,WIDE-2,A B,hi"])
+    == [2, 0, 1]
+  expect reaches(["00:00Z,K1,WIDE-0,A,hi", "00:01Z,K1,WIDE-1,B,hi", "00:02Z,K1,WIDE-1,A,hi"])
+    == [0, 1, 1]
+}
+
+test "a relay that isn't in the rule set hears nothing" {
+  expect reaches(["00:00Z,K1,WIDE-2,FARM,hi", "00:00Z,K1,WIDE-2,FARM A A,hi"]) == [0, 1]
+}
+
+// The rest compares the replayer with a plain model, on small networks where frames often match.
+
+type Five = u8 where it < 5
+type Few = u8 where it < 4
+data DrawnRelay { window: Few, heard_by: [Bool; 5], wide_up_to: Few, area_up_to: Few }
+
+data DrawnFrame {
+  gap: Few,
+  is_from_k1: Bool,
+  says_hi: Bool,
+  area: Few,
+  wide: Few,
+  heard_by: [Five; 2],
+}
+
+fn DrawnRelay.relay(self, id: Int) -> Relay {
+  var rules = List<Rule>()
+  if @wide_up_to > 0 { rules.push(Rule { alias: "WIDE", max_hops: @wide_up_to }) }
+  if @area_up_to > 0 { rules.push(Rule { alias: "AREA", max_hops: @area_up_to }) }
+  everyone: List<RelayId> = [0, 1, 2, 3, 4]
+  heard_by = everyone.filter(other => other != id and @heard_by[other])
+  Relay { name: "R{id}", dupe_window_seconds: @window * 2, heard_by, rules }
+}
+
+fn DrawnFrame.frame(self, second: Int) -> Frame {
+  Frame {
+    number: 1,
+    at: Moment.from_seconds(second),
+    message: Message { source: if @is_from_k1 { "K1" } else { "K2" }, content: "{@says_hi}" },
+    path: [Leg { alias: "AREA", hops: @area }, Leg { alias: "WIDE", hops: @wide }],
+    heard_by: "R{@heard_by[0]} R{@heard_by[1]}",
+  }
+}
+
+data Transmission { relay: Int, second: Int, is_from_k1: Bool, says_hi: Bool }
+data InFlight { to: Int, area: Int, wide: Int }
+
+// Follows each copy of the frame, and searches all that was ever sent for a dupe.
+fn model(
+  relays: [DrawnRelay],
+  frame: DrawnFrame,
+  second: Int,
+  edit air: List<Transmission>,
+) -> Outcome {
+  var copies = frame.heard_by.map(to => InFlight { to, area: frame.area, wide: frame.wide })
+  var heard = Set.of(copies.map(it => it.to)), held = Set<Int>()
+  var repeats = List<flood.Repeat>(), duplicates = 0
+  while not copies.is_empty() {
+    // The copy that has come the fewest hops is next, and then the one for the first relay.
+    InFlight { to, area, wide } =
+      copies.remove(copies.find_min_by(it => (-it.area - it.wide, it.to)) else break)
+    relay = relays[to]
+    is_wanted = if area > 0 { area <= relay.area_up_to } else { 0 < wide <= relay.wide_up_to }
+    if not is_wanted { continue }
+    if has_sent_lately(air, relays, to, frame, second) {
+      if not repeats.any(it => it.relay == to) { held.add(to) }
+      continue
+    }
+
+    air.push(Transmission {
+      relay: to,
+      second,
+      is_from_k1: frame.is_from_k1,
+      says_hi: frame.says_hi,
+    })
+
+    rule: u8 = if area > 0 and relay.wide_up_to > 0 { 1 } else { 0 }
+    repeats.push(flood.Repeat { relay: u8(to), rule, hops_left: u16(area + wide - 1) })
+
+    var listeners = 0, newcomers = 0
+    for other in 0..5 {
+      if other == to or not relay.heard_by[other] { continue }
+      listeners += 1
+      if not heard.has(other) and not has_sent_lately(air, relays, other, frame, second) {
+        newcomers += 1
+      }
+
+      heard.add(other)
+      copies.push(
+        if area > 0 {
+          InFlight { to: other, area: area - 1, wide }
+        } else {
+          InFlight { to: other, area, wide: wide - 1 }
+        }
+      )
+    }
+
+    if listeners > 0 and newcomers == 0 { duplicates += 1 }
+  }
+
+  Outcome { repeats, heard: heard.size, duplicates, suppressed: held.size }
+}
+
+fn has_sent_lately(
+  air: [Transmission],
+  relays: [DrawnRelay],
+  id: Int,
+  frame: DrawnFrame,
+  second: Int,
+) -> Bool {
+  air.any(sent => {
+    sent.relay == id
+      and sent.is_from_k1 == frame.is_from_k1
+      and sent.says_hi == frame.says_hi
+      and second - sent.second <= Int(relays[id].window) * 2
+  })
+}
+
+test "every outcome matches a plain model" (relays: [DrawnRelay; 5], log: List<DrawnFrame>) {
+  var replayer = Replayer(List.filled_by(5, id => relays[id].relay(id)))
+  var air = List<Transmission>(), second = 0
+  for drawn in log {
+    second += drawn.gap
+    expect replayer.replay(drawn.frame(second)).outcome == model(relays, drawn, second, edit air)
+  }
+}
