@@ -3,7 +3,7 @@
 import error
 import server/http { SignedIn }
 import server/private_rows { Private, Reader }
-import ./state { BatchKey, FrameLog, Key, RuleSet, State }
+import ./state { BatchKey, FrameLog, Key, Replay, RuleSet, State }
 
 // The right to work with one club's rows, which each of its members has.
 pub check Viewer { reader: Reader }
@@ -35,6 +35,10 @@ pub fn Viewer.rule_set(self, state: State, id: Str) -> RuleSet {
 
 pub fn Viewer.log(self, state: State, id: Str) -> FrameLog {
   @open(error.found(state.logs.get(@key(id))))
+}
+
+pub fn Viewer.replay(self, state: State, id: Str) -> Replay {
+  @open(error.found(state.replays.get(@key(id))))
 }
 
 pub fn require_owner(state: State, caller: SignedIn<Text>, club: Str) {

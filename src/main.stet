@@ -14,6 +14,7 @@ import ./access
 import ./accounts
 import ./clubs
 import ./logs
+import ./replays
 import ./rule_sets
 import ./state { database }
 
@@ -25,6 +26,7 @@ fn add_routes(edit router: http.Router<Text>) {
   clubs.add_routes(edit router)
   rule_sets.add_routes(edit router)
   logs.add_routes(edit router)
+  replays.add_routes(edit router)
   router.health("/healthz", () => true)
 }
 

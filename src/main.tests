@@ -2,7 +2,7 @@
 import json
 import server/access_test { Customer }
 import server/request_search
-import server/scenarios { TestClient, anonymous, as_user, kill, start }
+import server/scenarios { Reply, TestClient, anonymous, as_user, kill, start }
 
 fn with_server(scenario: fn()) { scenarios.run(main, scenario) }
 
@@ -144,14 +144,42 @@ test "none of a bad log is kept" with scenarios {
   })
 }
 
+fn TestClub.ask_for_replay(self, rule_set: Str, log: Str) -> Reply {
+  @owner.post("{@path}/replays", json.object().put("rule_set", rule_set).put("log", log).finish())
+}
+
+// Returns the replay's path.
+fn TestClub.start_replay(self, rule_set: Str, log: Str) -> Text {
+  "{@path}/replays/{@ask_for_replay(rule_set, log).text_at("id")}"
+}
+
+test "a replay needs the club's own rule set and log, and keeps them while it exists"
+    with scenarios {
+  with_server(() => {
+    (club, other) = (found_club("ann"), found_club("bo"))
+    (rules, log) = (club.add_rules(), club.add_log())
+    expect club.ask_for_replay(other.add_rules(), log).status() == 404
+    expect club.ask_for_replay(rules, other.add_log()).status() == 404
+
+    started = club.ask_for_replay(rules, log)
+    expect started.status() == 202 and started.text_at("status") == "queued"
+    inputs = ["{club.path}/rule-sets/{rules}", "{club.path}/logs/{log}"]
+    for path in inputs { expect club.owner.delete(path).status() == 409 }
+
+    expect club.owner.delete("{club.path}/replays/{started.text_at("id")}").status() == 204
+    for path in inputs { expect club.owner.delete(path).status() == 204 }
+  })
+}
+
 // The next two tests find each route by themselves. If one of them can't make a request work, send
 // that route one here.
 fn set_up_customer(name: Str) -> Customer {
   club = found_club(name)
   (member, _) = club.add_member("{name}_member")
   (spare, spares_seat) = club.add_member("{name}_spare")
-  _ = club.add_rules(line_of_relays("{name}'s rules"))
-  _ = club.add_log(morning_log.replace("morning", name), name)
+  rules = club.add_rules(line_of_relays("{name}'s rules"))
+  log = club.add_log(morning_log.replace("morning", name), name)
+  _ = club.start_replay(rules, log)
   Customer {
     people: [club.owner, member],
     leavers: [(spare, club.owner.new_request("DELETE", spares_seat, ""))],

@@ -4,6 +4,7 @@ import server/saved_state { Tx }
 import server/store
 import ./frames { Frame }
 import ./network { Relay }
+import ./report { Report }
 
 // What a club calls itself, or something that it uploads.
 pub type Name = Text where not it.is_blank() and it.size <= 200, "must be 1 to 200 bytes of text"
@@ -33,6 +34,30 @@ pub data FrameLog { name: Name, frames: Int, bytes: Int, first_at: Moment, last_
 
 pub fn FrameLog.batches(self) -> Int { @frames.ceil_div(batch_size) }
 
+// `rule_set` and `log` are ids in the same club, and `frames` is how many the log has.
+pub data Replay { rule_set: Text, log: Text, frames: Int, report: Report }
+
+pub type Status = queued | running | finished
+
+pub fn Replay.frames_done(self) -> Int { @report.totals.frames }
+
+pub fn Replay.is_finished(self) -> Bool { @frames_done() == @frames }
+
+pub fn Replay.status(self) -> Status {
+  if @is_finished() { :finished } else if @frames_done() == 0 { :queued } else { :running }
+}
+
+pub data ReplayIndexes { rule_set: store.Index<Key>, log: store.Index<Key> }
+
+pub ReplayIndexes is store.Indexes<Key, Private<Replay>> {
+  fn add_keys(edit self, key: Key, stored: Private<Replay>) {
+    (club, _) = key
+    replay = stored.read_for_index(@log)
+    @rule_set.add((club, replay.rule_set))
+    @log.add((club, replay.log))
+  }
+}
+
 // The club that something belongs to, and its id.
 pub type Key = (Text, Text)
 
@@ -49,6 +74,7 @@ pub type State {
   pub rule_sets: store.Table<Key, Private<RuleSet>> = store.Table(),
   pub logs: store.Table<Key, Private<FrameLog>> = store.Table(),
   pub frames: store.Table<BatchKey, Private<List<Frame>>, store.OnDisk> = store.Table(),
+  pub replays: store.Table<Key, Private<Replay>, store.InMemory, ReplayIndexes> = store.Table(),
 }
 
 pub State is store.Tables
@@ -62,7 +88,7 @@ pub State is saved_state.Stored {
   fn rules(before: State, after: State, edit tx: Tx) {
     // A new table won't compile until it's listed here. Batches are left out, since a rule would
     // read a whole log while other writers wait. They come and go with the row that they're under.
-    State { clubs, roles, rule_sets, logs, frames: _ } = after
+    State { clubs, roles, rule_sets, logs, frames: _, replays } = after
 
     tx.guard_rule("a club is never replaced", clubs.all_old_rows(before.clubs, _ => false))
 
@@ -79,17 +105,36 @@ pub State is saved_state.Stored {
     tx.guard_rule("only its owner lets someone into a club, or puts them out", by_owner)
 
     by_member = rule_sets.all_changes(before.rule_sets, ((club, _), was, now) => {
-      before.is_fair_upload(tx, club, was, now)
+      before.is_members_change(tx, club, was, now)
     })
       and logs.all_changes(before.logs, ((club, _), was, now) => {
-        before.is_fair_upload(tx, club, was, now)
+        before.is_members_change(tx, club, was, now)
       })
 
     tx.guard_rule("only a member adds or removes an upload, and nobody edits one", by_member)
+
+    fair_replays = replays.all_changes(before.replays, ((club, _), was, now) => {
+      before.is_members_change(tx, club, was, now)
+    })
+
+    tx.guard_rule("only a member starts or removes a replay", fair_replays)
+
+    inputs_stay = rule_sets.all_changes(before.rule_sets, (key, _, now) => {
+      now is not none or replays.count_by(it => it.rule_set, key) == 0
+    })
+      and logs.all_changes(before.logs, (key, _, now) => {
+        now is not none or replays.count_by(it => it.log, key) == 0
+      })
+
+    tx.guard_rule(
+      "a replay keeps its rule set and its log",
+      inputs_stay,
+      message: "A replay uses it, so remove that first.",
+    )
   }
 }
 
 // Whether a member of `club` is adding a row that belongs to it, or removing one.
-fn State.is_fair_upload<T>(self, tx: Tx, club: Str, was: Private<T>?, now: Private<T>?) -> Bool {
+fn State.is_members_change<T>(self, tx: Tx, club: Str, was: Private<T>?, now: Private<T>?) -> Bool {
   @roles.has((tx.user_id, club)) and (now is none or (was is none and now?.owner == club))
 }

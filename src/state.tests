@@ -5,6 +5,12 @@ fn rule_set(club: Str, name: Name) -> Private<RuleSet> {
   Private(club, RuleSet { name, relays: [] })
 }
 
+fn replay(frames_done: Int) -> Private<Replay> {
+  var report = Report([])
+  report.totals.frames = frames_done
+  Private("hill", Replay { rule_set: "used", log: "day", frames: 900, report })
+}
+
 // Ann owns the club "hill", and Bo is a member of it.
 fn hill_club() -> State {
   var state = State {}
@@ -12,6 +18,7 @@ fn hill_club() -> State {
   state.roles.insert(("ann", "hill"), :owner)
   state.roles.insert(("bo", "hill"), :member)
   state.rule_sets.insert(("hill", "old"), rule_set("hill", "Old"))
+  state.replays.insert(("hill", "run"), replay(frames_done: 0))
   state
 }
 
@@ -54,4 +61,11 @@ test "only a member adds or removes an upload, and nobody edits one" {
   log = Private("hill", FrameLog { name: "Day", frames: 1, bytes: 80, first_at: at, last_at: at })
   expect is_allowed("bo", state => state.logs.insert(fresh, log))
   expect not is_allowed(outsider, state => state.logs.insert(fresh, log))
+}
+
+test "only a member starts or removes a replay" {
+  user = each("bo", "cy", "")
+  expect is_allowed(user, state => state.replays.insert(("hill", "new"), replay(0)))
+    == (user == "bo")
+  expect is_allowed(user, state => state.replays.remove(("hill", "run"))) == (user == "bo")
 }

@@ -1,0 +1,119 @@
+// The routes that start a replay, report on it and remove it.
+import error
+import format
+import json { Json }
+import server/http { Accepted, Reply, Request, Response, SignedIn }
+import server/private_rows { Private }
+import server/verbs { Verbs }
+import ./access { Viewer }
+import ./paging { Listing, Wanted }
+import ./report { Report, Totals, UnfiredRule }
+import ./state { Replay, State, Status, database }
+
+const max_replays = 1_000
+
+pub fn add_routes(edit router: http.Router<Text>) {
+  router.write("POST /clubs/:club/replays", create)
+  router.read("GET /clubs/:club/replays", list)
+  router.read("GET /clubs/:club/replays/:id", show)
+  router.write("DELETE /clubs/:club/replays/:id", delete)
+}
+
+data NewReplay is Json { rule_set: Text, log: Text }
+
+data ReplaySummary is Json {
+  id: Text,
+  rule_set: Text,
+  log: Text,
+  status: Status,
+  frames: Int,
+  frames_done: Int,
+}
+
+fn summary(id: Str, replay: Replay) -> ReplaySummary {
+  ReplaySummary {
+    id,
+    rule_set: replay.rule_set,
+    log: replay.log,
+    status: replay.status(),
+    frames: replay.frames,
+    frames_done: replay.frames_done(),
+  }
+}
+
+// `unfired_rules` is null until the replay has finished, since any rule may yet fire.
+pub data ReplayView {
+  summary: format.Flat<ReplaySummary>,
+  rule_set_name: Text,
+  log_name: Text,
+  totals: Totals,
+  unfired_rules: List<UnfiredRule>?,
+}
+
+pub ReplayView is Json { writes_null = true }
+
+pub fn view(state: State, viewer: Viewer, id: Str) -> ReplayView {
+  replay = viewer.replay(state, id)
+  rule_set = viewer.rule_set(state, replay.rule_set)
+  ReplayView {
+    summary: format.Flat(summary(id, replay)),
+    rule_set_name: rule_set.name,
+    log_name: viewer.log(state, replay.log).name,
+    totals: replay.report.totals,
+    unfired_rules: if replay.is_finished() {
+      replay.report.unfired_rules(rule_set.relays)
+    } else {
+      none
+    },
+  }
+}
+
+fn create(caller: SignedIn<Text>, request: Request, club: Str, new: NewReplay) -> Response {
+  database.write(request, caller, (state, tx) => {
+    viewer = access.viewer_for(state, caller, club)
+    relays = viewer.rule_set(state, new.rule_set).relays
+    log = viewer.log(state, new.log)
+    if state.replays.count_under(viewer.club()) >= max_replays {
+      fail error.conflict("a club can keep at most {max_replays} replays", code: "quota")
+    }
+
+    id = tx.new_id()
+    replay = Replay {
+      rule_set: new.rule_set,
+      log: new.log,
+      frames: log.frames,
+      report: Report(relays),
+    }
+
+    state.replays.insert(viewer.key(id), Private(viewer.club(), replay))
+    Accepted(summary(id, replay)).respond()
+  })
+}
+
+fn list(
+  caller: SignedIn<Text>,
+  request: Request,
+  club: Str,
+  wanted: Wanted,
+) -> Listing<ReplaySummary> {
+  database.read(request, state => {
+    viewer = access.viewer_for(state, caller, club)
+    rows = state.replays.all().under(viewer.club())
+    paging.listing(rows.page(wanted.from, wanted.limit, ((_, id), stored) => {
+      summary(id, viewer.open(stored))
+    }))
+  })
+}
+
+fn show(caller: SignedIn<Text>, request: Request, club: Str, id: Str) -> ReplayView {
+  database.read(request, state => view(state, access.viewer_for(state, caller, club), id))
+}
+
+fn delete(caller: SignedIn<Text>, request: Request, club: Str, id: Str) -> Response {
+  database.write(request, caller, (state, _) => {
+    viewer = access.viewer_for(state, caller, club)
+    _ = viewer.replay(state, id)
+    state.replays.remove(viewer.key(id))
+    http.empty(204)
+  })
+}
