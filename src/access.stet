@@ -3,6 +3,8 @@
 import error
 import server/http { SignedIn }
 import server/private_rows { Private, Reader }
+import ./frames { Frame }
+import ./replayer { Replayed }
 import ./state { BatchKey, FrameLog, Key, Replay, RuleSet, State }
 
 // The right to work with one club's rows, which each of its members has.
@@ -15,6 +17,9 @@ pub fn viewer_for(state: State, caller: SignedIn<Text>, club: Str) -> Viewer {
   if not state.roles.has((caller.id, club)) { fail error.not_found() }
   Viewer { reader: private_rows.read_as(club) }
 }
+
+// For the background work on a club's replay. package.stet keeps this from the routes.
+pub fn runner_for(club: Str) -> Viewer { Viewer { reader: private_rows.read_as(club) } }
 
 pub fn Viewer.club(self) -> Str { @reader.owner }
 
@@ -39,6 +44,14 @@ pub fn Viewer.log(self, state: State, id: Str) -> FrameLog {
 
 pub fn Viewer.replay(self, state: State, id: Str) -> Replay {
   @open(error.found(state.replays.get(@key(id))))
+}
+
+pub fn Viewer.frames(self, state: State, log: Str, batch: Int) -> List<Frame> {
+  @open(state.frames.get(@batch_key(log, batch)) else panic("a log has all of its batches"))
+}
+
+pub fn Viewer.results(self, state: State, replay: Str, batch: Int) -> List<Replayed> {
+  @open(state.results.get(@batch_key(replay, batch)) else panic("a batch that's done is saved"))
 }
 
 pub fn require_owner(state: State, caller: SignedIn<Text>, club: Str) {

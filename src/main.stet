@@ -16,10 +16,11 @@ import ./clubs
 import ./logs
 import ./replays
 import ./rule_sets
+import ./runner
 import ./state { database }
 
-// A club's rows can only be read through this, and its claim says for whom.
-claim never uses private_rows.read_as except [access.viewer_for]
+// A club's rows can only be read by one of its members, or by the runner.
+claim never uses private_rows.read_as except [access.viewer_for, access.runner_for]
 
 fn add_routes(edit router: http.Router<Text>) {
   accounts.add_routes(edit router)
@@ -27,6 +28,7 @@ fn add_routes(edit router: http.Router<Text>) {
   rule_sets.add_routes(edit router)
   logs.add_routes(edit router)
   replays.add_routes(edit router)
+  runner.add_tasks(edit router)
   router.health("/healthz", () => true)
 }
 
@@ -46,7 +48,8 @@ fn main() {
 
   // A session is a cookie, so that a browser can follow a replay and download its sheet.
   options = saved_state.Options { members: members.Options { token_transport: :cookie } }
-  with saved_state.Store = saved_state_disk.open(database, options) {
+  with saved_state.Store = saved_state_disk.open(database, options),
+      runner.Turns = runner.new_queue() {
     cores.each(config.core_count(port), _ => {
       http.serve(
         host,

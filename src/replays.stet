@@ -109,10 +109,14 @@ fn show(caller: SignedIn<Text>, request: Request, club: Str, id: Str) -> ReplayV
   database.read(request, state => view(state, access.viewer_for(state, caller, club), id))
 }
 
+// This also stops a replay that's running.
 fn delete(caller: SignedIn<Text>, request: Request, club: Str, id: Str) -> Response {
   database.write(request, caller, (state, _) => {
     viewer = access.viewer_for(state, caller, club)
-    _ = viewer.replay(state, id)
+    for batch in 0..viewer.replay(state, id).batches_done() {
+      state.results.remove(viewer.batch_key(id, batch))
+    }
+
     state.replays.remove(viewer.key(id))
     http.empty(204)
   })

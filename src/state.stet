@@ -4,6 +4,7 @@ import server/saved_state { Tx }
 import server/store
 import ./frames { Frame }
 import ./network { Relay }
+import ./replayer { Replayed }
 import ./report { Report }
 
 // What a club calls itself, or something that it uploads.
@@ -41,20 +42,28 @@ pub type Status = queued | running | finished
 
 pub fn Replay.frames_done(self) -> Int { @report.totals.frames }
 
+pub fn Replay.batches_done(self) -> Int { @frames_done().ceil_div(batch_size) }
+
 pub fn Replay.is_finished(self) -> Bool { @frames_done() == @frames }
 
 pub fn Replay.status(self) -> Status {
   if @is_finished() { :finished } else if @frames_done() == 0 { :queued } else { :running }
 }
 
-pub data ReplayIndexes { rule_set: store.Index<Key>, log: store.Index<Key> }
+// `unfinished` has the replays' ids, which sort in the order that they were started.
+pub data ReplayIndexes {
+  rule_set: store.Index<Key>,
+  log: store.Index<Key>,
+  unfinished: store.Index<Text>,
+}
 
 pub ReplayIndexes is store.Indexes<Key, Private<Replay>> {
   fn add_keys(edit self, key: Key, stored: Private<Replay>) {
-    (club, _) = key
+    (club, id) = key
     replay = stored.read_for_index(@log)
     @rule_set.add((club, replay.rule_set))
     @log.add((club, replay.log))
+    if not replay.is_finished() { @unfinished.add(id) }
   }
 }
 
@@ -75,6 +84,7 @@ pub type State {
   pub logs: store.Table<Key, Private<FrameLog>> = store.Table(),
   pub frames: store.Table<BatchKey, Private<List<Frame>>, store.OnDisk> = store.Table(),
   pub replays: store.Table<Key, Private<Replay>, store.InMemory, ReplayIndexes> = store.Table(),
+  pub results: store.Table<BatchKey, Private<List<Replayed>>, store.OnDisk> = store.Table(),
 }
 
 pub State is store.Tables
@@ -88,7 +98,7 @@ pub State is saved_state.Stored {
   fn rules(before: State, after: State, edit tx: Tx) {
     // A new table won't compile until it's listed here. Batches are left out, since a rule would
     // read a whole log while other writers wait. They come and go with the row that they're under.
-    State { clubs, roles, rule_sets, logs, frames: _, replays } = after
+    State { clubs, roles, rule_sets, logs, frames: _, replays, results: _ } = after
 
     tx.guard_rule("a club is never replaced", clubs.all_old_rows(before.clubs, _ => false))
 
@@ -113,11 +123,17 @@ pub State is saved_state.Stored {
 
     tx.guard_rule("only a member adds or removes an upload, and nobody edits one", by_member)
 
-    fair_replays = replays.all_changes(before.replays, ((club, _), was, now) => {
-      before.is_members_change(tx, club, was, now)
+    fair_replays = replays.all_changes(before.replays, ((club, id), was, now) => {
+      is_turn = tx.user_id == ""
+        and now?.owner == club
+        and before.replays.count_by(it => it.unfinished, id) > 0
+      is_turn or before.is_members_change(tx, club, was, now)
     })
 
-    tx.guard_rule("only a member starts or removes a replay", fair_replays)
+    tx.guard_rule(
+      "members start and remove replays, and the runner only edits unfinished ones",
+      fair_replays,
+    )
 
     inputs_stay = rule_sets.all_changes(before.rule_sets, (key, _, now) => {
       now is not none or replays.count_by(it => it.rule_set, key) == 0

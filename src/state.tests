@@ -19,6 +19,7 @@ fn hill_club() -> State {
   state.roles.insert(("bo", "hill"), :member)
   state.rule_sets.insert(("hill", "old"), rule_set("hill", "Old"))
   state.replays.insert(("hill", "run"), replay(frames_done: 0))
+  state.replays.insert(("hill", "done"), replay(frames_done: 900))
   state
 }
 
@@ -68,4 +69,10 @@ test "only a member starts or removes a replay" {
   expect is_allowed(user, state => state.replays.insert(("hill", "new"), replay(0)))
     == (user == "bo")
   expect is_allowed(user, state => state.replays.remove(("hill", "run"))) == (user == "bo")
+}
+
+test "only the runner edits a replay, and never one that has finished" {
+  user = each("bo", "cy", "")
+  expect is_allowed(user, state => state.replays.put(("hill", "run"), replay(500))) == (user == "")
+  expect not is_allowed(user, state => state.replays.put(("hill", "done"), replay(500)))
 }

@@ -1,0 +1,71 @@
+import random
+import server/private_rows
+import ./aliases { Leg }
+import ./frames { Message }
+import ./network { Relay, Rule }
+import ./report { Report }
+import ./state { Replay, RuleSet }
+
+// Three relays in a ring, each with its own window.
+fn ring(windows: [network.WindowSeconds; 3]) -> List<Relay> {
+  List.filled_by(3, id => Relay {
+    name: "R{id}",
+    dupe_window_seconds: windows[id],
+    heard_by: [u8((id + 1) % 3)],
+    rules: [Rule { alias: "WIDE" }],
+  })
+}
+
+// Four batches, in which some messages come often and others seldom, and many frames are tied.
+fn random_log(seed: Int) -> List<Frame> {
+  var rng = random.new(seed), log = List<Frame>(), at = Moment.epoch()
+  for number in 1..=1_700 {
+    at += Duration.from_seconds(rng.below(2))
+    kinds = 1 + rng.below(300)
+    message = Message { source: "N0CALL", content: "{rng.below(kinds)}" }
+    path: List<Leg> = [Leg { alias: "WIDE", hops: u8(rng.below(4)) }]
+    log.push(Frame { number, at, message, path, heard_by: "R{rng.below(3)}" })
+  }
+
+  log
+}
+
+// The club "hill" has a replay called "run" that hasn't begun.
+fn queued(relays: [Relay], log: [Frame]) -> State {
+  var state = State {}
+  state.rule_sets.insert(("hill", "ring"), Private("hill", RuleSet { name: "Ring", relays }))
+  for at, batch in log.chunks(batch_size) {
+    state.frames.insert(("hill", "day", at), Private<List<Frame>>("hill", batch))
+  }
+
+  replay = Replay { rule_set: "ring", log: "day", frames: log.size, report: Report(relays) }
+  state.replays.insert(("hill", "run"), Private("hill", replay))
+  state
+}
+
+test "a replay in turns gives the same results as one that never stops" {
+  relays = ring([0, each(0, 30), each(1, 250, 500, 86_400)])
+  log = random_log(each(1, 2))
+  var unbroken = Replayer(relays), state = queued(relays, log), in_turns = List<Replayed>()
+  viewer = access.runner_for("hill")
+  while next(state, viewer, "run") is some(turn) {
+    save(edit state, viewer, "run", turn.batch, turn.play())
+    in_turns.extend(viewer.results(state, "run", turn.batch))
+  }
+
+  expect in_turns == log.map(frame => unbroken.replay(frame))
+}
+
+test "a turn isn't saved twice, or for a replay that has been removed" {
+  var state = queued(ring([30, 30, 30]), random_log(1))
+  viewer = access.runner_for("hill")
+  first = next(state, viewer, "run") else panic("it hasn't finished")
+  for _ in 0..2 { save(edit state, viewer, "run", first.batch, first.play()) }
+  expect viewer.replay(state, "run").frames_done() == batch_size
+
+  second = next(state, viewer, "run") else panic("it hasn't finished")
+  state.replays.remove(("hill", "run"))
+  save(edit state, viewer, "run", second.batch, second.play())
+  expect state.replays.size() == 0 and not state.results.has(("hill", "run", 1))
+  expect next(state, viewer, "run") is none
+}
