@@ -15,6 +15,7 @@ import ./accounts
 import ./clubs
 import ./logs
 import ./replays
+import ./results
 import ./rule_sets
 import ./runner
 import ./state { database }
@@ -28,6 +29,7 @@ fn add_routes(edit router: http.Router<Text>) {
   rule_sets.add_routes(edit router)
   logs.add_routes(edit router)
   replays.add_routes(edit router)
+  results.add_routes(edit router)
   runner.add_tasks(edit router)
   router.health("/healthz", () => true)
 }

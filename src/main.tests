@@ -1,10 +1,12 @@
 // These tests run the real server on a simulated network, disk and clock.
+import csv
 import json
 import tasks
 import server/access_test { Customer }
 import server/request_search
 import server/scenarios {
-  Reply, TestClient, anonymous, as_user, becomes_true, kill, set_disk_fault, start, wait,
+  Reply, TestClient, anonymous, as_user, becomes_true, kill, power_loss, set_disk_fault, start,
+  wait,
 }
 
 fn with_server(scenario: fn()) { scenarios.run(main, scenario) }
@@ -272,6 +274,58 @@ test "a replay can be removed as it runs, and others go on" with scenarios {
   })
 }
 
+fn sheet_rows(sheet: Reply) -> List<Text> { csv.rows(sheet.body, ',').map(row => row.join("|")) }
+
+test "each frame's results can be read, or downloaded as a spreadsheet" with scenarios {
+  with_server(() => {
+    club = found_club("ann")
+    replay = club.start_replay(club.add_rules(), club.add_log())
+    _ = club.report(replay)
+
+    first = club.owner.get("{replay}/frames?limit=2")
+    expect first.int_at("items.0.reach") == 3 and first.int_at("items.0.duplicates") == 1
+    expect first.json_at("items.0.repeats")
+      == `[{"relay":"HILL","hops_left":2},{"relay":"MILL","hops_left":1},{"relay":"TOWN","hops_left":0}]`
+    rest = club.owner.get("{replay}/frames?from={first.text_at("next")}")
+    expect rest.int_at("items.size") == 3 and rest.text_at("items.0.content") == "=1+1"
+
+    // What came over the air can't run as a formula.
+    sheet = club.owner.get("{replay}/frames.csv")
+    expect sheet.header("content-disposition").contains("replay.csv")
+    expect sheet_rows(sheet) == [
+      "frame|time|source|path|content|reach|duplicates|heard|suppressed|repeated_by",
+      "1|2027-01-07T09:00:00.000Z|N0CALL|WIDE-3|Good morning|3|1|3|0|HILL MILL TOWN",
+      "2|2027-01-07T09:00:20.000Z|N0CALL|WIDE-1|Good morning|0|0|1|1|",
+      "4|2027-01-07T09:01:00.000Z|K1ABC|WIDE-2|'=1+1|2|0|3|0|HILL MILL",
+      "3|2027-01-07T09:05:00.000Z|N0CALL|WIDE-0|Spent|0|0|1|0|",
+      "5|2027-01-07T09:06:00.000Z|K1ABC|WIDE-2|Out of range|0|0|0|0|",
+    ]
+  })
+}
+
+test "results wait for the end, and are the same after a power cut" with scenarios {
+  with_server(() => {
+    club = found_club("ann")
+    (rules, log) = (club.add_rules(), club.add_log(beacon_log(2_001)))
+    unbroken = club.start_replay(rules, log)
+    _ = club.report(unbroken)
+
+    set_disk_fault(:slow(1s))
+    broken = club.start_replay(rules, log)
+    expect becomes_true(1m, () => club.owner.get(broken).text_at("status") == "running")
+    for route in ["frames", "frames.csv"] {
+      expect club.owner.get("{broken}/{route}").text_at("error") == "not_finished"
+    }
+
+    power_loss()
+    set_disk_fault(:ok)
+    start([])
+    _ = club.report(broken)
+    rows = sheet_rows(club.owner.get("{broken}/frames.csv"))
+    expect rows.size == 2_002 and rows == sheet_rows(club.owner.get("{unbroken}/frames.csv"))
+  })
+}
+
 // The next two tests find each route by themselves. If one of them can't make a request work, send
 // that route one here.
 fn set_up_customer(name: Str) -> Customer {
@@ -280,7 +334,9 @@ fn set_up_customer(name: Str) -> Customer {
   (spare, spares_seat) = club.add_member("{name}_spare")
   rules = club.add_rules(line_of_relays("{name}'s rules"))
   log = club.add_log(morning_log.replace("morning", name), name)
-  _ = club.report(club.start_replay(rules, log))
+  replay = club.start_replay(rules, log)
+  _ = club.report(replay)
+  expect member.get("{replay}/frames?from=1").status() == 200
   Customer {
     people: [club.owner, member],
     leavers: [(spare, club.owner.new_request("DELETE", spares_seat, ""))],
