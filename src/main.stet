@@ -13,6 +13,7 @@ import server/saved_state_disk
 import ./access
 import ./accounts
 import ./clubs
+import ./comparison
 import ./logs
 import ./replays
 import ./results
@@ -30,6 +31,7 @@ fn add_routes(edit router: http.Router<Text>) {
   logs.add_routes(edit router)
   replays.add_routes(edit router)
   results.add_routes(edit router)
+  comparison.add_routes(edit router)
   runner.add_tasks(edit router)
   router.health("/healthz", () => true)
 }

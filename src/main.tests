@@ -326,6 +326,55 @@ test "results wait for the end, and are the same after a power cut" with scenari
   })
 }
 
+// Waits for both replays, and compares them.
+fn TestClub.compare(self, first: Str, second: Str, query: Str = "") -> Reply {
+  _ = @report(first)
+  @owner.get("{first}/compare/{@report(second).text_at("id")}{query}")
+}
+
+test "a comparison gives both reports, and the frames that fared differently" with scenarios {
+  with_server(() => {
+    club = found_club("ann")
+    (rules, log) = (club.add_rules(), club.add_log())
+    usual = club.start_replay(rules, log)
+    short = club.start_replay(club.add_rules(line_of_relays("short", window: 10)), log)
+
+    compared = club.compare(usual, short)
+    expect compared.int_at("first.totals.repeats") == 5
+      and compared.int_at("second.totals.repeats") == 6
+    expect compared.int_at("differences.items.size") == 1
+    expect compared.int_at("differences.items.0.frame") == 2
+    expect compared.json_at("differences.items.0.first")
+      == `{"reach":0,"duplicates":0,"repeated_by":[]}`
+    expect compared.json_at("differences.items.0.second")
+      == `{"reach":1,"duplicates":0,"repeated_by":["TOWN"]}`
+
+    elsewhere = club.start_replay(rules, club.add_log())
+    expect club.compare(usual, elsewhere).text_at("error") == "different_logs"
+  })
+}
+
+test "a comparison matches relays by name" with scenarios {
+  with_server(() => {
+    club = found_club("ann")
+    log = club.add_log()
+    usual = club.start_replay(club.add_rules(), log)
+
+    // This relay hears nothing, but its name comes before all the others.
+    idle = `"relays": [{"name": "A", "dupe_window_seconds": 0, "rules": []},`
+    extended = club.start_replay(club.add_rules(line_of_relays().replace(`"relays": [`, idle)), log)
+    expect club.compare(usual, extended).int_at("differences.items.size") == 0
+
+    // Here the reach is the same, but it's another relay's.
+    renamed = club.start_replay(club.add_rules(line_of_relays().replace("MILL", "ZOO")), log)
+    page = club.compare(usual, renamed, "?limit=1")
+    expect page.json_at("differences.items.0.second.repeated_by") == `["HILL","TOWN","ZOO"]`
+    rest = club.compare(usual, renamed, "?from={page.text_at("differences.next")}")
+    expect rest.int_at("differences.items.0.frame") == 4
+      and rest.json_at("differences.next") == "null"
+  })
+}
+
 // The next two tests find each route by themselves. If one of them can't make a request work, send
 // that route one here.
 fn set_up_customer(name: Str) -> Customer {
@@ -335,7 +384,7 @@ fn set_up_customer(name: Str) -> Customer {
   rules = club.add_rules(line_of_relays("{name}'s rules"))
   log = club.add_log(morning_log.replace("morning", name), name)
   replay = club.start_replay(rules, log)
-  _ = club.report(replay)
+  expect club.compare(replay, club.start_replay(rules, log), "?from=1").status() == 200
   expect member.get("{replay}/frames?from=1").status() == 200
   Customer {
     people: [club.owner, member],
