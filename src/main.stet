@@ -15,6 +15,7 @@ import ./accounts
 import ./clubs
 import ./comparison
 import ./logs
+import ./replay_page
 import ./replays
 import ./results
 import ./rule_sets
@@ -32,6 +33,7 @@ fn add_routes(edit router: http.Router<Text>) {
   replays.add_routes(edit router)
   results.add_routes(edit router)
   comparison.add_routes(edit router)
+  replay_page.add_routes(edit router)
   runner.add_tasks(edit router)
   router.health("/healthz", () => true)
 }
@@ -60,7 +62,7 @@ fn main() {
         port,
         http_config,
         sign_in,
-        http.coded_errors,
+        replay_page.errors,
         add_routes,
         store: database.upkeep(),
       )

@@ -375,6 +375,49 @@ test "a comparison matches relays by name" with scenarios {
   })
 }
 
+test "a member watches a replay's page move on to its end" with scenarios {
+  with_server(() => {
+    club = found_club("ann")
+    (bo, _) = club.add_member("bo")
+    (rules, log) = (club.add_rules(line_of_relays("<b>")), club.add_log(beacon_log(1_001)))
+    set_disk_fault(:slow(2s))
+    replay = club.start_replay(rules, log)
+    events = bo.stream("{replay}/events")
+    for progress in [
+      "0 of 1,001 frames, queued",
+      "500 of 1,001 frames, running",
+      "1,000 of",
+      "1,001 of",
+    ] {
+      expect events.next(30s).contains("changed")
+      shown = bo.get("{replay}/page").body
+      expect shown.contains("<p>{progress}") and shown.contains("with &lt;b&gt;")
+      expect shown.contains("frames.csv") == (progress == "1,001 of")
+    }
+
+    expect bo.get("{replay}/page").contains("HILL, rule 2: SPARE")
+    expect bo.get("{replay}/page").body.contains(`data-status="finished"`)
+    expect anonymous().get("/replay.js").contains("EventSource")
+  })
+}
+
+test "a replay's page and events are only for the club's members" with scenarios {
+  with_server(() => {
+    club = found_club("ann")
+    (bo, bos_seat) = club.add_member("bo")
+    replay = club.start_replay(club.add_rules(), club.add_log())
+    _ = club.report(replay)
+    login_form = anonymous().get("{replay}/page")
+    expect login_form.status() == 401 and login_form.contains(`action="/login"`)
+
+    events = bo.stream("{replay}/events")
+    expect events.next(1s).contains("changed")
+    expect club.owner.delete(bos_seat).status() == 204
+    expect events.wait_for_close(5s) == 1000
+    for route in ["page", "events"] { expect bo.get("{replay}/{route}").status() == 404 }
+  })
+}
+
 // The next two tests find each route by themselves. If one of them can't make a request work, send
 // that route one here.
 fn set_up_customer(name: Str) -> Customer {

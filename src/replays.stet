@@ -21,7 +21,7 @@ pub fn add_routes(edit router: http.Router<Text>) {
 
 data NewReplay is Json { rule_set: Text, log: Text }
 
-data ReplaySummary is Json {
+pub data ReplaySummary {
   id: Text,
   rule_set: Text,
   log: Text,
@@ -29,6 +29,8 @@ data ReplaySummary is Json {
   frames: Int,
   frames_done: Int,
 }
+
+pub ReplaySummary is Json
 
 fn summary(id: Str, replay: Replay) -> ReplaySummary {
   ReplaySummary {
