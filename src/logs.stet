@@ -7,7 +7,7 @@ import server/verbs { Verbs }
 import ./access
 import ./frames { Frame }
 import ./paging { Listing, Wanted }
-import ./state { FrameLog, Name, batch_size, database }
+import ./state { FrameLog, Leftovers, Name, batch_size, database }
 
 const max_logs = 1_000
 
@@ -76,13 +76,11 @@ fn show(caller: SignedIn<Text>, request: Request, club: Str, id: Str) -> LogView
 }
 
 fn delete(caller: SignedIn<Text>, request: Request, club: Str, id: Str) -> Response {
-  database.write(request, caller, (state, _) => {
+  database.write(request, caller, (state, tx) => {
     viewer = access.viewer_for(state, caller, club)
-    for batch in 0..viewer.log(state, id).batches() {
-      state.frames.remove(viewer.batch_key(id, batch))
-    }
-
+    batches = viewer.log(state, id).batches()
     state.logs.remove(viewer.key(id))
+    state.leftovers.insert(viewer.key(id), Leftovers { kind: :frames, batches, due: tx.now })
     http.empty(204)
   })
 }

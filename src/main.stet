@@ -21,6 +21,7 @@ import ./results
 import ./rule_sets
 import ./runner
 import ./state { database }
+import ./sweeper
 
 // A club's rows can only be read by one of its members, or by the runner.
 claim never uses private_rows.read_as except [access.viewer_for, access.runner_for]
@@ -35,6 +36,7 @@ fn add_routes(edit router: http.Router<Text>) {
   comparison.add_routes(edit router)
   replay_page.add_routes(edit router)
   runner.add_tasks(edit router)
+  sweeper.add_tasks(edit router)
   router.health("/healthz", () => true)
 }
 

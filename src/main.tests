@@ -8,6 +8,7 @@ import server/scenarios {
   Reply, TestClient, anonymous, as_user, becomes_true, kill, power_loss, set_disk_fault, start,
   wait,
 }
+import server/scenarios_disk { disk_store_rows }
 
 fn with_server(scenario: fn()) { scenarios.run(main, scenario) }
 
@@ -271,6 +272,20 @@ test "a replay can be removed as it runs, and others go on" with scenarios {
     expect statuses.sorted() == [204, 404]
     expect club.report(kept).int_at("totals.frames") == 2_001
     expect club.owner.get("{club.path}/replays").int_at("items.size") == 1
+  })
+}
+
+test "a removed log's frames and a removed replay's results are swept away" with scenarios {
+  with_server(() => {
+    club = found_club("ann")
+    log = club.add_log(beacon_log(5_001))
+    replay = club.start_replay(club.add_rules(), log)
+    _ = club.report(replay)
+    for (path, table_name) in [(replay, "results"), ("{club.path}/logs/{log}", "frames")] {
+      expect disk_store_rows(table_name).size == 11
+      expect club.owner.delete(path).status() == 204
+      expect becomes_true(10s, () => disk_store_rows(table_name).is_empty())
+    }
   })
 }
 

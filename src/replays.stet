@@ -8,7 +8,7 @@ import server/verbs { Verbs }
 import ./access { Viewer }
 import ./paging { Listing, Wanted }
 import ./report { Report, Totals, UnfiredRule }
-import ./state { Replay, State, Status, database }
+import ./state { Leftovers, Replay, State, Status, database }
 
 const max_replays = 1_000
 
@@ -113,13 +113,11 @@ fn show(caller: SignedIn<Text>, request: Request, club: Str, id: Str) -> ReplayV
 
 // This also stops a replay that's running.
 fn delete(caller: SignedIn<Text>, request: Request, club: Str, id: Str) -> Response {
-  database.write(request, caller, (state, _) => {
+  database.write(request, caller, (state, tx) => {
     viewer = access.viewer_for(state, caller, club)
-    for batch in 0..viewer.replay(state, id).batches_done() {
-      state.results.remove(viewer.batch_key(id, batch))
-    }
-
+    batches = viewer.replay(state, id).batches_done()
     state.replays.remove(viewer.key(id))
+    state.leftovers.insert(viewer.key(id), Leftovers { kind: :results, batches, due: tx.now })
     http.empty(204)
   })
 }

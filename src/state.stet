@@ -67,6 +67,17 @@ pub ReplayIndexes is store.Indexes<Key, Private<Replay>> {
   }
 }
 
+pub type BatchKind = frames | results
+
+// The batches of a removed log or replay that sweeper.stet has yet to clear away.
+pub data Leftovers { kind: BatchKind, batches: Int, due: Moment }
+
+pub data LeftoverIndexes { due: store.Due }
+
+pub LeftoverIndexes is store.Indexes<Key, Leftovers> {
+  fn add_keys(edit self, _key: Key, leftovers: Leftovers) { @due.add(leftovers.due) }
+}
+
 // The club that something belongs to, and its id.
 pub type Key = (Text, Text)
 
@@ -85,6 +96,7 @@ pub type State {
   pub frames: store.Table<BatchKey, Private<List<Frame>>, store.OnDisk> = store.Table(),
   pub replays: store.Table<Key, Private<Replay>, store.InMemory, ReplayIndexes> = store.Table(),
   pub results: store.Table<BatchKey, Private<List<Replayed>>, store.OnDisk> = store.Table(),
+  pub leftovers: store.Table<Key, Leftovers, store.InMemory, LeftoverIndexes> = store.Table(),
 }
 
 pub State is store.Tables
@@ -97,8 +109,8 @@ pub State is saved_state.Stored {
   // This runs after every change. If a rule is broken, nothing is saved.
   fn rules(before: State, after: State, edit tx: Tx) {
     // A new table won't compile until it's listed here. Batches are left out, since a rule would
-    // read a whole log while other writers wait. They come and go with the row that they're under.
-    State { clubs, roles, rule_sets, logs, frames: _, replays, results: _ } = after
+    // read a whole log while other writers wait.
+    State { clubs, roles, rule_sets, logs, frames: _, replays, results: _, leftovers } = after
 
     tx.guard_rule("a club is never replaced", clubs.all_old_rows(before.clubs, _ => false))
 
@@ -147,6 +159,12 @@ pub State is saved_state.Stored {
       inputs_stay,
       message: "A replay uses it, so remove that first.",
     )
+
+    only_removed = leftovers.all_changes(before.leftovers, (key, _, _) => {
+      not logs.has(key) and not replays.has(key)
+    })
+
+    tx.guard_rule("only a removed log or replay has its batches swept", only_removed)
   }
 }
 

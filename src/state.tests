@@ -76,3 +76,9 @@ test "only the runner edits a replay, and never one that has finished" {
   expect is_allowed(user, state => state.replays.put(("hill", "run"), replay(500))) == (user == "")
   expect not is_allowed(user, state => state.replays.put(("hill", "done"), replay(500)))
 }
+
+test "only a removed log or replay has its batches swept" {
+  leftovers = Leftovers { kind: :results, batches: 1, due: Moment.epoch() }
+  expect is_allowed("bo", state => state.leftovers.insert(("hill", "gone"), leftovers))
+  expect not is_allowed("bo", state => state.leftovers.insert(("hill", "run"), leftovers))
+}
