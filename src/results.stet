@@ -15,10 +15,11 @@ import ./state { Replay, State, batch_size, database }
 
 pub fn add_routes(edit router: http.Router<Text>) {
   router.read("GET /clubs/:club/replays/:id/frames", list)
-  router.with(
-    exports.long,
-    group => group.stream("GET /clubs/:club/replays/:id/frames.csv", download),
-  )
+
+  // The largest sheet is most of a gigabyte, and is written whole before any of it is sent.
+  router.with(http.Options { ..exports.long, cpu: 60s }, group => {
+    group.stream("GET /clubs/:club/replays/:id/frames.csv", download)
+  })
 }
 
 // Part of the results would pass for all of them, so none are shown before the end.

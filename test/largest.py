@@ -1,0 +1,144 @@
+#!/usr/bin/env python3
+"""Runs the largest log and rule set through the built server, with a kill in the middle.
+
+Another club runs quick checks all the while. Behavior, races and faults are tested in src/.
+"""
+import concurrent.futures
+import csv
+import http.client
+import io
+import json
+import os
+import subprocess
+import threading
+import time
+
+FRAMES, RELAYS, MAX_LOG_BYTES = 250_000, 200, 32 << 20
+HEADER = "time,source,path,heard_by,content\n"
+
+
+class Club:
+    def __init__(self, name):
+        self.headers = {"content-type": "application/json"}
+        joined = self.send("POST", "/join", json.dumps({"name": name, "password": "a long password"}))
+        self.headers["cookie"] = joined.getheader("set-cookie").split(";")[0]
+        self.path = "/clubs/" + json.load(self.send("POST", "/clubs", '{"name":"Club"}'))["id"]
+
+    def send(self, method, path, body=None, status=None):
+        connection = http.client.HTTPConnection("127.0.0.1", int(os.environ["PORT"]), timeout=120)
+        connection.request(method, path, body, self.headers)
+        reply = connection.getresponse()
+        assert reply.status == status or (not status and reply.status < 300), (path, reply.read())
+        return reply
+
+    def get(self, path):
+        return json.load(self.send("GET", self.path + path))
+
+    def add(self, path, body):
+        return json.load(self.send("POST", self.path + path, body))["id"]
+
+    def start(self, rule_set, log):
+        return "/replays/" + self.add("/replays", json.dumps({"rule_set": rule_set, "log": log}))
+
+    def wait_for(self, replay, frames):
+        deadline = time.monotonic() + 300
+        while (report := self.get(replay))["frames_done"] < frames:
+            assert time.monotonic() < deadline, "the replay is stuck"
+            time.sleep(0.01)
+        return report
+
+
+def start_server():
+    server = subprocess.Popen([os.environ["PROGRAM"]], stdout=subprocess.PIPE)
+    assert server.stdout.readline(), "the server didn't start"
+    return server
+
+
+def rule_set(relays):
+    """Every relay hears every other, and only the last of its 32 rules is for WIDE."""
+    names = [f"R{n}" for n in range(relays)]
+    rules = [{"alias": f"UNUSED{n}"} for n in range(31)] + [{"alias": "WIDE"}]
+    return json.dumps({"name": "mesh", "relays": [
+        {"name": name, "dupe_window_seconds": 30, "rules": rules,
+         "heard_by": [other for other in names if other != name]}
+        for name in names]})
+
+
+def log(frames):
+    """A frame every ten seconds, which is a month for the largest. Each is sent three times."""
+    def row(n):
+        at = time.strftime("%Y-%m-%dT%H:%M:%SZ", time.gmtime(1_800_000_000 + n * 10))
+        return f"{at},N0CALL,WIDE-2,R0,{n // 3:095}\n"
+    return HEADER + "".join(map(row, range(frames)))
+
+
+def timed(name, work):
+    began = time.monotonic()
+    result = work()
+    print(f"{name}: {time.monotonic() - began:.2f} s", flush=True)
+    return result
+
+
+def check_quickly(club, is_done, waits):
+    rules, day = club.add("/rule-sets", rule_set(3)), club.add("/logs?name=day", log(900))
+    while not is_done.is_set():
+        began = time.monotonic()
+        replay = club.start(rules, day)
+        assert club.wait_for(replay, 900)["totals"]["repeats"] == 900
+        waits.append(time.monotonic() - began)
+        club.send("DELETE", club.path + replay)
+        time.sleep(0.05)
+
+
+def main():
+    server = start_server()
+    try:
+        busy, quick = Club("ann"), Club("bo")
+        month = log(FRAMES)
+        assert 0.99 * MAX_LOG_BYTES < len(month) <= MAX_LOG_BYTES
+        busy.send("POST", busy.path + "/logs?name=x", HEADER + "2027-01-07T09:00:00Z,A,,B,\n" * (FRAMES + 1), 413)
+
+        with concurrent.futures.ThreadPoolExecutor() as pool:
+            is_done, waits = threading.Event(), []
+            checks = pool.submit(check_quickly, quick, is_done, waits)
+            try:
+                rules = timed("rule set", lambda: busy.add("/rule-sets", rule_set(RELAYS)))
+                month_id = timed("upload", lambda: busy.add("/logs?name=month", month))
+                backlog = [busy.start(rules, month_id) for _ in range(30)]
+                busy.wait_for(backlog[-1], 2_500)
+                for replay in backlog[2:]:
+                    busy.send("DELETE", busy.path + replay)
+            finally:
+                is_done.set()
+            checks.result()
+        print(f"the slowest of {len(waits)} quick checks: {max(waits):.2f} s")
+        assert max(waits) < 15
+
+        first, second = backlog[:2]
+        assert busy.get(first)["status"] == "running"
+        server.kill()
+        server.wait()
+        server = start_server()
+        reports = timed("replays", lambda: [busy.wait_for(it, FRAMES) for it in (first, second)])
+        sent = (FRAMES + 2) // 3
+        for report in reports:
+            assert report["totals"]["repeats"] == sent * RELAYS
+            assert report["totals"]["duplicates"] == sent * (RELAYS - 1)
+            assert len(report["unfired_rules"]) == 31 * RELAYS
+
+        compared = timed("comparison", lambda: busy.get(f"{first}/compare/{reports[1]['id']}"))
+        assert compared["differences"] == {"items": [], "next": None}
+        assert len(busy.get(f"{first}/frames?limit=500&from={FRAMES - 500}")["items"]) == 500
+        sheet = timed("sheet", lambda: busy.send("GET", f"{busy.path}{first}/frames.csv").read())
+        rows = csv.DictReader(io.StringIO(sheet.decode("utf-8-sig")))
+        assert [int(row["reach"]) for row in rows] == [0 if n % 3 else RELAYS for n in range(FRAMES)]
+
+        for path in first, second, f"/logs/{month_id}":
+            timed("removal", lambda: busy.send("DELETE", busy.path + path))
+        server.terminate()
+        assert server.wait(60) == 0, "the server didn't stop cleanly"
+    finally:
+        server.kill()
+
+
+main()
