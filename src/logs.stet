@@ -3,13 +3,17 @@ import error
 import json { Json }
 import server/http { Created, Reply, Request, Response, SignedIn }
 import server/private_rows { Private }
+import server/slots
 import server/verbs { Verbs }
 import ./access
 import ./frames { Frame }
 import ./paging { Listing, Wanted }
+import ./quotas
 import ./state { FrameLog, Leftovers, Name, batch_size, database }
 
-const max_logs = 1_000
+// Parsing takes many times an upload's size in memory, so only this much is parsed at once. It
+// leaves room for small uploads beside two of the largest.
+const max_bytes_parsing = 80 << 20
 
 pub fn add_routes(edit router: http.Router<Text>) {
   router.with(http.Options { max_body: 32 << 20, memory: 1 << 30, cpu: 10s }, group => {
@@ -36,21 +40,24 @@ fn create(
   body: http.Body,
 ) -> Response {
   _ = access.viewer_for(database.state(), caller, club)  // Don't parse a stranger's upload.
-  parsed = request.compute(() => Frozen.of(frames.parse_log(body.bytes)))
+  slots.run_when_free_by_size("logs", body.bytes.size, max_bytes_parsing, 20s, () => {
+    save(caller, request, club, new.name, body.bytes)
+  }) else fail error.new(503, "too many logs are being uploaded")
+}
+
+fn save(caller: SignedIn<Text>, request: Request, club: Str, name: Name, upload: [u8]) -> Response {
+  parsed = request.compute(() => Frozen.of(frames.parse_log(upload)))
   log = FrameLog {
-    name: new.name,
+    name,
     frames: parsed.size,
-    bytes: body.bytes.size,
+    bytes: upload.size,
     first_at: parsed[0].at,
     last_at: parsed[parsed.size - 1].at,
   }
 
   database.write(request, caller, (state, tx) => {
     viewer = access.viewer_for(state, caller, club)
-    if state.logs.count_under(viewer.club()) >= max_logs {
-      fail error.conflict("a club can keep at most {max_logs} logs", code: "quota")
-    }
-
+    quotas.require_room_for_log(state, viewer, log)
     id = tx.new_id()
     state.logs.insert(viewer.key(id), Private(viewer.club(), log))
     for at, batch in parsed.chunks(batch_size) {

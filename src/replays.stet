@@ -1,5 +1,4 @@
 // The routes that start a replay, report on it and remove it.
-import error
 import format
 import json { Json }
 import server/http { Accepted, Reply, Request, Response, SignedIn }
@@ -7,10 +6,9 @@ import server/private_rows { Private }
 import server/verbs { Verbs }
 import ./access { Viewer }
 import ./paging { Listing, Wanted }
+import ./quotas
 import ./report { Report, Totals, UnfiredRule }
 import ./state { Leftovers, Replay, State, Status, database }
-
-const max_replays = 1_000
 
 pub fn add_routes(edit router: http.Router<Text>) {
   router.write("POST /clubs/:club/replays", create)
@@ -75,15 +73,15 @@ fn create(caller: SignedIn<Text>, request: Request, club: Str, new: NewReplay) -
     viewer = access.viewer_for(state, caller, club)
     relays = viewer.rule_set(state, new.rule_set).relays
     log = viewer.log(state, new.log)
-    if state.replays.count_under(viewer.club()) >= max_replays {
-      fail error.conflict("a club can keep at most {max_replays} replays", code: "quota")
-    }
+    bytes = quotas.replay_bytes(log, relays.size)
+    quotas.require_room_for_replay(state, viewer, bytes)
 
     id = tx.new_id()
     replay = Replay {
       rule_set: new.rule_set,
       log: new.log,
       frames: log.frames,
+      bytes,
       report: Report(relays),
     }
 

@@ -7,9 +7,8 @@ import server/verbs { Verbs }
 import ./access
 import ./network { Description }
 import ./paging { Listing, Wanted }
+import ./quotas
 import ./state { Name, RuleSet, database }
-
-const max_rule_sets = 200
 
 pub fn add_routes(edit router: http.Router<Text>) {
   router.with(http.Options { max_body: 4 << 20 }, group => {
@@ -33,10 +32,7 @@ fn create(caller: SignedIn<Text>, request: Request, club: Str, new: RuleSetBody)
   rule_set = request.compute(() => RuleSet { name: new.name, relays: network.build(new.relays) })
   database.write(request, caller, (state, tx) => {
     viewer = access.viewer_for(state, caller, club)
-    if state.rule_sets.count_under(viewer.club()) >= max_rule_sets {
-      fail error.conflict("a club can keep at most {max_rule_sets} rule sets", code: "quota")
-    }
-
+    quotas.require_room_for_rule_set(state, viewer)
     id = tx.new_id()
     state.rule_sets.insert(viewer.key(id), Private(viewer.club(), rule_set))
     Created(summary(id, rule_set)).respond()

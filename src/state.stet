@@ -35,8 +35,9 @@ pub data FrameLog { name: Name, frames: Int, bytes: Int, first_at: Moment, last_
 
 pub fn FrameLog.batches(self) -> Int { @frames.ceil_div(batch_size) }
 
-// `rule_set` and `log` are ids in the same club, and `frames` is how many the log has.
-pub data Replay { rule_set: Text, log: Text, frames: Int, report: Report }
+// `rule_set` and `log` are ids in the same club, and `frames` is how many the log has. `bytes`
+// is what it counts for in the club's quota.
+pub data Replay { rule_set: Text, log: Text, frames: Int, bytes: Int, report: Report }
 
 pub type Status = queued | running | finished
 

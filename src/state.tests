@@ -8,7 +8,7 @@ fn rule_set(club: Str, name: Name) -> Private<RuleSet> {
 fn replay(frames_done: Int) -> Private<Replay> {
   var report = Report([])
   report.totals.frames = frames_done
-  Private("hill", Replay { rule_set: "used", log: "day", frames: 900, report })
+  Private("hill", Replay { rule_set: "used", log: "day", frames: 900, bytes: 1, report })
 }
 
 // Ann owns the club "hill", and Bo is a member of it.

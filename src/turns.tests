@@ -38,7 +38,14 @@ fn queued(relays: [Relay], log: [Frame]) -> State {
     state.frames.insert(("hill", "day", at), Private<List<Frame>>("hill", batch))
   }
 
-  replay = Replay { rule_set: "ring", log: "day", frames: log.size, report: Report(relays) }
+  replay = Replay {
+    rule_set: "ring",
+    log: "day",
+    frames: log.size,
+    bytes: 1,
+    report: Report(relays),
+  }
+
   state.replays.insert(("hill", "run"), Private("hill", replay))
   state
 }
