@@ -17,3 +17,30 @@ SPEC.md leaves these open. Each has the answer that the program gives today.
 5. Replaying the same log with the same rules always gives the same report, even if the server crashes partway.
 6. One club's month of logs doesn't hold up another club's quick check.
 7. Nobody outside a club sees or changes what it has uploaded, or its results.
+
+## Other rules
+Relays and frames
+- Call signs, relays' names and aliases match whatever their case, and are shown in capitals. Content has to match exactly.
+- A dupe window runs from the relay's last repeat. A frame that it only heard, or suppressed, doesn't start or extend one.
+- A relay repeats one logged frame once at most, even if its window is 0. It then suppresses a match at the same instant only.
+- The first of a relay's rules that accepts a frame is the one that applies. It has fired only if the relay then repeats the frame.
+- A relay that turns down one copy of a frame may repeat a later copy, which has fewer hops left.
+- Copies that have come fewer hops go first, and then relays act in order of name. So of two relays that bring a frame to the same place, the later name makes the duplicate.
+- A relay already has a frame if it has heard this one, or repeated a match within its window.
+- A log's rows may be in any order. They're replayed by time, with ties in the order uploaded.
+- A relay that a log names and the rule set doesn't is ignored. `unheard_frames` counts the frames that this leaves with no listener.
+- A log's columns may be in any order, and others are ignored. One bad row refuses the whole log.
+
+Clubs and replays
+- Every member may add or remove any of the club's rule sets, logs and replays. None of those can be edited.
+- A rule set or a log can't be removed while a replay uses it. Removing a running replay stops it.
+- A replay's per-frame results and comparisons get 409 until it has finished, and its `unfired_rules` is null. Only replays of the same uploaded log can be compared.
+- A replay never ends in failure. A turn that can't be saved is tried again until it can.
+- A club's founder is its owner, and can't leave. Clubs and accounts can't be deleted.
+
+Limits
+- A rule set has 1 to 200 relays, each with up to 32 rules and a dupe window of 0 to 86,400 seconds. Its upload may be 4 MiB.
+- A log has 1 to 250,000 frames, in up to 32 MiB of UTF-8. A frame has up to 8 aliases with counts of 0 to 255, and up to 2,000 bytes of content.
+- A call sign or a relay's name is 1 to 16 letters, digits, `-` or `/`. An alias is 1 to 16 letters or digits.
+- A person owns up to 20 clubs. A club keeps up to 200 rule sets, 1,000 logs and 1,000 replays.
+- A club's logs and replays share 10 GB. A replay counts as its log's size, and 4 bytes more for each relay and frame.
