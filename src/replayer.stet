@@ -88,10 +88,7 @@ fn note_repeats(edit times: Map<RelayId, Moment>, repeats: [flood.Repeat], at: M
   claim every repeat in repeats { is_no_earlier(times, repeat.relay, at) }
   claim every id, was in old times { is_no_earlier(times, id, was) }
 
-  for done, repeat in repeats {
-    invariant every earlier in repeats[..done] { is_no_earlier(times, earlier.relay, at) }
-    invariant every id, was in old times { is_no_earlier(times, id, was) }
-
+  for repeat in repeats {
     times[repeat.relay] = max(at, times.get(repeat.relay) else at)
   }
 }
