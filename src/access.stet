@@ -10,15 +10,11 @@ import ./state { BatchKey, FrameLog, Key, Replay, RuleSet, State }
 // The right to work with one club's rows, which each of its members has.
 pub check Viewer { reader: Reader }
 
-pub fn is_member(state: State, caller: SignedIn<Text>, club: Str) -> Bool {
-  state.roles.has((caller.id, club))
-}
-
 // Someone who isn't a member gets 404, as if the club didn't exist.
 pub fn viewer_for(state: State, caller: SignedIn<Text>, club: Str) -> Viewer {
   claim if succeeds { state.roles.has((caller.id, result.reader.owner)) }
 
-  if not is_member(state, caller, club) { fail error.not_found() }
+  if not state.roles.has((caller.id, club)) { fail error.not_found() }
   Viewer { reader: private_rows.read_as(club) }
 }
 

@@ -307,6 +307,7 @@ test "each frame's results can be read, or downloaded as a spreadsheet" with sce
     // What came over the air can't run as a formula.
     sheet = club.owner.get("{replay}/frames.csv")
     expect sheet.header("content-disposition").contains("replay.csv")
+    expect sheet.body.starts_with("\u{feff}")
     expect sheet_rows(sheet) == [
       "frame|time|source|path|content|reach|duplicates|heard|suppressed|repeated_by",
       "1|2027-01-07T09:00:00.000Z|N0CALL|WIDE-3|Good morning|3|1|3|0|HILL MILL TOWN",

@@ -2,7 +2,6 @@
 import csv
 import error
 import json { Json }
-import server/exports
 import server/http { Request, SignedIn }
 import server/sheets
 import server/verbs { Verbs }
@@ -15,11 +14,7 @@ import ./state { Replay, State, batch_size, database }
 
 pub fn add_routes(edit router: http.Router<Text>) {
   router.read("GET /clubs/:club/replays/:id/frames", list)
-
-  // The largest sheet is most of a gigabyte, and is written whole before any of it is sent.
-  router.with(http.Options { ..exports.long, cpu: 60s }, group => {
-    group.stream("GET /clubs/:club/replays/:id/frames.csv", download)
-  })
+  router.stream("GET /clubs/:club/replays/:id/frames.csv", download)
 }
 
 // Part of the results would pass for all of them, so none are shown before the end.
@@ -83,23 +78,33 @@ fn list(
   })
 }
 
-fn download(caller: SignedIn<Text>, edit out: http.Stream, club: Str, id: Str) {
-  sheets.send(
-    database.upload_folder().path,
-    caller.id,
-    exports.File { name: "replay.csv" },
-    empty_sheet(),
-    database.state(),
-    (state, rows) => {
-      viewer = access.viewer_for(state, caller, club)
-      relays = viewer.rule_set(state, finished_replay(state, viewer, id).rule_set).relays
-      rows.of(state.results.all().under(viewer.key(id)), (_, stored, sheet) => {
-        for replayed in viewer.open(stored) { sheet.write_row(cells(view(relays, replayed))) }
-      })
-    },
-    () => access.is_member(database.state(), caller, club),
-    edit out,
-  )
+// The largest sheet is most of a gigabyte, so it's sent a batch at a time. If the replay is removed
+// meanwhile, or the caller leaves the club, the response breaks off.
+fn download(caller: SignedIn<Text>, edit out: http.Stream, club: Str, id: Str, request: Request) {
+  batches = database.read(request, state => {
+    finished_replay(state, access.viewer_for(state, caller, club), id).batches_done()
+  })
+
+  out.send_with(http.bytes(200, sheets.content_type, []).as_attachment("replay.csv"), to => {
+    var header = new_sheet()
+    header.write_row(Column.all.map(column => "{column.name}"))
+    to.add("\u{feff}{header.take_text()}")  // Without the mark, Excel misreads all but ASCII.
+    for batch in 0..batches {
+      to.add_now(database.read(request, state => {
+        sheet_rows(state, access.viewer_for(state, caller, club), id, batch)
+      }))
+    }
+  })
+}
+
+fn sheet_rows(state: State, viewer: Viewer, id: Str, batch: Int) -> Text {
+  relays = viewer.rule_set(state, viewer.replay(state, id).rule_set).relays
+  var sheet = new_sheet()
+  for replayed in viewer.results(state, id, batch) {
+    sheet.write_row(cells(view(relays, replayed)))
+  }
+
+  sheet.take_text()
 }
 
 table Column  | format: csv.ColumnFormat {
@@ -115,10 +120,8 @@ table Column  | format: csv.ColumnFormat {
   repeated_by | :words
 }
 
-fn empty_sheet() -> csv.Writer {
-  var sheet = csv.Writer.for_people(',', Column.all.map(column => column.format))
-  sheet.write_row(Column.all.map(column => "{column.name}"))
-  sheet
+fn new_sheet() -> csv.Writer {
+  csv.Writer.for_people(',', Column.all.map(column => column.format))
 }
 
 fn cells(row: FrameResult) -> List<Text> {
