@@ -5,10 +5,9 @@ import tasks
 import server/access_test { Customer }
 import server/request_search
 import server/scenarios {
-  Reply, TestClient, anonymous, as_user, becomes_true, kill, power_loss, set_disk_fault, start,
-  wait,
+  Reply, TestClient, anonymous, as_user, becomes_true, checkpoint, kill, power_loss, set_disk_fault,
+  start, wait,
 }
-import server/scenarios_disk { disk_store_rows }
 
 fn with_server(scenario: fn()) { scenarios.run(main, scenario) }
 
@@ -281,10 +280,11 @@ test "a removed log's frames and a removed replay's results are swept away" with
     log = club.add_log(beacon_log(5_001))
     replay = club.start_replay(club.add_rules(), log)
     _ = club.report(replay)
-    for (path, table_name) in [(replay, "results"), ("{club.path}/logs/{log}", "frames")] {
-      expect disk_store_rows(table_name).size == 11
+    for (path, kind) in [(replay, "results"), ("{club.path}/logs/{log}", "frames")] {
+      since = checkpoint()
       expect club.owner.delete(path).status() == 204
-      expect becomes_true(10s, () => disk_store_rows(table_name).is_empty())
+      expect becomes_true(10s, () => since.was_logged("from 1 batches down to 0"))
+      expect since.was_logged("swept {kind} of {path.last_bytes(32)}, from 11 batches")
     }
   })
 }

@@ -24,6 +24,9 @@ fn sweep(edit state: State, edit tx: Tx, key: Key) {
     }
   }
 
+  tx.log_after_commit(
+    "swept {leftovers.kind} of {id}, from {leftovers.batches} batches down to {remaining}"
+  )
   if remaining == 0 {
     state.leftovers.remove(key)
   } else {
