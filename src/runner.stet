@@ -1,9 +1,7 @@
 // Runs replays in the background, a batch at a time, with clubs taking turns.
 //
 // The store says which replays are unfinished, and each of those gets a task that asks the queue
-// for one turn after another. Since a turn is short, a club that arrives soon gets a worker,
-// however much another has waiting. A restart finds the unfinished replays just as it finds new
-// ones.
+// for one turn after another. A restart finds the unfinished replays just as it finds new ones.
 import backoff
 import cores
 import error
@@ -14,13 +12,17 @@ import system
 import tasks
 import server/http
 import server/rules
+import server/slots
 import server/store
 import server/work_queue
 import ./access
 import ./state { Key, State, database }
 import ./turns
 
-const workers = 4
+// A turn rereads the results that are within its dupe windows, which can take a second or more. So
+// one club can't have every worker, or another would wait that long before each turn of its own.
+const workers = 16
+const max_turns_per_club = 4
 
 // A job is a replay's key, and its result says whether there was a batch to do.
 pub locked port Turns = work_queue.Queue<Key, Bool>
@@ -67,7 +69,7 @@ fn run_to_end(key: Key) {
   runtime.set_tenant(tenant_number(club))
   var retries = backoff.Backoff.new(system.no_limit, first_delay: 1s, max_delay: 1m)
   loop {
-    has_played = work_queue.call(Turns, key) catch e {
+    has_played = ask_for_turn(key) catch e {
       if tasks.is_canceled() { return }
       Log.line("a turn of replay {id} failed, and will be tried again: {e}")
       if retries.wait() { continue } else { return }
@@ -76,6 +78,12 @@ fn run_to_end(key: Key) {
     if not has_played { return }
     retries.reset()
   }
+}
+
+fn ask_for_turn(key: Key) -> Bool {
+  slots.run_when_free("turns of {key.0}", () => max_turns_per_club, forever, () => {
+    work_queue.call(Turns, key)
+  }) else fail error.new(503, "the turn was canceled")
 }
 
 // The queue tells tenants apart by a number, and takes 0 for none.

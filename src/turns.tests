@@ -76,3 +76,22 @@ test "a turn isn't saved twice, or for a replay that has been removed" {
   expect state.replays.size() == 0 and not state.results.has(("hill", "run", 1))
   expect next(state, viewer, "run") is none
 }
+
+// Each batch that a turn rereads makes it longer. Reading one that has been removed would panic.
+test "a turn rereads only the batches that its longest window reaches" {
+  (window, batches_reread) = each((0, 1), (499, 1), (500, 2), (999, 2), (1_000, 3))
+  beacon = random_log(1)[0]
+  log = List.filled_by(5 * batch_size, second => Frame {
+    ..beacon,
+    at: Moment.from_seconds(second),
+  })
+
+  var state = queued(ring([0, window, 0]), log)
+  viewer = access.runner_for("hill")
+  while next(state, viewer, "run") is some(turn) {
+    save(edit state, viewer, "run", turn.batch, turn.play())
+    state.results.remove(("hill", "run", turn.batch - batches_reread))
+  }
+
+  expect viewer.replay(state, "run").is_finished()
+}

@@ -9,6 +9,7 @@ import http.client
 import io
 import json
 import os
+import statistics
 import subprocess
 import threading
 import time
@@ -54,20 +55,20 @@ def start_server():
     return server
 
 
-def rule_set(relays):
+def rule_set(relays, window=30):
     """Every relay hears every other, and only the last of its 32 rules is for WIDE."""
     names = [f"R{n}" for n in range(relays)]
     rules = [{"alias": f"UNUSED{n}"} for n in range(31)] + [{"alias": "WIDE"}]
     return json.dumps({"name": "mesh", "relays": [
-        {"name": name, "dupe_window_seconds": 30, "rules": rules,
+        {"name": name, "dupe_window_seconds": window, "rules": rules,
          "heard_by": [other for other in names if other != name]}
         for name in names]})
 
 
-def log(frames):
-    """A frame every ten seconds, which is a month for the largest. Each is sent three times."""
+def log(frames, gap=10):
+    """A frame every `gap` seconds. Ten make the largest log a month. Each is sent three times."""
     def row(n):
-        at = time.strftime("%Y-%m-%dT%H:%M:%SZ", time.gmtime(1_800_000_000 + n * 10))
+        at = time.strftime("%Y-%m-%dT%H:%M:%SZ", time.gmtime(1_800_000_000 + n * gap))
         return f"{at},N0CALL,WIDE-2,R0,{n // 3:095}\n"
     return HEADER + "".join(map(row, range(frames)))
 
@@ -88,6 +89,37 @@ def check_quickly(club, is_done, waits):
         waits.append(time.monotonic() - began)
         club.send("DELETE", club.path + replay)
         time.sleep(0.05)
+
+
+def check_beside_long_turns(busy, quick):
+    """A day's log is all within a day's window, so each turn rereads every result before it."""
+    rules, day = quick.add("/rule-sets", rule_set(3)), quick.add("/logs?name=day", log(5_000))
+
+    def check():
+        began = time.monotonic()
+        quick.wait_for(quick.start(rules, day), 5_000)
+        return time.monotonic() - began
+
+    def busy_frames():
+        return sum(replay["frames_done"] for replay in busy.get("/replays")["items"])
+
+    alone = statistics.median(check() for _ in range(5))
+    long_rules = busy.add("/rule-sets", rule_set(RELAYS, window=86_400))
+    full_day = busy.add("/logs?name=day", log(FRAMES, gap=1 / 3))
+    backlog = [busy.start(long_rules, full_day) for _ in range(6)]
+    busy.wait_for(backlog[-1], 20_000)
+
+    frames_before = busy_frames()
+    beside = statistics.median(check() for _ in range(5))
+    frames_meanwhile = busy_frames() - frames_before
+    print(f"a check alone: {alone:.2f} s, and beside long turns: {beside:.2f} s")
+    print(f"the long turns did {frames_meanwhile} frames to the checks' 25000")
+
+    # If each of a check's turns waited for a long one to end, the backlog would have kept pace.
+    assert frames_meanwhile < 25_000 * 0.6
+    assert beside < 10 * alone + 0.2
+    for replay in backlog:
+        busy.send("DELETE", busy.path + replay)
 
 
 def main():
@@ -135,6 +167,8 @@ def main():
 
         for path in first, second, f"/logs/{month_id}":
             timed("removal", lambda: busy.send("DELETE", busy.path + path))
+
+        check_beside_long_turns(busy, quick)
         server.terminate()
         assert server.wait(60) == 0, "the server didn't stop cleanly"
     finally:
