@@ -14,6 +14,15 @@ pub data Leg { alias: Text, hops: u8 }
 // A frame's count: how many more times it may be repeated.
 pub fn hops_left(path: [Leg]) -> Int { path.sum(leg => Int(leg.hops)) }
 
+// What a copy of this path asks for when its count is down to `count`: its first alias with hops
+// left, and how many that has. The last alias keeps its hops the longest.
+pub spec fn asked_for(path: [Leg], count: Int) -> Leg? {
+  last = path.last() else return none
+  if count <= 0 { return none }
+  if count <= last.hops { return Leg { alias: last.alias, hops: u8(count) } }
+  asked_for(path[..path.size - 1], count - last.hops)
+}
+
 // Makes the path that a relay would send on, by spending a hop of the first alias that has one.
 // Returns that leg as it was heard, or none if the count is already zero.
 pub fn rewrite(edit path: List<Leg>) -> Leg? {
@@ -32,10 +41,34 @@ pub fn rewrite(edit path: List<Leg>) -> Leg? {
       }
   }
 
+  claim result == asked_for(old path, hops_left(old path))
+  claim every count in 0..hops_left(old path) {
+    asked_for(path, count) == asked_for(old path, count)
+  }
+
   at = try path.find_where(leg => leg.hops > 0)
   heard = path[at]
+  spec before = path
   path[at].hops -= 1
+  proof spending_a_hop(before, path, at)
   heard
+}
+
+proof fn spending_a_hop(before: [Leg], after: [Leg], at: Int) {
+  require 0 <= at < before.size == after.size
+  require every i in 0..at { before[i].hops == 0 }
+  require after[at].alias == before[at].alias and after[at].hops == before[at].hops - 1
+  require every i in 0..before.size { i == at or after[i] == before[i] }
+  decreases before.size
+  claim asked_for(before, before.sum(leg => Int(leg.hops))) == before[at]
+  claim before.sum(leg => Int(leg.hops)) >= before[at].hops
+  claim every count in 0..before.sum(leg => Int(leg.hops)) {
+    asked_for(after, count) == asked_for(before, count)
+  }
+
+  if at < before.size - 1 {
+    spending_a_hop(before[..before.size - 1], after[..after.size - 1], at)
+  }
 }
 
 // Reads a path such as "LOCAL-1 WIDE-2". A frame that asks for no repeats has an empty one.

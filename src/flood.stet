@@ -2,9 +2,9 @@
 //
 // It goes in waves. The relays that heard the source decide first, then those that hear their
 // repeats, and so on. Each wave spends one hop, and none takes any time.
-import ./aliases { hops_left }
+import ./aliases { Leg, asked_for, hops_left }
 import ./frames { Frame }
-import ./network { Relay, RelayId }
+import ./network { Relay, RelayId, first_rule }
 
 // One relay's transmission. `rule` is the position of the rule that fired, and `hops_left` is the
 // count that the frame was sent on with.
@@ -32,46 +32,92 @@ pub fn spread(relays: [Relay], frame: Frame, first: [RelayId], is_recent: [Bool]
   claim is_each_relay_once(result.repeats)
   claim is_traceable(relays, frame, first, result.repeats)
 
+  // A relay repeats only by a rule that accepts the alias, and does repeat when it has one.
+  claim is_by_rule(relays, frame, result.repeats)
+  claim is_complete_above(relays, frame, first, is_recent, result.repeats, 0)
+
   var path = copy frame.path, repeats = List<Repeat>()
   var hears = marked(relays.size, first)
   var has_repeated = List.filled(relays.size, false)
   var is_suppressed = List.filled(relays.size, false)
   while aliases.rewrite(edit path) is some(leg) {
+    invariant has_repeated.size == is_suppressed.size == hears.size == relays.size
     invariant is_marked_once(has_repeated, repeats)
+    invariant every repeat in repeats {
+      not is_recent[repeat.relay] and repeat.hops_left >= hops_left(path)
+    }
+
     invariant is_traceable(relays, frame, first, repeats)
+    invariant is_by_rule(relays, frame, repeats)
+    invariant is_complete_above(relays, frame, first, is_recent, repeats, hops_left(path))
+    invariant hops_left(path) <= hops_left(frame.path)
+    invariant every count in 0..hops_left(path) + 1 {
+      asked_for(path, count) == asked_for(frame.path, count)
+    }
+
     invariant every id in 0..relays.size {
-      if hears[id] {
-        heard_with(relays, frame, first, repeats, id, hops_left(path))
-      }
+      hears[id] == heard_with(relays, frame, first, repeats, id, hops_left(path))
     }
 
-    (wave_start, count) = (repeats.size, hops_left(path))
-    for id, relay in relays {
-      invariant is_marked_once(has_repeated, repeats)
-      invariant is_traceable(relays, frame, first, repeats)
-      invariant every other in 0..relays.size {
-        if hears[other] { heard_with(relays, frame, first, repeats, other, count + 1) }
-      }
-
-      invariant wave_start <= repeats.size
-        and every at in wave_start..repeats.size { repeats[at].hops_left == count }
-
-      if not hears[id] or has_repeated[id] { continue }
-      rule = relay.rule_for(leg) else continue
-      if is_recent[id] {
-        is_suppressed[id] = true
-      } else {
-        has_repeated[id] = true
-        repeats.push(Repeat { relay: RelayId(id), rule: u8(rule), hops_left: u16(count) })
-      }
-    }
-
-    if repeats.size == wave_start { break }
-    hears = listeners(relays, repeats[wave_start..])
+    count = hops_left(path)
+    wave = decide(relays, leg, count, hears, is_recent, edit has_repeated, edit is_suppressed)
+    if wave.is_empty() { break }
+    hears = listeners(relays, wave)
+    repeats.extend(wave)
   }
 
   (heard, duplicates) = count_copies(relays, first, is_recent, repeats)
   Outcome { repeats, heard, duplicates, suppressed: is_suppressed.count(it => it) }
+}
+
+// Has each relay that hears a copy decide what to do with it, and returns their repeats. The copy
+// asks for `leg`, and is sent on with `count` hops left.
+fn decide(
+  relays: [Relay],
+  leg: Leg,
+  count: Int,
+  hears: [Bool],
+  is_recent: [Bool],
+  edit has_repeated: [Bool],
+  edit is_suppressed: [Bool],
+) -> List<Repeat> {
+  require hears.size == is_recent.size == has_repeated.size == is_suppressed.size == relays.size
+  claim is_each_relay_once(result)
+  claim has_repeated.count(it => it) == (old has_repeated).count(it => it) + result.size
+  claim every sent in result {
+    sent.relay < relays.size
+      and sent.hops_left == count
+      and first_rule(relays[sent.relay], leg) == Int(sent.rule)
+      and hears[sent.relay]
+      and not is_recent[sent.relay]
+      and not (old has_repeated)[sent.relay]
+  }
+
+  claim every id in 0..relays.size {
+    has_repeated[id] == ((old has_repeated)[id] or result.any(sent => sent.relay == id))
+  }
+
+  claim every id in 0..relays.size {
+    is_wanted = hears[id] and not (old has_repeated)[id] and first_rule(relays[id], leg) is not none
+    has_repeated[id] == ((old has_repeated)[id] or (is_wanted and not is_recent[id]))
+      and is_suppressed[id] == ((old is_suppressed)[id] or (is_wanted and is_recent[id]))
+  }
+
+  var wave = List<Repeat>()
+  for id, relay in relays {
+    invariant every sent in wave { sent.relay < id }
+
+    if not hears[id] or has_repeated[id] { continue }
+    rule = relay.rule_for(leg) else continue
+    if is_recent[id] {
+      is_suppressed[id] = true
+    } else {
+      has_repeated[id] = true
+      wave.push(Repeat { relay: RelayId(id), rule: u8(rule), hops_left: u16(count) })
+    }
+  }
+
+  wave
 }
 
 pub spec fn is_each_relay_once(repeats: [Repeat]) -> Bool {
@@ -83,7 +129,8 @@ pub spec fn is_each_relay_once(repeats: [Repeat]) -> Bool {
 spec fn is_marked_once(marks: [Bool], repeats: [Repeat]) -> Bool {
   repeats.size == marks.count(it => it)
     and is_each_relay_once(repeats)
-    and every repeat in repeats { repeat.relay < marks.size and marks[repeat.relay] }
+    and (every repeat in repeats { repeat.relay < marks.size })
+    and every id in 0..marks.size { marks[id] == repeats.any(sent => sent.relay == id) }
 }
 
 // Whether each repeat has exactly one hop less than a copy that its relay heard.
@@ -91,6 +138,49 @@ spec fn is_traceable(relays: [Relay], frame: Frame, first: [RelayId], repeats: [
   every repeat in repeats {
     heard_with(relays, frame, first, repeats, repeat.relay, repeat.hops_left + 1)
   }
+}
+
+// Whether each repeat names the first of its relay's rules that accepts the copy that it heard.
+spec fn is_by_rule(relays: [Relay], frame: Frame, repeats: [Repeat]) -> Bool {
+  every repeat in repeats {
+    rule_for_copy(relays, frame, repeat.relay, repeat.hops_left + 1) == Int(repeat.rule)
+  }
+}
+
+// Whether each relay that wanted a copy with more than `floor` hops left has repeated that copy or
+// an earlier one, unless its dupe window stopped it.
+spec fn is_complete_above(
+  relays: [Relay],
+  frame: Frame,
+  first: [RelayId],
+  is_recent: [Bool],
+  repeats: [Repeat],
+  floor: Int,
+) -> Bool {
+  every id in 0..is_recent.size {
+    every count: Int {
+      if count > floor and wants(relays, frame, first, repeats, id, count) and not is_recent[id] {
+        repeats.any(sent => sent.relay == id and sent.hops_left + 1 >= count)
+      }
+    }
+  }
+}
+
+// Whether this relay heard a copy with `count` hops left, and has a rule that accepts it.
+spec fn wants(
+  relays: [Relay],
+  frame: Frame,
+  first: [RelayId],
+  repeats: [Repeat],
+  id: Int,
+  count: Int,
+) -> Bool {
+  heard_with(relays, frame, first, repeats, id, count)
+    and rule_for_copy(relays, frame, id, count) is not none
+}
+
+spec fn rule_for_copy(relays: [Relay], frame: Frame, id: Int, count: Int) -> Int? {
+  first_rule(try relays.get(id), try asked_for(frame.path, count))
 }
 
 // Whether a copy with `count` hops left came to this relay, from the source or from a repeat.

@@ -45,7 +45,13 @@ pub fn Relay.dupe_window(self) -> Duration { Duration.from_seconds(@dupe_window_
 
 // Returns the position of the first rule that accepts this leg.
 pub fn Relay.rule_for(self, leg: Leg) -> Size? {
+  claim result == first_rule(self, leg)
+
   @rules.find_where(rule => rule.alias == leg.alias and leg.hops <= rule.max_hops)
+}
+
+pub spec fn first_rule(relay: Relay, leg: Leg) -> Int? {
+  relay.rules.find_where(rule => leg.alias == rule.alias and not leg.hops > rule.max_hops)
 }
 
 pub fn ids_by_name(relays: [Relay]) -> Map<Text, RelayId> {
