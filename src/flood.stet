@@ -36,6 +36,14 @@ pub fn spread(relays: [Relay], frame: Frame, first: [RelayId], is_recent: [Bool]
   claim is_by_rule(relays, frame, result.repeats)
   claim is_complete_above(relays, frame, first, is_recent, result.repeats, 0)
 
+  // Each count is what `Outcome` says that it is.
+  claim result.heard
+    == range_list(0, relays.size).count(id => has_heard(relays, first, result.repeats, id))
+  claim result.duplicates == range_list(0, result.reach())
+    .count(at => is_duplicate(relays, first, is_recent, result.repeats, at))
+  claim result.suppressed == range_list(0, relays.size)
+    .count(id => is_recent[id] and wants_above(relays, frame, first, result.repeats, id, 0))
+
   var path = copy frame.path, repeats = List<Repeat>()
   var hears = marked(relays.size, first)
   var has_repeated = List.filled(relays.size, false)
@@ -59,11 +67,20 @@ pub fn spread(relays: [Relay], frame: Frame, first: [RelayId], is_recent: [Bool]
       hears[id] == heard_with(relays, frame, first, repeats, id, hops_left(path))
     }
 
+    invariant every id in 0..relays.size {
+      is_suppressed[id]
+        == (is_recent[id] and wants_above(relays, frame, first, repeats, id, hops_left(path)))
+    }
+
     count = hops_left(path)
     wave = decide(relays, leg, count, hears, is_recent, edit has_repeated, edit is_suppressed)
     if wave.is_empty() { break }
     hears = listeners(relays, wave)
     repeats.extend(wave)
+  }
+
+  prove every id in 0..relays.size {
+    is_suppressed[id] == (is_recent[id] and wants_above(relays, frame, first, repeats, id, 0))
   }
 
   (heard, duplicates) = count_copies(relays, first, is_recent, repeats)
@@ -166,6 +183,19 @@ spec fn is_complete_above(
   }
 }
 
+spec fn wants_above(
+  relays: [Relay],
+  frame: Frame,
+  first: [RelayId],
+  repeats: [Repeat],
+  id: Int,
+  floor: Int,
+) -> Bool {
+  any count: Int {
+    count > floor and wants(relays, frame, first, repeats, id, count)
+  }
+}
+
 // Whether this relay heard a copy with `count` hops left, and has a rule that accepts it.
 spec fn wants(
   relays: [Relay],
@@ -200,6 +230,26 @@ spec fn is_heard_by(relays: [Relay], sent: Repeat, id: Int) -> Bool {
   sent.relay < relays.size and relays[sent.relay].heard_by.any(it => it == id)
 }
 
+spec fn has_heard(relays: [Relay], first: [RelayId], repeats: [Repeat], id: Int) -> Bool {
+  first.any(it => it == id) or repeats.any(sent => is_heard_by(relays, sent, id))
+}
+
+// Whether some relay heard the repeat at this position, and all that did had the frame already.
+spec fn is_duplicate(
+  relays: [Relay],
+  first: [RelayId],
+  is_recent: [Bool],
+  repeats: [Repeat],
+  at: Int,
+) -> Bool {
+  repeats.get(at) is some(sent)
+    and relays.get(sent.relay) is some(sender)
+    and sender.heard_by.size > 0
+    and every id in sender.heard_by {
+      is_recent.get(id) == true or has_heard(relays, first, repeats[..at], id)
+    }
+}
+
 fn marked(size: Size, ids: [RelayId]) -> List<Bool> {
   claim result.size == size
   claim every id in 0..size { result[id] == ids.any(it => it == id) }
@@ -231,15 +281,28 @@ fn count_copies(
   is_recent: [Bool],
   repeats: [Repeat],
 ) -> (Int, Int) {
-  var has_heard = marked(relays.size, first), duplicates = 0
-  for sent in repeats {
+  require is_recent.size == relays.size
+  claim result.0 == range_list(0, relays.size).count(id => has_heard(relays, first, repeats, id))
+  claim result.1
+    == range_list(0, repeats.size).count(at => is_duplicate(relays, first, is_recent, repeats, at))
+
+  var heard = marked(relays.size, first), duplicates = 0
+  for done, sent in repeats {
+    invariant heard.size == relays.size
+    invariant every id in 0..relays.size {
+      heard[id] == has_heard(relays, first, repeats[..done], id)
+    }
+
+    invariant duplicates
+      == range_list(0, done).count(at => is_duplicate(relays, first, is_recent, repeats, at))
+
     audience = relays[sent.relay].heard_by
-    if not audience.is_empty() and audience.all(id => has_heard[id] or is_recent[id]) {
+    if not audience.is_empty() and audience.all(id => heard[id] or is_recent[id]) {
       duplicates += 1
     }
 
-    for id in audience { has_heard[id] = true }
+    for id in audience { heard[id] = true }
   }
 
-  (has_heard.count(it => it), duplicates)
+  (heard.count(it => it), duplicates)
 }
