@@ -1,4 +1,5 @@
 // A frame's path, which is a list of aliases that each carry a count of hops left.
+part proofs/aliases
 
 pub const max_legs = 8
 
@@ -17,6 +18,8 @@ pub fn hops_left(path: [Leg]) -> Int { path.sum(leg => Int(leg.hops)) }
 // What a copy of this path asks for when its count is down to `count`: its first alias with hops
 // left, and how many that has. The last alias keeps its hops the longest.
 pub spec fn asked_for(path: [Leg], count: Int) -> Leg? {
+  claim if result is not none { path.any(leg => leg.hops > 0) }
+
   last = path.last() else return none
   if count <= 0 { return none }
   if count <= last.hops { return Leg { alias: last.alias, hops: u8(count) } }
@@ -52,23 +55,6 @@ pub fn rewrite(edit path: List<Leg>) -> Leg? {
   path[at].hops -= 1
   proof spending_a_hop(before, path, at)
   heard
-}
-
-proof fn spending_a_hop(before: [Leg], after: [Leg], at: Int) {
-  require 0 <= at < before.size == after.size
-  require every i in 0..at { before[i].hops == 0 }
-  require after[at].alias == before[at].alias and after[at].hops == before[at].hops - 1
-  require every i in 0..before.size { i == at or after[i] == before[i] }
-  decreases before.size
-  claim asked_for(before, before.sum(leg => Int(leg.hops))) == before[at]
-  claim before.sum(leg => Int(leg.hops)) >= before[at].hops
-  claim every count in 0..before.sum(leg => Int(leg.hops)) {
-    asked_for(after, count) == asked_for(before, count)
-  }
-
-  if at < before.size - 1 {
-    spending_a_hop(before[..before.size - 1], after[..after.size - 1], at)
-  }
 }
 
 // Reads a path such as "LOCAL-1 WIDE-2". A frame that asks for no repeats has an empty one.

@@ -2,6 +2,8 @@
 //
 // It goes in waves. The relays that heard the source decide first, then those that hear their
 // repeats, and so on. Each wave spends one hop, and none takes any time.
+part proofs/flood
+
 import ./aliases { Leg, asked_for, hops_left }
 import ./frames { Frame }
 import ./network { Relay, RelayId, first_rule }
@@ -25,24 +27,7 @@ pub fn spread(relays: [Relay], frame: Frame, first: [RelayId], is_recent: [Bool]
   require is_recent.size == relays.size
   claim result.reach() <= relays.size
   claim if hops_left(frame.path) == 0 { result.repeats.is_empty() }
-  claim every repeat in result.repeats {
-    repeat.relay < relays.size and not is_recent[repeat.relay]
-  }
-
-  claim is_each_relay_once(result.repeats)
-  claim is_traceable(relays, frame, first, result.repeats)
-
-  // A relay repeats only by a rule that accepts the alias, and does repeat when it has one.
-  claim is_by_rule(relays, frame, result.repeats)
-  claim is_complete_above(relays, frame, first, is_recent, result.repeats, 0)
-
-  // Each count is what `Outcome` says that it is.
-  claim result.heard
-    == range_list(0, relays.size).count(id => has_heard(relays, first, result.repeats, id))
-  claim result.duplicates == range_list(0, result.reach())
-    .count(at => is_duplicate(relays, first, is_recent, result.repeats, at))
-  claim result.suppressed == range_list(0, relays.size)
-    .count(id => is_recent[id] and wants_above(relays, frame, first, result.repeats, id, 0))
+  claim is_spread(relays, frame, first, is_recent, result)
 
   var path = copy frame.path, repeats = List<Repeat>()
   var hears = marked(relays.size, first)
@@ -50,7 +35,7 @@ pub fn spread(relays: [Relay], frame: Frame, first: [RelayId], is_recent: [Bool]
   var is_suppressed = List.filled(relays.size, false)
   while aliases.rewrite(edit path) is some(leg) {
     invariant has_repeated.size == is_suppressed.size == hears.size == relays.size
-    invariant is_marked_once(has_repeated, repeats)
+    invariant is_marked_once(has_repeated, repeats) and is_in_order(repeats)
     invariant every repeat in repeats {
       not is_recent[repeat.relay] and repeat.hops_left >= hops_left(path)
     }
@@ -99,7 +84,7 @@ fn decide(
   edit is_suppressed: [Bool],
 ) -> List<Repeat> {
   require hears.size == is_recent.size == has_repeated.size == is_suppressed.size == relays.size
-  claim is_each_relay_once(result)
+  claim is_each_relay_once(result) and is_in_order(result)
   claim has_repeated.count(it => it) == (old has_repeated).count(it => it) + result.size
   claim every sent in result {
     sent.relay < relays.size
@@ -135,6 +120,40 @@ fn decide(
   }
 
   wave
+}
+
+// All that has to be true of a frame's outcome.
+pub spec fn is_spread(
+  relays: [Relay],
+  frame: Frame,
+  first: [RelayId],
+  is_recent: [Bool],
+  outcome: Outcome,
+) -> Bool {
+  Outcome { repeats, heard, duplicates, suppressed } = outcome
+  ids = range_list(0, relays.size)
+  is_recent.size == relays.size
+    and (every repeat in repeats { repeat.relay < relays.size and not is_recent[repeat.relay] })
+    and is_each_relay_once(repeats)
+    and is_in_order(repeats)
+    and is_traceable(relays, frame, first, repeats)
+    and is_by_rule(relays, frame, repeats)
+    and is_complete_above(relays, frame, first, is_recent, repeats, 0)
+    and heard == ids.count(id => has_heard(relays, first, repeats, id))
+    and duplicates == range_list(0, repeats.size)
+      .count(at => is_duplicate(relays, first, is_recent, repeats, at))
+    and suppressed
+      == ids.count(id => is_recent[id] and wants_above(relays, frame, first, repeats, id, 0))
+}
+
+// Copies that have come fewer hops go first, and then relays act in order of name.
+spec fn is_in_order(repeats: [Repeat]) -> Bool {
+  every j in 0..repeats.size {
+    every i in 0..j {
+      repeats[i].hops_left > repeats[j].hops_left
+        or (repeats[i].hops_left == repeats[j].hops_left and repeats[i].relay < repeats[j].relay)
+    }
+  }
 }
 
 pub spec fn is_each_relay_once(repeats: [Repeat]) -> Bool {

@@ -55,9 +55,20 @@ pub spec fn first_rule(relay: Relay, leg: Leg) -> Int? {
 }
 
 pub fn ids_by_name(relays: [Relay]) -> Map<Text, RelayId> {
+  claim every name: Text { result.get(name) == id_of(relays, name) }
+
   var ids = Map<Text, RelayId>()
-  for id, relay in relays { ids[relay.name] = RelayId(id) }
+  for id, relay in relays {
+    invariant every name: Text { ids.get(name) == id_of(relays[..id], name) }
+
+    ids[relay.name] = RelayId(id)
+  }
+
   ids
+}
+
+pub spec fn id_of(relays: [Relay], name: [u8]) -> RelayId? {
+  RelayId.of(try relays.find_last_where(relay => relay.name.bytes == name))
 }
 
 // Checks an upload, and fails with a 400 that names the field at fault.

@@ -2,7 +2,7 @@
 import ./aliases { hops_left }
 import ./flood { Outcome, is_each_relay_once }
 import ./frames { Frame, Message }
-import ./network { Relay, RelayId }
+import ./network { Relay, RelayId, id_of }
 
 pub data Replayed { frame: Frame, outcome: Outcome }
 
@@ -20,12 +20,55 @@ pub type Replayer {
         and is_no_earlier(times, repeat.relay, earlier.frame.at)
     }
   }
+  // And none is made up.
+  claim every message, times in @last_repeats {
+    every id, last in times {
+      @history.any(
+        it => it.frame.message == message
+          and it.frame.at == last
+          and it.outcome.repeats.any(sent => sent.relay == id)
+      )
+    }
+  }
+
+  claim every name: Text { @ids.get(name) == id_of(@relays, name) }
+
+// Whether `replayed` is what the relays do with its frame, after the `earlier` ones.
+pub spec fn is_next(relays: [Relay], earlier: [Replayed], replayed: Replayed) -> Bool {
+  Replayed { frame, outcome } = replayed
+  flood.is_spread(
+    relays,
+    frame,
+    first_hearers(relays, frame),
+    recent(relays, earlier, frame),
+    outcome,
+  )
+}
+
+pub spec fn first_hearers(relays: [Relay], frame: Frame) -> [RelayId] {
+  frame.heard_by.word_list().filter_map(name => id_of(relays, name))
+}
+
+// For each relay, whether it has repeated this frame's source and content within its dupe window.
+pub spec fn recent(relays: [Relay], earlier: [Replayed], frame: Frame) -> [Bool] {
+  range_list(0, relays.size).map(id => earlier.any(it => holds_back(relays, it, frame, id)))
+}
+
+pub spec fn holds_back(relays: [Relay], earlier: Replayed, frame: Frame, id: Int) -> Bool {
+  relays.get(id) is some(relay)
+    and earlier.frame.message.source == frame.message.source
+    and earlier.frame.message.content == frame.message.content
+    and earlier.outcome.repeats.any(sent => sent.relay == id)
+    and frame.at - earlier.frame.at <= Duration.from_seconds(relay.dupe_window_seconds)
+}
 
 spec fn is_no_earlier(times: Map<RelayId, Moment>, id: RelayId, at: Moment) -> Bool {
   times.get(id) is some(last) and at <= last
 }
 
 pub fn Replayer.new(take relays: List<Relay>) -> Replayer {
+  claim result.relays == old relays and result.history == []
+
   Replayer { ids: network.ids_by_name(relays), relays }
 }
 
@@ -33,6 +76,7 @@ pub fn Replayer.new(take relays: List<Relay>) -> Replayer {
 pub fn Replayer.replay(edit self, take frame: Frame) -> Replayed uses nothing {
   claim result.frame == old frame and @relays == old @relays
   claim @history == old @history + [result]
+  claim is_next(@relays, old @history, result)
   claim result.outcome.reach() <= @relays.size
   claim if hops_left(result.frame.path) == 0 { result.outcome.reach() == 0 }
 
@@ -52,6 +96,7 @@ pub fn Replayer.replay(edit self, take frame: Frame) -> Replayed uses nothing {
   }
 
   first = frame.heard_by.words().filter_map(name => @ids.get(name))
+  prove first == first_hearers(@relays, frame)
   outcome = flood.spread(@relays, frame, first, @recent_repeaters(frame))
   replayed = Replayed { frame, outcome }
   @recall(replayed)
@@ -60,18 +105,27 @@ pub fn Replayer.replay(edit self, take frame: Frame) -> Replayed uses nothing {
 
 // Says, for each relay, whether it has repeated this frame's message within its dupe window.
 fn Replayer.recent_repeaters(self, frame: Frame) -> List<Bool> {
-  claim result.size == @relays.size
-  claim every id: RelayId {
-    if id < @relays.size
-        and @last_repeats.get(frame.message) is some(times)
-        and times.get(id) is some(last) {
-      result[id] == (frame.at - last <= @relays[id].dupe_window())
-    }
-  }
+  claim result == recent(@relays, @history, frame)
 
   var is_recent = List.filled(@relays.size, false)
   times = @last_repeats.get(frame.message) else return is_recent
   for id, last in times { is_recent[id] = frame.at - last <= @relays[id].dupe_window() }
+  prove is_recent.size == @relays.size
+  prove every id: RelayId {
+    if id < @relays.size {
+      is_recent[id]
+        == (times.get(id) is some(last) and frame.at - last <= @relays[id].dupe_window())
+    }
+  }
+
+  prove every id in 0..@relays.size {
+    if id > 255 { not is_recent[id] }
+  }
+
+  prove every id in 0..@relays.size {
+    is_recent[id] == @history.any(it => holds_back(@relays, it, frame, id))
+  }
+
   is_recent
 }
 
@@ -87,8 +141,74 @@ pub fn Replayer.recall(edit self, replayed: Replayed) {
 fn note_repeats(edit times: Map<RelayId, Moment>, repeats: [flood.Repeat], at: Moment) {
   claim every repeat in repeats { is_no_earlier(times, repeat.relay, at) }
   claim every id, was in old times { is_no_earlier(times, id, was) }
+  claim every id, last in times {
+    (old times).get(id) == last or (last == at and repeats.any(sent => sent.relay == id))
+  }
 
   for repeat in repeats {
     times[repeat.relay] = max(at, times.get(repeat.relay) else at)
+  }
+}
+
+// Whether these are the results of replaying their frames, one after another, from the start.
+pub spec fn is_replay(relays: [Relay], results: [Replayed]) -> Bool {
+  every at, replayed in results { is_next(relays, results[..at], replayed) }
+}
+
+// However long a replay is, it keeps SPEC.md's rules about repeats.
+pub proof fn keeps_the_rules(relays: [Relay], results: [Replayed]) {
+  require is_replay(relays, results)
+  claim every it in results { it.outcome.repeats.size <= relays.size }
+  claim every it in results {
+    if it.frame.path.all(leg => leg.hops == 0) { it.outcome.repeats.size == 0 }
+  }
+
+  // No relay repeats the same source and content twice within its dupe window.
+  claim every it in results { is_each_relay_once(it.outcome.repeats) }
+  claim every j, later in results {
+    every earlier in results[..j] {
+      every again in later.outcome.repeats {
+        if earlier.outcome.repeats.any(before => before.relay == again.relay)
+            and later.frame.message.source == earlier.frame.message.source
+            and later.frame.message.content == earlier.frame.message.content {
+          later.frame.at - earlier.frame.at
+            > Duration.from_seconds(relays[again.relay].dupe_window_seconds)
+        }
+      }
+    }
+  }
+
+  prove every at, it in results {
+    it.outcome.repeats.size <= relays.size
+      and if it.frame.path.all(leg => leg.hops == 0) { it.outcome.repeats.size == 0 }
+  } by {
+    flood.reach_is_bounded(
+      relays,
+      it.frame,
+      first_hearers(relays, it.frame),
+      recent(relays, results[..at], it.frame),
+      it.outcome,
+    )
+  }
+}
+
+// The same frames and rules give the same results.
+pub proof fn has_one_result(relays: [Relay], a: [Replayed], b: [Replayed]) {
+  require is_replay(relays, a), is_replay(relays, b)
+  require a.size == b.size, every at in 0..a.size { a[at].frame == b[at].frame }
+  decreases a.size
+  claim a == b
+
+  if a.last() is some(last) {
+    at = a.size - 1
+    has_one_result(relays, a[..at], b[..at])
+    flood.has_one_outcome(
+      relays,
+      last.frame,
+      first_hearers(relays, last.frame),
+      recent(relays, a[..at], last.frame),
+      last.outcome,
+      b[at].outcome,
+    )
   }
 }
