@@ -3,6 +3,7 @@
 import error
 import server/http { SignedIn }
 import server/private_rows { Private, Reader }
+import server/saved_state { Tx }
 import ./frames { Frame }
 import ./replayer { Replayed }
 import ./state { BatchKey, FrameLog, Key, Replay, RuleSet, State }
@@ -12,9 +13,19 @@ pub check Viewer { reader: Reader }
 
 // Someone who isn't a member gets 404, as if the club didn't exist.
 pub fn viewer_for(state: State, caller: SignedIn<Text>, club: Str) -> Viewer {
-  claim if succeeds { state.roles.has((caller.id, result.reader.owner)) }
+  claim succeeds == state.roles.has((caller.id, club))
+  claim if succeeds { result.reader.owner == club }
 
   if not state.roles.has((caller.id, club)) { fail error.not_found() }
+  Viewer { reader: private_rows.read_as(club) }
+}
+
+// The same inside a change, where `State.rules` knows the caller as `tx.user_id`.
+pub fn writer_for(state: State, tx: Tx, club: Str) -> Viewer {
+  claim succeeds == state.roles.has((tx.user_id, club))
+  claim if succeeds { result.reader.owner == club }
+
+  if not state.roles.has((tx.user_id, club)) { fail error.not_found() }
   Viewer { reader: private_rows.read_as(club) }
 }
 
@@ -54,13 +65,13 @@ pub fn Viewer.results(self, state: State, replay: Str, batch: Int) -> List<Repla
   @open(state.results.get(@batch_key(replay, batch)) else panic("a batch that's done is saved"))
 }
 
-pub fn require_owner(state: State, caller: SignedIn<Text>, club: Str) {
-  if error.found(state.roles.get((caller.id, club))) is not :owner {
+pub fn require_owner(state: State, tx: Tx, club: Str) {
+  if error.found(state.roles.get((tx.user_id, club))) is not :owner {
     fail error.forbidden("only the club's owner may do that", code: "not_owner")
   }
 }
 
 // Anyone may leave a club, but only its owner may remove someone else.
-pub fn require_may_remove(state: State, caller: SignedIn<Text>, club: Str, member: Str) {
-  if member != caller.id { require_owner(state, caller, club) }
+pub fn require_may_remove(state: State, tx: Tx, club: Str, member: Str) {
+  if member != tx.user_id { require_owner(state, tx, club) }
 }

@@ -48,7 +48,7 @@ fn list(caller: SignedIn<Text>, request: Request, wanted: Wanted) -> Listing<Clu
 
 fn add_member(caller: SignedIn<Text>, request: Request, club: Str, new: Named) -> Response {
   database.write(request, caller, (state, tx) => {
-    access.require_owner(state, caller, club)
+    access.require_owner(state, tx, club)
     member = tx.members.by_name(new.name)
       else fail error.new(422, "nobody has that name", code: "no_such_user")
     if state.roles.has((member.id, club)) {
@@ -80,7 +80,7 @@ fn list_members(
 
 fn remove_member(caller: SignedIn<Text>, request: Request, club: Str, id: Str) -> Response {
   database.write(request, caller, (state, tx) => {
-    access.require_may_remove(state, caller, club, id)
+    access.require_may_remove(state, tx, club, id)
     if error.found(state.roles.get((id, club))) is :owner {
       fail error.conflict("a club's owner can't leave it", code: "is_owner")
     }

@@ -9,6 +9,7 @@ import ./access
 import ./frames { Frame }
 import ./paging { Listing, Wanted }
 import ./quotas
+import ./replays
 import ./state { FrameLog, Leftovers, Name, batch_size, database }
 
 // Parsing takes many times an upload's size in memory, so only this much is parsed at once. It
@@ -56,9 +57,9 @@ fn save(caller: SignedIn<Text>, request: Request, club: Str, name: Name, upload:
   }
 
   database.write(request, caller, (state, tx) => {
-    viewer = access.viewer_for(state, caller, club)
+    viewer = access.writer_for(state, tx, club)
     quotas.require_room_for_log(state, viewer, log)
-    id = tx.new_id()
+    id = state.new_id(edit tx, viewer.club())
     state.logs.insert(viewer.key(id), Private(viewer.club(), log))
     for at, batch in parsed.chunks(batch_size) {
       state.frames.insert(viewer.batch_key(id, at), Private<List<Frame>>(viewer.club(), batch))
@@ -84,8 +85,9 @@ fn show(caller: SignedIn<Text>, request: Request, club: Str, id: Str) -> LogView
 
 fn delete(caller: SignedIn<Text>, request: Request, club: Str, id: Str) -> Response {
   database.write(request, caller, (state, tx) => {
-    viewer = access.viewer_for(state, caller, club)
+    viewer = access.writer_for(state, tx, club)
     batches = viewer.log(state, id).batches()
+    if state.replays.count_by(it => it.log, viewer.key(id)) > 0 { fail replays.in_use() }
     state.logs.remove(viewer.key(id))
     state.leftovers.insert(viewer.key(id), Leftovers { kind: :frames, batches, due: tx.now })
     http.empty(204)

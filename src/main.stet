@@ -34,7 +34,11 @@ import ./state { database }
 import ./sweeper
 
 // A club's rows can only be read by one of its members, or by the runner.
-claim never uses private_rows.read_as except [access.viewer_for, access.runner_for]
+claim never uses private_rows.read_as except [
+  access.viewer_for,
+  access.writer_for,
+  access.runner_for,
+]
 
 fn add_routes(edit router: http.Router<Text>) {
   accounts.add_routes(edit router)

@@ -1,4 +1,5 @@
 // The routes that start a replay, report on it and remove it.
+import error
 import format
 import json { Json }
 import server/http { Accepted, Reply, Request, Response, SignedIn }
@@ -70,13 +71,13 @@ pub fn view(state: State, viewer: Viewer, id: Str) -> ReplayView {
 
 fn create(caller: SignedIn<Text>, request: Request, club: Str, new: NewReplay) -> Response {
   database.write(request, caller, (state, tx) => {
-    viewer = access.viewer_for(state, caller, club)
+    viewer = access.writer_for(state, tx, club)
     relays = viewer.rule_set(state, new.rule_set).relays
     log = viewer.log(state, new.log)
     bytes = quotas.replay_bytes(log, relays.size)
     quotas.require_room_for_replay(state, viewer, bytes)
 
-    id = tx.new_id()
+    id = state.new_id(edit tx, viewer.club())
     replay = Replay {
       rule_set: new.rule_set,
       log: new.log,
@@ -112,10 +113,13 @@ fn show(caller: SignedIn<Text>, request: Request, club: Str, id: Str) -> ReplayV
 // This also stops a replay that's running.
 fn delete(caller: SignedIn<Text>, request: Request, club: Str, id: Str) -> Response {
   database.write(request, caller, (state, tx) => {
-    viewer = access.viewer_for(state, caller, club)
+    viewer = access.writer_for(state, tx, club)
     batches = viewer.replay(state, id).batches_done()
     state.replays.remove(viewer.key(id))
     state.leftovers.insert(viewer.key(id), Leftovers { kind: :results, batches, due: tx.now })
     http.empty(204)
   })
 }
+
+// The refusal to remove a replay's rule set or log.
+pub fn in_use() -> error.Error { error.conflict("A replay uses it, so remove that first.") }

@@ -8,6 +8,7 @@ import ./access
 import ./network { Description }
 import ./paging { Listing, Wanted }
 import ./quotas
+import ./replays
 import ./state { Name, RuleSet, database }
 
 pub fn add_routes(edit router: http.Router<Text>) {
@@ -31,7 +32,7 @@ fn summary(id: Str, rule_set: RuleSet) -> RuleSetSummary {
 fn create(caller: SignedIn<Text>, request: Request, club: Str, new: RuleSetBody) -> Response {
   rule_set = request.compute(() => RuleSet { name: new.name, relays: network.build(new.relays) })
   database.write(request, caller, (state, tx) => {
-    viewer = access.viewer_for(state, caller, club)
+    viewer = access.writer_for(state, tx, club)
     quotas.require_room_for_rule_set(state, viewer)
     id = tx.new_id()
     state.rule_sets.insert(viewer.key(id), Private(viewer.club(), rule_set))
@@ -62,9 +63,10 @@ fn show(caller: SignedIn<Text>, request: Request, club: Str, id: Str) -> RuleSet
 }
 
 fn delete(caller: SignedIn<Text>, request: Request, club: Str, id: Str) -> Response {
-  database.write(request, caller, (state, _) => {
-    key = access.viewer_for(state, caller, club).key(id)
+  database.write(request, caller, (state, tx) => {
+    key = access.writer_for(state, tx, club).key(id)
     if not state.rule_sets.has(key) { fail error.not_found() }
+    if state.replays.count_by(it => it.rule_set, key) > 0 { fail replays.in_use() }
     state.rule_sets.remove(key)
     http.empty(204)
   })

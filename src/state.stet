@@ -107,13 +107,16 @@ pub const database = saved_state.Database<State>.new()
 pub State is saved_state.Stored {
   keeps_members = true
 
-  // This runs after every change. If a rule is broken, nothing is saved.
+  // These are proved for every route and job. They also run after every change, and if one is
+  // broken, nothing is saved.
   fn rules(before: State, after: State, edit tx: Tx) {
     // A new table won't compile until it's listed here. Batches are left out, since a rule would
     // read a whole log while other writers wait.
     State { clubs, roles, rule_sets, logs, frames: _, replays, results: _, leftovers } = after
 
-    tx.guard_rule("a club is never replaced", clubs.all_old_rows(before.clubs, _ => false))
+    clubs_stay = clubs.all_old_rows(before.clubs, _ => false)
+    kept_clubs_stay = tx.keeps_rule("a club is never replaced", clubs_stay)
+    proved require kept_clubs_stay
 
     by_owner = roles.all_changes(before.roles, ((member, club), was, now) => {
       is_owner = before.roles.get((tx.user_id, club)) == :owner
@@ -125,7 +128,9 @@ pub State is saved_state.Stored {
       }
     })
 
-    tx.guard_rule("only its owner lets someone into a club, or puts them out", by_owner)
+    kept_by_owner =
+      tx.keeps_rule("only its owner lets someone into a club, or puts them out", by_owner)
+    proved require kept_by_owner
 
     by_member = rule_sets.all_changes(before.rule_sets, ((club, _), was, now) => {
       before.is_members_change(tx, club, was, now)
@@ -134,7 +139,9 @@ pub State is saved_state.Stored {
         before.is_members_change(tx, club, was, now)
       })
 
-    tx.guard_rule("only a member adds or removes an upload, and nobody edits one", by_member)
+    kept_by_member =
+      tx.keeps_rule("only a member adds or removes an upload, and nobody edits one", by_member)
+    proved require kept_by_member
 
     fair_replays = replays.all_changes(before.replays, ((club, id), was, now) => {
       is_turn = tx.user_id == ""
@@ -143,10 +150,11 @@ pub State is saved_state.Stored {
       is_turn or before.is_members_change(tx, club, was, now)
     })
 
-    tx.guard_rule(
+    kept_fair_replays = tx.keeps_rule(
       "members start and remove replays, and the runner only edits unfinished ones",
       fair_replays,
     )
+    proved require kept_fair_replays
 
     inputs_stay = rule_sets.all_changes(before.rule_sets, (key, _, now) => {
       now is not none or replays.count_by(it => it.rule_set, key) == 0
@@ -155,18 +163,34 @@ pub State is saved_state.Stored {
         now is not none or replays.count_by(it => it.log, key) == 0
       })
 
-    tx.guard_rule(
-      "a replay keeps its rule set and its log",
-      inputs_stay,
-      message: "A replay uses it, so remove that first.",
-    )
+    kept_inputs_stay = tx.keeps_rule("a replay keeps its rule set and its log", inputs_stay)
+    proved require kept_inputs_stay
 
     only_removed = leftovers.all_changes(before.leftovers, (key, _, _) => {
       not logs.has(key) and not replays.has(key)
     })
 
     tx.guard_rule("only a removed log or replay has its batches swept", only_removed)
+    if not tx.skips_proof {
+      proved require if before.has_distinct_keys() { after.has_distinct_keys() and only_removed }
+    }
   }
+}
+
+// Whether each key names one log, one replay or one lot of leftovers, at most.
+pub spec fn State.has_distinct_keys(self) -> Bool {
+  every key: Key {
+    (is_log, is_replay) = (@logs.has(key), @replays.has(key))
+    not (is_log and is_replay) and not ((is_log or is_replay) and @leftovers.has(key))
+  }
+}
+
+// Returns an id for a log or a replay. A proof can't tell that `tx.new_id` never repeats itself.
+pub fn State.new_id(self, edit tx: Tx, club: Str) -> Text {
+  id = tx.new_id()
+  key: Key = (club, id)
+  if @logs.has(key) or @replays.has(key) or @leftovers.has(key) { panic("an id is never reused") }
+  id
 }
 
 // Whether a member of `club` is adding a row that belongs to it, or removing one.

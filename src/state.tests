@@ -5,6 +5,11 @@ fn rule_set(club: Str, name: Name) -> Private<RuleSet> {
   Private(club, RuleSet { name, relays: [] })
 }
 
+fn day_log() -> Private<FrameLog> {
+  at = Moment.epoch()
+  Private("hill", FrameLog { name: "Day", frames: 900, bytes: 80, first_at: at, last_at: at })
+}
+
 fn replay(frames_done: Int) -> Private<Replay> {
   var report = Report([])
   report.totals.frames = frames_done
@@ -18,6 +23,8 @@ fn hill_club() -> State {
   state.roles.insert(("ann", "hill"), :owner)
   state.roles.insert(("bo", "hill"), :member)
   state.rule_sets.insert(("hill", "old"), rule_set("hill", "Old"))
+  state.rule_sets.insert(("hill", "used"), rule_set("hill", "Used"))
+  state.logs.insert(("hill", "day"), day_log())
   state.replays.insert(("hill", "run"), replay(frames_done: 0))
   state.replays.insert(("hill", "done"), replay(frames_done: 900))
   state
@@ -58,8 +65,7 @@ test "only a member adds or removes an upload, and nobody edits one" {
   expect not is_allowed(outsider, state => state.rule_sets.insert(fresh, rule_set("hill", "New")))
   expect not is_allowed(outsider, state => state.rule_sets.remove(stored))
 
-  at = Moment.epoch()
-  log = Private("hill", FrameLog { name: "Day", frames: 1, bytes: 80, first_at: at, last_at: at })
+  log = day_log()
   expect is_allowed("bo", state => state.logs.insert(fresh, log))
   expect not is_allowed(outsider, state => state.logs.insert(fresh, log))
 }
@@ -77,8 +83,21 @@ test "only the runner edits a replay, and never one that has finished" {
   expect not is_allowed(user, state => state.replays.put(("hill", "done"), replay(500)))
 }
 
+test "a replay keeps its rule set and its log" {
+  expect not is_allowed("bo", state => state.rule_sets.remove(("hill", "used")))
+  expect not is_allowed("bo", state => state.logs.remove(("hill", "day")))
+  expect is_allowed("bo", state => {
+    for id in ["run", "done"] { state.replays.remove(("hill", id)) }
+    state.rule_sets.remove(("hill", "used"))
+    state.logs.remove(("hill", "day"))
+  })
+}
+
 test "only a removed log or replay has its batches swept" {
   leftovers = Leftovers { kind: :results, batches: 1, due: Moment.epoch() }
   expect is_allowed("bo", state => state.leftovers.insert(("hill", "gone"), leftovers))
-  expect not is_allowed("bo", state => state.leftovers.insert(("hill", "run"), leftovers))
+  expect not is_allowed(
+    "bo",
+    state => state.leftovers.insert(("hill", each("run", "day")), leftovers),
+  )
 }

@@ -46,7 +46,7 @@ pub fn Turn.play(self) -> List<Replayed> {
 // turn is tried again after a save whose outcome was unknown.
 pub fn save(edit state: State, viewer: Viewer, id: Str, batch: Int, results: [Replayed]) {
   var replay = copy viewer.open(state.replays.get(viewer.key(id)) else return)
-  if replay.batches_done() != batch { return }
+  if replay.is_finished() or replay.batches_done() != batch { return }
 
   for replayed in results { replay.report.add(replayed.outcome) }
   state.results.insert(viewer.batch_key(id, batch), Private<List<Replayed>>(viewer.club(), results))
