@@ -48,7 +48,7 @@ pub fn save(edit state: State, viewer: Viewer, id: Str, batch: Int, results: [Re
   var replay = copy viewer.open(state.replays.get(viewer.key(id)) else return)
   if replay.is_finished() or replay.batches_done() != batch { return }
 
-  for replayed in results { replay.report.add(replayed.outcome) }
+  replay.report.add_all(results)
   state.results.insert(viewer.batch_key(id, batch), Private<List<Replayed>>(viewer.club(), results))
   state.replays.put(viewer.key(id), Private(viewer.club(), replay))
 }
