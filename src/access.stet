@@ -46,22 +46,32 @@ pub fn Viewer.open<T>(self, stored: Private<T>) -> read T {
 }
 
 pub fn Viewer.rule_set(self, state: State, id: Str) -> RuleSet {
+  claim if succeeds { state.relays_at(@club(), id) == result.relays }
+
   @open(error.found(state.rule_sets.get(@key(id))))
 }
 
 pub fn Viewer.log(self, state: State, id: Str) -> FrameLog {
+  claim if succeeds { state.log_at(@club(), id) == result }
+
   @open(error.found(state.logs.get(@key(id))))
 }
 
 pub fn Viewer.replay(self, state: State, id: Str) -> Replay {
+  claim if succeeds { state.replay_at(@club(), id) == result }
+
   @open(error.found(state.replays.get(@key(id))))
 }
 
 pub fn Viewer.frames(self, state: State, log: Str, batch: Int) -> List<Frame> {
+  claim result == state.frames_at(@club(), log, batch)
+
   @open(state.frames.get(@batch_key(log, batch)) else panic("a log has all of its batches"))
 }
 
 pub fn Viewer.results(self, state: State, replay: Str, batch: Int) -> List<Replayed> {
+  claim result == state.results_at(@club(), replay, batch)
+
   @open(state.results.get(@batch_key(replay, batch)) else panic("a batch that's done is saved"))
 }
 

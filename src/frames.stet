@@ -23,16 +23,31 @@ pub data Frame {
   heard_by: Text,
 }
 
+// A log's frames in order of time, with ties as they were uploaded.
+pub type Timeline { pub readonly frames: List<Frame> }
+  claim is_in_order(@frames)
+
+pub spec fn is_in_order(frames: [Frame]) -> Bool {
+  every j in 0..frames.size {
+    every i in 0..j { frames[i].at <= frames[j].at }
+  }
+}
+
+pub fn Timeline.new(take frames: List<Frame>) -> Timeline {
+  claim is_permutation(result.frames, old frames)
+
+  frames.sort_by(frame => frame.at)
+  Timeline { frames }
+}
+
 const columns: List<Text> = ["time", "source", "path", "heard_by", "content"]
 
-// Returns the frames in order of time, with ties as they were uploaded. A log with any bad row is
-// refused whole, with a 400 that gives the line.
-pub fn parse_log(bytes: [u8]) -> List<Frame> {
+// A log with any bad row is refused whole, with a 400 that gives the line.
+pub fn parse_log(bytes: [u8]) -> Timeline {
   text = bytes.utf8() else fail error.bad_request("the log isn't UTF-8 text")
-  var frames = read_rows(text) catch csv.ParseError(problem) { fail problem.error() }
+  frames = read_rows(text) catch csv.ParseError(problem) { fail problem.error() }
   if frames.is_empty() { fail error.bad_request("the log has no frames") }
-  frames.sort_by(frame => frame.at)
-  frames
+  Timeline(frames)
 }
 
 fn read_rows(text: Str) -> List<Frame> {

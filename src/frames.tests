@@ -1,12 +1,12 @@
 const header = "time,source,path,heard_by,content\n"
 
 test "columns are found by name, and only the content keeps its case and spaces" {
-  frames = parse_log(
+  log = parse_log(
     "\u{feff}Content,Signal, Heard_By,path,source,time\r\n"
       + "\" Hi, all\",-90,hill Mill,wide-2, n0call-7 ,2027-01-07T10:30:00.5+01:00\r\n"
   )
 
-  expect frames == [
+  expect log.frames == [
     Frame {
       number: 1,
       at: time.parse("2027-01-07T09:30:00.5Z") else panic("that's a time"),
@@ -23,7 +23,7 @@ test "frames are put in order of time, and ties stay as they were uploaded" {
     "0001-01-01T00:00:00Z",
   ]
   log = header + times.map(at => "{at},A,,HILL,").join("\n")
-  expect parse_log(log).map(frame => frame.number) == [4, 2, 3, 1]
+  expect parse_log(log).frames.map(frame => frame.number) == [4, 2, 3, 1]
 }
 
 test "a bad row refuses the log, and the refusal gives its line" {

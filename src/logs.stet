@@ -6,11 +6,11 @@ import server/private_rows { Private }
 import server/slots
 import server/verbs { Verbs }
 import ./access
-import ./frames { Frame }
+import ./frames { Frame, Timeline }
 import ./paging { Listing, Wanted }
 import ./quotas
 import ./replays
-import ./state { FrameLog, Leftovers, Name, batch_size, database }
+import ./state { BatchKey, FrameLog, Leftovers, Name, State, batch_size, database }
 
 // Parsing takes many times an upload's size in memory, so only this much is parsed at once. It
 // leaves room for small uploads beside two of the largest.
@@ -48,25 +48,47 @@ fn create(
 
 fn save(caller: SignedIn<Text>, request: Request, club: Str, name: Name, upload: [u8]) -> Response {
   parsed = request.compute(() => Frozen.of(frames.parse_log(upload)))
-  log = FrameLog {
-    name,
-    frames: parsed.size,
-    bytes: upload.size,
-    first_at: parsed[0].at,
-    last_at: parsed[parsed.size - 1].at,
-  }
-
   database.write(request, caller, (state, tx) => {
     viewer = access.writer_for(state, tx, club)
+    log = FrameLog {
+      name,
+      frames: parsed.frames.size,
+      bytes: upload.size,
+      first_at: parsed.frames[0].at,
+      last_at: parsed.frames[parsed.frames.size - 1].at,
+    }
+
     quotas.require_room_for_log(state, viewer, log)
     id = state.new_id(edit tx, viewer.club())
     state.logs.insert(viewer.key(id), Private(viewer.club(), log))
-    for at, batch in parsed.chunks(batch_size) {
-      state.frames.insert(viewer.batch_key(id, at), Private<List<Frame>>(viewer.club(), batch))
-    }
-
+    insert_frames(edit state, viewer.club(), id, parsed)
     Created(view(id, log)).respond()
   })
+}
+
+fn insert_frames(edit state: State, club: Str, id: Str, log: Timeline) {
+  claim differs_only_in_frames(state, old state, club, id)
+  claim state.has_whole_log(club, id, log.frames.size)
+
+  for at in 0..log.frames.size.ceil_div(batch_size) {
+    invariant differs_only_in_frames(state, old state, club, id)
+    invariant every batch in 0..at {
+      state.frames_at(club, id, batch) == batch_of(log.frames, batch)
+    }
+
+    batch = log.frames[at * batch_size..].first_items(batch_size)
+    state.frames.insert((club, id, at), Private<List<Frame>>(club, batch))
+  }
+}
+
+spec fn batch_of(frames: [Frame], batch: Int) -> [Frame] {
+  frames[(batch * batch_size).clamp(0, frames.size)..].first_items(batch_size)
+}
+
+spec fn differs_only_in_frames(state: State, was: State, club: Str, id: Str) -> Bool {
+  identical(state, State { ..was, frames: state.frames }) and every key: BatchKey {
+    (key.0 == club and key.1 == id) or state.frames.row(key) == was.frames.row(key)
+  }
 }
 
 fn list(caller: SignedIn<Text>, request: Request, club: Str, wanted: Wanted) -> Listing<LogView> {

@@ -14,7 +14,7 @@ fn relay(name: Str, window: network.WindowSeconds) -> Relay {
 fn reaches(rows: [Str]) -> List<Int> {
   log = "time,source,path,heard_by,content\n" + rows.map(row => "2027-01-07T09:{row}").join("\n")
   var replayer = Replayer([relay("A", 30), relay("B", 0)])
-  frames.parse_log(log).map(frame => replayer.replay(frame).outcome.reach())
+  frames.parse_log(log).frames.map(frame => replayer.replay(frame).outcome.reach())
 }
 
 test "a frame within the window isn't repeated, however its path differs" {

@@ -95,9 +95,9 @@ fn take_turn(key: Key) -> Bool {
   (club, id) = key
   turn = store.read_state(database.state(), state => turns.next(state, access.runner_for(club), id))
     else return false
-  results = cores.compute(() => turn.play()) else fail error.new(503, "the turn was canceled")
+  played = cores.compute(() => turn.play()) else fail error.new(503, "the turn was canceled")
   database.change(rules.no_caller(), (state, _) => {
-    turns.save(edit state, access.runner_for(club), id, turn.batch, results)
+    turns.save(edit state, access.runner_for(club), id, played)
   })
 
   true

@@ -1,8 +1,10 @@
 // The stored data, and the rules that it follows.
+part consistency
+
 import server/private_rows { Private }
 import server/saved_state { Tx }
 import server/store
-import ./frames { Frame }
+import ./frames { Frame, is_in_order }
 import ./network { Relay }
 import ./replayer { Replayed }
 import ./report { Report }
@@ -110,8 +112,8 @@ pub State is saved_state.Stored {
   // These are proved for every route and job. They also run after every change, and if one is
   // broken, nothing is saved.
   fn rules(before: State, after: State, edit tx: Tx) {
-    // A new table won't compile until it's listed here. Batches are left out, since a rule would
-    // read a whole log while other writers wait.
+    // A new table won't compile until it's listed here. The batches' rule is `follows`, which never
+    // runs, since it would read a whole log while other writers wait.
     State { clubs, roles, rule_sets, logs, frames: _, replays, results: _, leftovers } = after
 
     clubs_stay = clubs.all_old_rows(before.clubs, _ => false)
@@ -173,6 +175,7 @@ pub State is saved_state.Stored {
     tx.guard_rule("only a removed log or replay has its batches swept", only_removed)
     if not tx.skips_proof {
       proved require if before.has_distinct_keys() { after.has_distinct_keys() and only_removed }
+      proved require if before.has_distinct_keys() { after.follows(before) }
     }
   }
 }

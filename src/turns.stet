@@ -4,9 +4,10 @@
 // of earlier turns. So a replay that's cut off by a crash goes on exactly as it would have.
 import server/private_rows { Private }
 import ./access { Viewer }
+import ./flood
 import ./frames { Frame }
 import ./replayer { Replayed, Replayer }
-import ./state { State, batch_size }
+import ./state { State, is_turn }
 
 // All that a turn needs, so that it can be played away from the store.
 pub data Turn { batch: Int, frames: List<Frame>, replayer: Replayer }
@@ -37,18 +38,42 @@ pub fn next(state: State, viewer: Viewer, id: Str) -> Turn? {
   Turn { batch, frames, replayer }
 }
 
-pub fn Turn.play(self) -> List<Replayed> {
-  var replayer = copy @replayer
-  @frames.map(frame => replayer.replay(frame))
+// A turn's results, which only `Turn.play` can make.
+pub type Played { batch: Int, results: List<Replayed> }
+  claim every it in @results { flood.is_each_relay_once(it.outcome.repeats) }
+
+pub fn Turn.play(self) -> Played {
+  var replayer = copy @replayer, results = List<Replayed>()
+  for frame in @frames { results.push(replayer.replay(frame)) }
+  Played { batch: @batch, results }
 }
 
 // Saves nothing if the replay has been removed, or already has this batch. That happens when a
 // turn is tried again after a save whose outcome was unknown.
-pub fn save(edit state: State, viewer: Viewer, id: Str, batch: Int, results: [Replayed]) {
+pub fn save(edit state: State, viewer: Viewer, id: Str, played: Played) {
+  Played { batch, results } = played
   var replay = copy viewer.open(state.replays.get(viewer.key(id)) else return)
   if replay.is_finished() or replay.batches_done() != batch { return }
 
+  // The turn was read from an earlier state, and a proof can't tell that its log is this one.
+  frames = viewer.frames(state, replay.log, batch)
+  if frames.size != results.size or not (every at, it in results { it.frame == frames[at] }) {
+    panic("a log never changes")
+  }
+
+  spec was = replay
   replay.report.add_all(results)
+  prove every it in results { it.outcome.repeats.size <= replay.report.has_fired.size } by {
+    pigeonhole_in_range(
+      it.outcome.repeats,
+      sent => Int(sent.relay),
+      0,
+      replay.report.has_fired.size,
+    )
+  }
+
+  prove is_turn(was, replay, frames, results)
+
   state.results.insert(viewer.batch_key(id, batch), Private<List<Replayed>>(viewer.club(), results))
   state.replays.put(viewer.key(id), Private(viewer.club(), replay))
 }

@@ -1,0 +1,105 @@
+// How the tables fit together, and how their batches may change. None of this runs: `State.rules`
+// has it proved for every route and job, so no change has to read a whole log.
+part of state
+
+// ## What's stored
+
+pub spec fn State.relays_at(self, club: Str, id: Str) -> List<Relay>? {
+  (try (try @rule_sets.row((club, id))).read(private_rows.read_as(club))).relays
+}
+
+pub spec fn State.log_at(self, club: Str, id: Str) -> FrameLog? {
+  (try @logs.row((club, id))).read(private_rows.read_as(club))
+}
+
+pub spec fn State.replay_at(self, club: Str, id: Str) -> Replay? {
+  (try @replays.row((club, id))).read(private_rows.read_as(club))
+}
+
+pub spec fn State.frames_at(self, club: Str, log: Str, batch: Int) -> [Frame] {
+  at = Int.of(batch) else return []
+  stored = @frames.row((club, log, at)) else return []
+  stored.read(private_rows.read_as(club)) else []
+}
+
+pub spec fn State.results_at(self, club: Str, id: Str, batch: Int) -> [Replayed] {
+  at = Int.of(batch) else return []
+  stored = @results.row((club, id, at)) else return []
+  stored.read(private_rows.read_as(club)) else []
+}
+
+// The results in a replay's first batches, in one list.
+pub spec fn State.results_before(self, club: Str, id: Str, batch: Int) -> [Replayed] {
+  if batch <= 0 { return [] }
+  @results_before(club, id, batch - 1) + @results_at(club, id, batch - 1)
+}
+
+// ## How it may change
+
+// Whether a change from `before` leaves alone what each remaining log and replay has saved, and
+// adds only whole logs, blank replays and a replay's next turn.
+pub spec fn State.follows(self, before: State) -> Bool {
+  (every club: Text {
+    every id: Text { @log_follows(before, club, id) }
+  })
+    and every club: Text {
+      every id: Text { @replay_follows(before, club, id) }
+    }
+}
+
+spec fn State.log_follows(self, before: State, club: Str, id: Str) -> Bool {
+  log = @log_at(club, id) else return true
+  was = before.log_at(club, id) else return @has_whole_log(club, id, log.frames)
+  log == was and every batch in 0..batches_of(log.frames) {
+    @frames_at(club, id, batch) == before.frames_at(club, id, batch)
+  }
+}
+
+spec fn State.replay_follows(self, before: State, club: Str, id: Str) -> Bool {
+  replay = @replay_at(club, id) else return true
+  was = before.replay_at(club, id) else return @is_blank_replay(club, replay)
+  batch = batches_of(was.report.totals.frames)
+  replay == Replay { ..was, report: replay.report }
+    and (if before.relays_at(club, was.rule_set) is some(relays) {
+      @relays_at(club, was.rule_set) == relays
+    })
+    and (if before.log_at(club, was.log) is some(log) { @log_at(club, was.log) == log })
+    and (every done in 0..batch {
+      @results_at(club, id, done) == before.results_at(club, id, done)
+    })
+    and (replay == was
+      or is_turn(was, replay, @frames_at(club, was.log, batch), @results_at(club, id, batch)))
+}
+
+// Whether a log has all of its frames, in full batches and in order of time.
+pub spec fn State.has_whole_log(self, club: Str, id: Str, size: Int) -> Bool {
+  size >= 0 and every batch in 0..batches_of(size) {
+    frames = @frames_at(club, id, batch)
+    frames.size == min(batch_size, size - batch * batch_size)
+      and is_in_order(frames)
+      and every earlier_batch in 0..batch {
+        every earlier in @frames_at(club, id, earlier_batch) { earlier.at <= frames[0].at }
+      }
+  }
+}
+
+spec fn State.is_blank_replay(self, club: Str, replay: Replay) -> Bool {
+  @log_at(club, replay.log)?.frames == replay.frames
+    and @relays_at(club, replay.rule_set) is some(relays)
+    and replay.report.describes(relays, [])
+}
+
+pub spec fn is_turn(was: Replay, now: Replay, frames: [Frame], results: [Replayed]) -> Bool {
+  was.report.totals.frames != was.frames
+    and now.report.is_sum(was.report, results)
+    and are_results_for(frames, was.report.has_fired.size, results)
+}
+
+// Whether there's a result for each frame, with a reach of at most `relay_count`.
+pub spec fn are_results_for(frames: [Frame], relay_count: Int, results: [Replayed]) -> Bool {
+  results.size == frames.size and every at, it in results {
+    it.frame == frames[at] and it.outcome.repeats.size <= relay_count
+  }
+}
+
+pub spec fn batches_of(frames: Int) -> Int { frames.ceil_div(batch_size) }
