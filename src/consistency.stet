@@ -103,3 +103,38 @@ pub spec fn are_results_for(frames: [Frame], relay_count: Int, results: [Replaye
 }
 
 pub spec fn batches_of(frames: Int) -> Int { frames.ceil_div(batch_size) }
+
+// ## What's always true
+
+pub spec fn State.is_valid(self) -> Bool {
+  @has_distinct_keys()
+    and (every club: Text {
+      every id: Text {
+        if @log_at(club, id) is some(log) { @has_whole_log(club, id, log.frames) }
+      }
+    })
+    and every club: Text {
+      every id: Text {
+        if @replay_at(club, id) is some(replay) { @is_valid_replay(club, id, replay) }
+      }
+    }
+}
+
+// Whether a replay has its rule set and its log, a result for each frame that it has done, and the
+// report of just those results.
+pub spec fn State.is_valid_replay(self, club: Str, id: Str, replay: Replay) -> Bool {
+  relays = @relays_at(club, replay.rule_set) else return false
+  done = replay.report.totals.frames
+  @log_at(club, replay.log)?.frames == replay.frames
+    and 0 <= done == min(batches_of(done) * batch_size, replay.frames)
+    and replay.report.describes(relays, @results_before(club, id, batches_of(done)))
+    and every batch in 0..batches_of(done) {
+      are_results_for(
+        @frames_at(club, replay.log, batch),
+        relays.size,
+        @results_at(club, id, batch),
+      )
+    }
+}
+
+pub proof fn new_state_is_valid() { claim State {}.is_valid() }

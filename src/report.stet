@@ -139,3 +139,14 @@ pub spec fn UnfiredRule.is_for(self, relay: Relay, at: Int) -> Bool {
     and @rule == at + 1
     and @alias == rule.alias
 }
+
+pub proof fn still_describes(
+  was: Report,
+  now: Report,
+  relays: [Relay],
+  earlier: [Replayed],
+  results: [Replayed],
+) {
+  require was.describes(relays, earlier), now.is_sum(was, results)
+  claim now.describes(relays, earlier + results)
+}

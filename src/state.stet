@@ -1,5 +1,5 @@
 // The stored data, and the rules that it follows.
-part consistency
+part consistency, proofs/state
 
 import server/private_rows { Private }
 import server/saved_state { Tx }
@@ -176,6 +176,8 @@ pub State is saved_state.Stored {
     if not tx.skips_proof {
       proved require if before.has_distinct_keys() { after.has_distinct_keys() and only_removed }
       proved require if before.has_distinct_keys() { after.follows(before) }
+      proof if before.is_valid() { stays_valid(before, after) }
+      proved require if before.is_valid() { after.is_valid() }
     }
   }
 }
