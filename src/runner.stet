@@ -97,7 +97,7 @@ fn take_turn(key: Key) -> Bool {
     else return false
   played = cores.compute(() => turn.play()) else fail error.new(503, "the turn was canceled")
   database.change(rules.no_caller(), (state, _) => {
-    turns.save(edit state, access.runner_for(club), id, played)
+    turns.save(edit state, access.runner_for(club), played)
   })
 
   true

@@ -2,56 +2,186 @@
 //
 // A turn starts from what's saved and nothing else: the relays' memory is rebuilt from the results
 // of earlier turns. So a replay that's cut off by a crash goes on exactly as it would have.
+part proofs/turns
+
 import server/private_rows { Private }
 import ./access { Viewer }
-import ./flood
-import ./frames { Frame }
-import ./replayer { Replayed, Replayer }
-import ./state { State, is_turn }
+import ./flood { is_each_relay_once }
+import ./frames { Frame, Message }
+import ./network { Relay }
+import ./replayer { Replayed, Replayer, holds_back, is_next, is_replay, recent }
+import ./state { Replay, State, batch_size, batches_of, is_turn }
 
-// All that a turn needs, so that it can be played away from the store.
-pub data Turn { batch: Int, frames: List<Frame>, replayer: Replayer }
+// All that a turn needs, so that it can be played away from the store. `read_from` is the state
+// that it came from.
+pub type Turn { id: Text, batch: Int, frames: List<Frame>, replayer: Replayer }
+
+// A turn's results, which only `Turn.play` can make.
+pub type Played { id: Text, batch: Int, results: List<Replayed> }
+  claim every it in @results { is_each_relay_once(it.outcome.repeats) }
 
 // Returns none if the replay has finished or been removed.
 pub fn next(state: State, viewer: Viewer, id: Str) -> Turn? {
+  claim if succeeds and state.is_valid() {
+    match state.replay_at(viewer.club(), id) {
+      none => result is none
+      some(replay) => if replay.report.totals.frames == replay.frames {
+        result is none
+      } else {
+        result is some(turn)
+          and turn.id == id
+          and turn.batch == batches_of(replay.report.totals.frames)
+          and turn.frames == state.frames_at(viewer.club(), replay.log, turn.batch)
+          and state.relays_at(viewer.club(), replay.rule_set) == turn.replayer.relays
+          and stands_for(
+            turn.replayer.relays,
+            turn.replayer.history,
+            state.results_before(viewer.club(), id, turn.batch),
+            turn.frames,
+          )
+      }
+    }
+  }
+
   replay = viewer.open(try state.replays.get(viewer.key(id)))
   if replay.is_finished() { return none }
 
   batch = replay.batches_done()
   frames = viewer.frames(state, replay.log, batch)
-  relays = viewer.rule_set(state, replay.rule_set).relays
-  longest_window =
-    relays.map(relay => relay.dupe_window()).max() else panic("a rule set has a relay")
+  var replayer = Replayer(viewer.rule_set(state, replay.rule_set).relays)
+  proof if state.is_valid() { saved_in_order(state, viewer.club(), id, replay) }
+  recall_earlier(edit replayer, state, viewer, id, batch, frames)
+  Turn { id, batch, frames, replayer }
+}
+
+// Reminds the relays of each result before `batch` that could hold one of `frames` back.
+fn recall_earlier(
+  edit replayer: Replayer,
+  state: State,
+  viewer: Viewer,
+  id: Str,
+  batch: Int,
+  frames: [Frame],
+) {
+  proved require replayer.history == []
+  claim replayer.relays == old replayer.relays
+  claim if is_before(state, viewer.club(), id, batch, frames) {
+    stands_for(
+      replayer.relays,
+      replayer.history,
+      state.results_before(viewer.club(), id, batch),
+      frames,
+    )
+  }
+
+  longest_window = longest_window_of(replayer.relays)
   messages = Set.of(frames.map(frame => frame.message))
+  prove every frame in frames { messages.has(frame.message) }
 
   // Frames are in order of time, so the search back ends at the first that's outside every window.
-  var replayer = Replayer(relays)
+  spec club = viewer.club()
   for earlier_batch in reverse 0..batch {
-    results = viewer.results(state, id, earlier_batch)
-    for earlier in results {
-      if messages.has(earlier.frame.message) { replayer.recall(earlier) }
+    invariant replayer.relays == old replayer.relays
+    invariant every it in replayer.history {
+      any b in 0..batch { state.results_at(club, id, b).has(it) }
     }
 
+    invariant every b in earlier_batch..batch {
+      every it in state.results_at(club, id, b) {
+        if messages.has(it.frame.message) { replayer.history.has(it) }
+      }
+    }
+
+    results = viewer.results(state, id, earlier_batch)
+    recall_matches(edit replayer, results, messages)
     if frames[0].at - results[0].frame.at > longest_window { break }
   }
 
-  Turn { batch, frames, replayer }
+  prove if is_before(state, club, id, batch, frames) {
+    every b in 0..batch {
+      every it in state.results_at(club, id, b) {
+        replayer.history.has(it) or is_harmless(replayer.relays, it, frames)
+      }
+    }
+  }
+
+  proof found_enough(state, club, id, batch, replayer.relays, replayer.history, frames)
 }
 
-// A turn's results, which only `Turn.play` can make.
-pub type Played { batch: Int, results: List<Replayed> }
-  claim every it in @results { flood.is_each_relay_once(it.outcome.repeats) }
+fn longest_window_of(relays: [Relay]) -> Duration {
+  claim every relay in relays { Duration.from_seconds(relay.dupe_window_seconds) <= result }
+
+  relays.map(relay => relay.dupe_window()).max() else panic("a rule set has a relay")
+}
+
+fn recall_matches(edit replayer: Replayer, results: [Replayed], messages: Set<Message>) {
+  claim replayer.relays == old replayer.relays
+  claim replayer.history
+    == old replayer.history + results.filter(it => messages.has(it.frame.message))
+
+  for earlier in results {
+    if messages.has(earlier.frame.message) { replayer.recall(earlier) }
+  }
+}
+
+// Whether `recalled` holds back just the same relays as `earlier` does, for each of these frames.
+pub spec fn stands_for(
+  relays: [Relay],
+  recalled: [Replayed],
+  earlier: [Replayed],
+  frames: [Frame],
+) -> Bool {
+  every frame in frames {
+    every id in 0..relays.size {
+      recalled.any(it => holds_back(relays, it, frame, id))
+        == earlier.any(it => holds_back(relays, it, frame, id))
+    }
+  }
+}
 
 pub fn Turn.play(self) -> Played {
+  claim result.id == @id and result.batch == @batch
+  claim result.results.size == @frames.size
+  claim every at, it in result.results {
+    it.frame == @frames[at]
+      and is_next(@replayer.relays, @replayer.history + result.results[..at], it)
+  }
+
   var replayer = copy @replayer, results = List<Replayed>()
-  for frame in @frames { results.push(replayer.replay(frame)) }
-  Played { batch: @batch, results }
+  for done, frame in @frames {
+    invariant replayer.relays == @replayer.relays
+      and replayer.history == @replayer.history + results
+    invariant results.size == done
+    invariant every at, it in results {
+      it.frame == @frames[at]
+        and is_next(@replayer.relays, @replayer.history + results[..at], it)
+        and is_each_relay_once(it.outcome.repeats)
+    }
+
+    results.push(replayer.replay(frame))
+  }
+
+  Played { id: @id, batch: @batch, results }
 }
 
 // Saves nothing if the replay has been removed, or already has this batch. That happens when a
 // turn is tried again after a save whose outcome was unknown.
-pub fn save(edit state: State, viewer: Viewer, id: Str, played: Played) {
-  Played { batch, results } = played
+pub fn save(edit state: State, viewer: Viewer, played: Played) {
+  claim match (old state).replay_at(viewer.club(), played.id) {
+    none => identical(state, old state)
+    some(was) => if was.report.totals.frames == was.frames
+        or batches_of(was.report.totals.frames) != played.batch {
+      identical(state, old state)
+    } else {
+      state.results_at(viewer.club(), played.id, played.batch) == played.results
+        and state.replay_at(viewer.club(), played.id) is some(now)
+        and now.report.is_sum(was.report, played.results)
+    }
+  }
+
+  claim state.follows(old state)
+
+  Played { id, batch, results } = played
   var replay = copy viewer.open(state.replays.get(viewer.key(id)) else return)
   if replay.is_finished() or replay.batches_done() != batch { return }
 

@@ -4,7 +4,7 @@ import ./aliases { Leg }
 import ./frames { Message }
 import ./network { Relay, Rule }
 import ./report { Report }
-import ./state { Replay, RuleSet, batch_size }
+import ./state { RuleSet }
 
 // Three relays in a ring, each with its own window.
 fn ring(windows: [network.WindowSeconds; 3]) -> List<Relay> {
@@ -56,7 +56,7 @@ test "a replay in turns gives the same results as one that never stops" {
   var unbroken = Replayer(relays), state = queued(relays, log), in_turns = List<Replayed>()
   viewer = access.runner_for("hill")
   while next(state, viewer, "run") is some(turn) {
-    save(edit state, viewer, "run", turn.play())
+    save(edit state, viewer, turn.play())
     in_turns.extend(viewer.results(state, "run", turn.batch))
   }
 
@@ -67,12 +67,12 @@ test "a turn isn't saved twice, or for a replay that has been removed" {
   var state = queued(ring([30, 30, 30]), random_log(1))
   viewer = access.runner_for("hill")
   first = next(state, viewer, "run") else panic("it hasn't finished")
-  for _ in 0..2 { save(edit state, viewer, "run", first.play()) }
+  for _ in 0..2 { save(edit state, viewer, first.play()) }
   expect viewer.replay(state, "run").frames_done() == batch_size
 
   second = next(state, viewer, "run") else panic("it hasn't finished")
   state.replays.remove(("hill", "run"))
-  save(edit state, viewer, "run", second.play())
+  save(edit state, viewer, second.play())
   expect state.replays.size() == 0 and not state.results.has(("hill", "run", 1))
   expect next(state, viewer, "run") is none
 }
@@ -89,7 +89,7 @@ test "a turn rereads only the batches that its longest window reaches" {
   var state = queued(ring([0, window, 0]), log)
   viewer = access.runner_for("hill")
   while next(state, viewer, "run") is some(turn) {
-    save(edit state, viewer, "run", turn.play())
+    save(edit state, viewer, turn.play())
     state.results.remove(("hill", "run", turn.batch - batches_reread))
   }
 
