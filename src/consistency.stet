@@ -28,6 +28,11 @@ pub spec fn State.results_at(self, club: Str, id: Str, batch: Int) -> [Replayed]
   stored.read(private_rows.read_as(club)) else []
 }
 
+// All that a replay has done so far.
+pub spec fn State.results_of(self, club: Str, id: Str, replay: Replay) -> [Replayed] {
+  @results_before(club, id, batches_of(replay.report.totals.frames))
+}
+
 // The results in a replay's first batches, in one list.
 pub spec fn State.results_before(self, club: Str, id: Str, batch: Int) -> [Replayed] {
   if batch <= 0 { return [] }
@@ -55,7 +60,7 @@ spec fn State.log_follows(self, before: State, club: Str, id: Str) -> Bool {
   }
 }
 
-spec fn State.replay_follows(self, before: State, club: Str, id: Str) -> Bool {
+pub spec fn State.replay_follows(self, before: State, club: Str, id: Str) -> Bool {
   replay = @replay_at(club, id) else return true
   was = before.replay_at(club, id) else return @is_blank_replay(club, replay)
   batch = batches_of(was.report.totals.frames)
@@ -127,7 +132,7 @@ pub spec fn State.is_valid_replay(self, club: Str, id: Str, replay: Replay) -> B
   done = replay.report.totals.frames
   @log_at(club, replay.log)?.frames == replay.frames
     and 0 <= done == min(batches_of(done) * batch_size, replay.frames)
-    and replay.report.describes(relays, @results_before(club, id, batches_of(done)))
+    and replay.report.describes(relays, @results_of(club, id, replay))
     and every batch in 0..batches_of(done) {
       are_results_for(
         @frames_at(club, replay.log, batch),

@@ -2,18 +2,17 @@
 //
 // A turn starts from what's saved and nothing else: the relays' memory is rebuilt from the results
 // of earlier turns. So a replay that's cut off by a crash goes on exactly as it would have.
-part proofs/turns
+part whole_replay, proofs/turns
 
 import server/private_rows { Private }
 import ./access { Viewer }
 import ./flood { is_each_relay_once }
 import ./frames { Frame, Message }
 import ./network { Relay }
-import ./replayer { Replayed, Replayer, holds_back, is_next, is_replay, recent }
-import ./state { Replay, State, batch_size, batches_of, is_turn }
+import ./replayer { Replayed, Replayer, has_one_result, holds_back, is_next, is_replay, recent }
+import ./state { Replay, State, batch_size, batches_of, is_turn, same_results_before }
 
-// All that a turn needs, so that it can be played away from the store. `read_from` is the state
-// that it came from.
+// All that a turn needs, so that it can be played away from the store.
 pub type Turn { id: Text, batch: Int, frames: List<Frame>, replayer: Replayer }
 
 // A turn's results, which only `Turn.play` can make.
@@ -23,23 +22,9 @@ pub type Played { id: Text, batch: Int, results: List<Replayed> }
 // Returns none if the replay has finished or been removed.
 pub fn next(state: State, viewer: Viewer, id: Str) -> Turn? {
   claim if succeeds and state.is_valid() {
-    match state.replay_at(viewer.club(), id) {
-      none => result is none
-      some(replay) => if replay.report.totals.frames == replay.frames {
-        result is none
-      } else {
-        result is some(turn)
-          and turn.id == id
-          and turn.batch == batches_of(replay.report.totals.frames)
-          and turn.frames == state.frames_at(viewer.club(), replay.log, turn.batch)
-          and state.relays_at(viewer.club(), replay.rule_set) == turn.replayer.relays
-          and stands_for(
-            turn.replayer.relays,
-            turn.replayer.history,
-            state.results_before(viewer.club(), id, turn.batch),
-            turn.frames,
-          )
-      }
+    match result {
+      some(turn) => is_due(state, viewer.club(), id, turn)
+      none => if state.replay_at(viewer.club(), id) is some(replay) { replay.is_finished() }
     }
   }
 
@@ -52,6 +37,19 @@ pub fn next(state: State, viewer: Viewer, id: Str) -> Turn? {
   proof if state.is_valid() { saved_in_order(state, viewer.club(), id, replay) }
   recall_earlier(edit replayer, state, viewer, id, batch, frames)
   Turn { id, batch, frames, replayer }
+}
+
+// Whether this turn has the replay's next batch, and its relays know all that they need to of the
+// results so far.
+spec fn is_due(state: State, club: Str, id: Str, turn: Turn) -> Bool {
+  replay = state.replay_at(club, id) else return false
+  relays = turn.replayer.relays
+  not replay.is_finished()
+    and turn.id == id
+    and turn.batch == batches_of(replay.report.totals.frames)
+    and turn.frames == state.frames_at(club, replay.log, turn.batch)
+    and state.relays_at(club, replay.rule_set) == relays
+    and stands_for(relays, turn.replayer.history, state.results_of(club, id, replay), turn.frames)
 }
 
 // Reminds the relays of each result before `batch` that could hold one of `frames` back.
@@ -125,7 +123,7 @@ fn recall_matches(edit replayer: Replayer, results: [Replayed], messages: Set<Me
 }
 
 // Whether `recalled` holds back just the same relays as `earlier` does, for each of these frames.
-pub spec fn stands_for(
+spec fn stands_for(
   relays: [Relay],
   recalled: [Replayed],
   earlier: [Replayed],
@@ -140,12 +138,7 @@ pub spec fn stands_for(
 }
 
 pub fn Turn.play(self) -> Played {
-  claim result.id == @id and result.batch == @batch
-  claim result.results.size == @frames.size
-  claim every at, it in result.results {
-    it.frame == @frames[at]
-      and is_next(@replayer.relays, @replayer.history + result.results[..at], it)
-  }
+  claim is_play_of(self, result)
 
   var replayer = copy @replayer, results = List<Replayed>()
   for done, frame in @frames {
@@ -164,22 +157,20 @@ pub fn Turn.play(self) -> Played {
   Played { id: @id, batch: @batch, results }
 }
 
+spec fn is_play_of(turn: Turn, played: Played) -> Bool {
+  played.id == turn.id
+    and played.batch == turn.batch
+    and played.results.size == turn.frames.size
+    and every at, it in played.results {
+      it.frame == turn.frames[at]
+        and is_next(turn.replayer.relays, turn.replayer.history + played.results[..at], it)
+    }
+}
+
 // Saves nothing if the replay has been removed, or already has this batch. That happens when a
 // turn is tried again after a save whose outcome was unknown.
 pub fn save(edit state: State, viewer: Viewer, played: Played) {
-  claim match (old state).replay_at(viewer.club(), played.id) {
-    none => identical(state, old state)
-    some(was) => if was.report.totals.frames == was.frames
-        or batches_of(was.report.totals.frames) != played.batch {
-      identical(state, old state)
-    } else {
-      state.results_at(viewer.club(), played.id, played.batch) == played.results
-        and state.replay_at(viewer.club(), played.id) is some(now)
-        and now.report.is_sum(was.report, played.results)
-    }
-  }
-
-  claim state.follows(old state)
+  claim is_saved(old state, state, viewer.club(), played)
 
   Played { id, batch, results } = played
   var replay = copy viewer.open(state.replays.get(viewer.key(id)) else return)
@@ -206,4 +197,17 @@ pub fn save(edit state: State, viewer: Viewer, played: Played) {
 
   state.results.insert(viewer.batch_key(id, batch), Private<List<Replayed>>(viewer.club(), results))
   state.replays.put(viewer.key(id), Private(viewer.club(), replay))
+}
+
+// Whether a turn was saved if it was the replay's next, and otherwise nothing was.
+spec fn is_saved(before: State, after: State, club: Str, played: Played) -> Bool {
+  was = before.replay_at(club, played.id) else return identical(after, before)
+  if was.is_finished() or batches_of(was.report.totals.frames) != played.batch {
+    return identical(after, before)
+  }
+
+  after.follows(before)
+    and after.results_at(club, played.id, played.batch) == played.results
+    and after.replay_at(club, played.id) is some(now)
+    and now.report.is_sum(was.report, played.results)
 }

@@ -54,7 +54,7 @@ proof fn replay_stays_valid(before: State, after: State, club: Text, id: Text, r
   }
 }
 
-proof fn same_results_before(before: State, after: State, club: Str, id: Str, batch: Int) {
+pub proof fn same_results_before(before: State, after: State, club: Str, id: Str, batch: Int) {
   require every done in 0..batch {
     after.results_at(club, id, done) == before.results_at(club, id, done)
   }

@@ -68,3 +68,95 @@ proof fn is_in_a_batch(state: State, club: Str, id: Str, batch: Int) {
 
   if batch > 0 { is_in_a_batch(state, club, id, batch - 1) }
 }
+
+proof fn turn_is_right(
+  snapshot: State,
+  before: State,
+  after: State,
+  club: Text,
+  id: Text,
+  turn: Turn,
+  played: Played,
+) {
+  require snapshot.is_valid(),
+    before.is_valid(),
+    carries_on(before, snapshot, club, id),
+    is_right(before, club, id)
+  require is_due(snapshot, club, id, turn),
+    is_play_of(turn, played),
+    is_saved(before, after, club, played)
+  claim is_right(after, club, id)
+
+  if before.replay_at(club, id) is some(was)
+      and snapshot.replay_at(club, id) is some(seen)
+      and after.replay_at(club, id) is some(now)
+      and now != was {
+    batch = turn.batch
+    earlier = before.results_before(club, id, batch)
+    prove before.is_valid_replay(club, id, was) and snapshot.is_valid_replay(club, id, seen)
+    prove after.replay_follows(before, club, id)
+    prove batches_of(was.report.totals.frames) == batch
+    same_results_before(snapshot, before, club, id, batch)
+    same_results_before(before, after, club, id, batch)
+    prove snapshot.has_whole_log(club, seen.log, seen.frames) and batch < batches_of(seen.frames)
+    prove 1 <= played.results.size <= batch_size and was.report.totals.frames == batch * batch_size
+    prove batches_of(now.report.totals.frames) == batch + 1
+    prove after.results_of(club, id, now) == earlier + played.results
+    replay_goes_on(
+      turn.replayer.relays, turn.replayer.history, earlier, turn.frames, played.results,
+    )
+  }
+}
+
+proof fn replay_goes_on(
+  relays: [Relay],
+  recalled: [Replayed],
+  earlier: [Replayed],
+  frames: [Frame],
+  results: [Replayed],
+) {
+  require is_replay(relays, earlier),
+    stands_for(relays, recalled, earlier, frames),
+    results.size == frames.size
+  require every at, it in results {
+    it.frame == frames[at] and is_next(relays, recalled + results[..at], it)
+  }
+
+  claim is_replay(relays, earlier + results)
+
+  prove every at, it in results { is_next(relays, earlier + results[..at], it) } by {
+    prove every id in 0..relays.size {
+      (recalled + results[..at]).any(other => holds_back(relays, other, it.frame, id))
+        == (earlier + results[..at]).any(other => holds_back(relays, other, it.frame, id))
+    }
+
+    prove recent(relays, recalled + results[..at], it.frame)
+      == recent(relays, earlier + results[..at], it.frame)
+  }
+
+  prove every at, it in earlier + results { is_next(relays, (earlier + results)[..at], it) } by {
+    if at < earlier.size {
+      prove (earlier + results)[..at] == earlier[..at]
+    } else {
+      prove (earlier + results)[..at] == earlier + results[..at - earlier.size]
+    }
+  }
+}
+
+proof fn same_frames(state: State, club: Str, a: Str, b: Str, batches: Int) {
+  require every batch in 0..batches {
+    have_same_frames(state.results_at(club, a, batch), state.results_at(club, b, batch))
+  }
+
+  decreases max(batches, 0)
+  claim have_same_frames(
+    state.results_before(club, a, batches),
+    state.results_before(club, b, batches),
+  )
+
+  if batches > 0 { same_frames(state, club, a, b, batches - 1) }
+}
+
+spec fn have_same_frames(a: [Replayed], b: [Replayed]) -> Bool {
+  a.size == b.size and every at in 0..a.size { a[at].frame == b[at].frame }
+}
