@@ -73,6 +73,9 @@ fn compare(
 }
 
 fn side(relays: [Relay], outcome: Outcome) -> Side {
+  claim result.reach == outcome.repeats.size == result.repeated_by.size
+  claim result.duplicates == outcome.duplicates
+
   repeated_by = outcome.repeats.map(it => it.relay).sorted().map(id => relays[id].name)
   Side { reach: outcome.reach(), duplicates: outcome.duplicates, repeated_by }
 }

@@ -73,6 +73,8 @@ pub spec fn id_of(relays: [Relay], name: [u8]) -> RelayId? {
 
 // Checks an upload, and fails with a 400 that names the field at fault.
 pub fn build(described: [Description]) -> List<Relay> {
+  claim if succeeds { result.size == described.size }
+
   if not 1 <= described.size <= max_relays {
     fail invalid("relays", "must have 1 to {max_relays} relays")
   }

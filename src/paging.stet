@@ -24,7 +24,7 @@ pub fn Wanted.page_of_batches<T: Copy + Owned>(
   self,
   size: Int,
   batch_size: Int,
-  read_batch: fn(Int) -> List<T?>,
+  read_batch: fn(Int) -> List<T?> fails error.Error,
 ) -> Listing<T> {
   start = (if @from.is_empty() { some(0) } else { @from.to_int() }) else fail bad_cursor()
   if not 0 <= start < size { fail bad_cursor() }

@@ -6,9 +6,11 @@ import server/http { Accepted, Reply, Request, Response, SignedIn }
 import server/private_rows { Private }
 import server/verbs { Verbs }
 import ./access { Viewer }
+import ./network { Relay }
 import ./paging { Listing, Wanted }
 import ./quotas
-import ./report { Report, Totals, UnfiredRule }
+import ./replayer { Replayed }
+import ./report { Report, Totals, UnfiredRule, is_fired_in }
 import ./state { Leftovers, Replay, State, Status, database }
 
 pub fn add_routes(edit router: http.Router<Text>) {
@@ -53,7 +55,31 @@ pub data ReplayView {
 
 pub ReplayView is Json { writes_null = true }
 
+// Whether this adds up just these results, and once all of the log's frames have one, lists just
+// the rules that none of them fired.
+spec fn ReplayView.reports(self, relays: [Relay], frames: Int, results: [Replayed]) -> Bool {
+  @totals.is_sum(Totals {}, results)
+    and @summary.value.frames_done == results.size
+    and (@summary.value.status is :finished) == (results.size == frames)
+    and (@unfired_rules is not none) == (results.size == frames)
+    and if @unfired_rules is some(listed) {
+      every it: UnfiredRule {
+        listed.has(it) == any id, relay in relays {
+          any at in 0..relay.rules.size {
+            it.is_for(relay, at) and not is_fired_in(results, id, at)
+          }
+        }
+      }
+    }
+}
+
 pub fn view(state: State, viewer: Viewer, id: Str) -> ReplayView {
+  claim if succeeds and state.is_valid() {
+    state.replay_at(viewer.club(), id) is some(replay)
+      and state.relays_at(viewer.club(), replay.rule_set) is some(relays)
+      and result.reports(relays, replay.frames, state.results_of(viewer.club(), id, replay))
+  }
+
   replay = viewer.replay(state, id)
   rule_set = viewer.rule_set(state, replay.rule_set)
   ReplayView {

@@ -10,7 +10,7 @@ import ./aliases
 import ./network { Relay }
 import ./paging { Listing, Wanted }
 import ./replayer { Replayed }
-import ./state { Replay, State, batch_size, database }
+import ./state { Replay, State, batch_size, batches_of, database }
 
 pub fn add_routes(edit router: http.Router<Text>) {
   router.read("GET /clubs/:club/replays/:id/frames", list)
@@ -19,6 +19,10 @@ pub fn add_routes(edit router: http.Router<Text>) {
 
 // Part of the results would pass for all of them, so none are shown before the end.
 pub fn finished_replay(state: State, viewer: Viewer, id: Str) -> Replay {
+  claim if succeeds {
+    state.replay_at(viewer.club(), id) == result and result.is_finished()
+  }
+
   replay = viewer.replay(state, id)
   if not replay.is_finished() {
     fail error.conflict("the replay hasn't finished", code: "not_finished")
@@ -42,7 +46,38 @@ data FrameResult is Json {
   repeats: List<RepeatView>,
 }
 
+// Whether this row gives that result's counts and repeats, with a reach of at most the relays.
+spec fn FrameResult.shows(self, relays: [Relay], replayed: Replayed) -> Bool {
+  Replayed { frame, outcome } = replayed
+  @frame == frame.number
+    and @reach == outcome.repeats.size == @repeats.size
+    and @reach <= relays.size
+    and (@duplicates, @heard, @suppressed)
+      == (outcome.duplicates, outcome.heard, outcome.suppressed)
+    and every at, sent in outcome.repeats {
+      relays.get(sent.relay)?.name == @repeats[at].relay
+        and @repeats[at].hops_left == sent.hops_left
+    }
+}
+
+// The rows for one batch of a replay, from which both its JSON and its sheet are made.
+fn batch_rows(state: State, viewer: Viewer, id: Str, batch: Int) -> List<FrameResult> {
+  spec saved = state.results_at(viewer.club(), id, batch)
+  claim if succeeds and state.is_valid() {
+    state.replay_at(viewer.club(), id) is some(replay)
+      and state.relays_at(viewer.club(), replay.rule_set) is some(relays)
+      and if 0 <= batch < batches_of(replay.report.totals.frames) {
+        result.size == saved.size and every at, row in result { row.shows(relays, saved[at]) }
+      }
+  }
+
+  relays = viewer.rule_set(state, viewer.replay(state, id).rule_set).relays
+  viewer.results(state, id, batch).map(replayed => view(relays, replayed))
+}
+
 fn view(relays: [Relay], replayed: Replayed) -> FrameResult {
+  claim if replayed.outcome.repeats.size <= relays.size { result.shows(relays, replayed) }
+
   Replayed { frame, outcome } = replayed
   FrameResult {
     frame: frame.number,
@@ -68,13 +103,18 @@ fn list(
   id: Str,
   wanted: Wanted,
 ) -> Listing<FrameResult> {
-  database.read(request, state => {
-    viewer = access.viewer_for(state, caller, club)
-    replay = finished_replay(state, viewer, id)
-    relays = viewer.rule_set(state, replay.rule_set).relays
-    wanted.page_of_batches(replay.frames, batch_size, batch => {
-      viewer.results(state, id, batch).map(replayed => some(view(relays, replayed)))
-    })
+  database.read(request, state => page(state, access.viewer_for(state, caller, club), id, wanted))
+}
+
+fn page(state: State, viewer: Viewer, id: Str, wanted: Wanted) -> Listing<FrameResult> {
+  claim if succeeds and state.is_valid() {
+    state.replay_at(viewer.club(), id) is some(replay)
+      and state.relays_at(viewer.club(), replay.rule_set) is some(relays)
+      and every row in result.items { row.reach <= relays.size }
+  }
+
+  wanted.page_of_batches(finished_replay(state, viewer, id).frames, batch_size, batch => {
+    batch_rows(state, viewer, id, batch).map(row => some(row))
   })
 }
 
@@ -98,12 +138,8 @@ fn download(caller: SignedIn<Text>, edit out: http.Stream, club: Str, id: Str, r
 }
 
 fn sheet_rows(state: State, viewer: Viewer, id: Str, batch: Int) -> Text {
-  relays = viewer.rule_set(state, viewer.replay(state, id).rule_set).relays
   var sheet = new_sheet()
-  for replayed in viewer.results(state, id, batch) {
-    sheet.write_row(cells(view(relays, replayed)))
-  }
-
+  for row in batch_rows(state, viewer, id, batch) { sheet.write_row(cells(row)) }
   sheet.take_text()
 }
 
@@ -125,6 +161,10 @@ fn new_sheet() -> csv.Writer {
 }
 
 fn cells(row: FrameResult) -> List<Text> {
+  claim result.size == Column.all.size
+  claim result[Int(Column.reach)] == "{row.reach}"
+  claim result[Int(Column.duplicates)] == "{row.duplicates}"
+
   Column.all.map(column => match column {
     :frame => "{row.frame}"
     :time => "{row.time}"

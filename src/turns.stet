@@ -10,7 +10,7 @@ import ./flood { is_each_relay_once }
 import ./frames { Frame, Message }
 import ./network { Relay }
 import ./replayer { Replayed, Replayer, has_one_result, holds_back, is_next, is_replay, recent }
-import ./state { Replay, State, batch_size, batches_of, is_turn, same_results_before }
+import ./state { BatchKey, Replay, State, batch_size, batches_of, is_turn, same_results_before }
 
 // All that a turn needs, so that it can be played away from the store.
 pub type Turn { id: Text, batch: Int, frames: List<Frame>, replayer: Replayer }
@@ -172,31 +172,39 @@ spec fn is_play_of(turn: Turn, played: Played) -> Bool {
 pub fn save(edit state: State, viewer: Viewer, played: Played) {
   claim is_saved(old state, state, viewer.club(), played)
 
+  // `State.rules` finds out from this index that the replay was unfinished.
+  claim identical(state, old state)
+    or (old state).replays.count_by(it => it.unfinished, played.id) > 0
+
   Played { id, batch, results } = played
-  var replay = copy viewer.open(state.replays.get(viewer.key(id)) else return)
-  if replay.is_finished() or replay.batches_done() != batch { return }
+  was = viewer.open(state.replays.get(viewer.key(id)) else return)
+  if was.is_finished() or was.batches_done() != batch { return }
+
+  now = advanced(was, viewer.frames(state, was.log, batch), results)
+  spec before = state
+  spec saved = now
+  state.results.insert(viewer.batch_key(id, batch), Private<List<Replayed>>(viewer.club(), results))
+  state.replays.put(viewer.key(id), Private(viewer.club(), now))
+  proof turn_follows(before, state, viewer.club(), id, batch, was, saved)
+}
+
+fn advanced(replay: Replay, frames: [Frame], results: [Replayed]) -> Replay {
+  proved require every it in results { is_each_relay_once(it.outcome.repeats) }
+  claim result == Replay { ..replay, report: result.report }
+  claim replay.is_finished() or is_turn(replay, result, frames, results)
 
   // The turn was read from an earlier state, and a proof can't tell that its log is this one.
-  frames = viewer.frames(state, replay.log, batch)
   if frames.size != results.size or not (every at, it in results { it.frame == frames[at] }) {
     panic("a log never changes")
   }
 
-  spec was = replay
-  replay.report.add_all(results)
-  prove every it in results { it.outcome.repeats.size <= replay.report.has_fired.size } by {
-    pigeonhole_in_range(
-      it.outcome.repeats,
-      sent => Int(sent.relay),
-      0,
-      replay.report.has_fired.size,
-    )
+  var report = copy replay.report
+  report.add_all(results)
+  prove every it in results { it.outcome.repeats.size <= report.has_fired.size } by {
+    pigeonhole_in_range(it.outcome.repeats, sent => Int(sent.relay), 0, report.has_fired.size)
   }
 
-  prove is_turn(was, replay, frames, results)
-
-  state.results.insert(viewer.batch_key(id, batch), Private<List<Replayed>>(viewer.club(), results))
-  state.replays.put(viewer.key(id), Private(viewer.club(), replay))
+  Replay { ..replay, report }
 }
 
 // Whether a turn was saved if it was the replay's next, and otherwise nothing was.

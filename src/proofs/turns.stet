@@ -160,3 +160,31 @@ proof fn same_frames(state: State, club: Str, a: Str, b: Str, batches: Int) {
 spec fn have_same_frames(a: [Replayed], b: [Replayed]) -> Bool {
   a.size == b.size and every at in 0..a.size { a[at].frame == b[at].frame }
 }
+
+proof fn turn_follows(
+  before: State,
+  after: State,
+  club: Str,
+  id: Str,
+  batch: Int,
+  was: Replay,
+  now: Replay,
+) {
+  require identical(after, State { ..before, replays: after.replays, results: after.results })
+  require batch == batches_of(was.report.totals.frames)
+  require after.replays.differs_only_at(before.replays, (club, id))
+  require every key: BatchKey {
+    (key.0 == club and key.1 == id and key.2 == batch)
+      or after.results.row(key) == before.results.row(key)
+  }
+
+  require before.replay_at(club, id) == was, after.replay_at(club, id) == now
+  require now == Replay { ..was, report: now.report }
+  require is_turn(
+    was,
+    now,
+    before.frames_at(club, was.log, batch),
+    after.results_at(club, id, batch),
+  )
+  claim after.follows(before)
+}
