@@ -40,6 +40,9 @@ claim never uses private_rows.read_as except [
   access.runner_for,
 ]
 
+// An index is the other way into a row.
+claim never uses private_rows.Private.read_for_index except [state.ReplayIndexes.add_keys]
+
 fn add_routes(edit router: http.Router<Text>) {
   accounts.add_routes(edit router)
   clubs.add_routes(edit router)

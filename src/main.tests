@@ -8,6 +8,7 @@ import server/scenarios {
   Reply, TestClient, anonymous, as_user, becomes_true, checkpoint, kill, power_loss, set_disk_fault,
   start, wait,
 }
+import server/two_worlds
 
 fn with_server(scenario: fn()) { scenarios.run(main, scenario) }
 
@@ -431,6 +432,32 @@ test "a replay's page and events are only for the club's members" with scenarios
     expect club.owner.delete(bos_seat).status() == 204
     expect events.wait_for_close(5s) == 1000
     for route in ["page", "events"] { expect bo.get("{replay}/{route}").status() == 404 }
+  })
+}
+
+// The test tries each of the scene's words in each part of each path, so these have very few.
+const tiny_rules =
+  `{"name":"A","relays":[{"name":"A","dupe_window_seconds":30,"rules":[{"alias":"A"}]}]}`
+
+const tiny_log = "time,source,path,heard_by,content\n2027-01-07T09:00:00Z,A,A-1,A,A"
+
+test "another club can't tell what a club has uploaded or replayed" with scenarios {
+  set_time_limit(5m)
+  two_worlds.run(with_server, worlds => {
+    (club, other) = (found_club("ann"), found_club("bo"))
+    (rules, log) = (club.add_rules(tiny_rules), club.add_log(tiny_log, "A"))
+
+    // The secret has each kind of row, and puts the uploads above in use.
+    _ = worlds.secretly(owner: club.owner, outsiders: [other.owner], () => {
+      _ = (club.add_rules(tiny_rules), club.add_log(tiny_log, "A"))
+      club.report(club.start_replay(rules, log))
+    })
+
+    owner_id = club.owner.get("{club.path}/members").text_at("items.0.id")
+    expect other.owner.delete("{club.path}/members/{owner_id}").status() == 404
+
+    // The other club replays the same frame, which no repeat of the first club's may hold back.
+    _ = other.report(other.start_replay(other.add_rules(tiny_rules), other.add_log(tiny_log, "A")))
   })
 }
 
