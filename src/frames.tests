@@ -50,3 +50,33 @@ test "a log needs its header and a frame" {
 test "no row causes a panic" (row: Text) {
   _ = parse_log(header + row) catch _ { return }
 }
+
+type Content = Text where it.size <= max_content_bytes
+data DrawnRow { milliseconds: u8, source: u8, hops: [u8; 2], content: Content }
+
+// The proofs start from these frames. If two contents were read as one, or one as two, a dupe
+// window would hold back the wrong frames and every claim would still be true.
+test "every row is read back exactly, whatever its content" (rows: List<DrawnRow>) {
+  if rows.is_empty() { return }
+  var log = copy header, expected = List<Frame>()
+  for at, row in rows {
+    (moment, source) = (Moment.from_ms(row.milliseconds), "K{row.source}")
+    quoted = row.content.replace(`"`, `""`)
+    log.add("{moment},{source},AREA-{row.hops[0]} WIDE-{row.hops[1]},HILL,\"{quoted}\"\n")
+    expected.push(Frame {
+      number: at + 1,
+      at: moment,
+      message: Message { source, content: row.content },
+      path: [Leg { alias: "AREA", hops: row.hops[0] }, Leg { alias: "WIDE", hops: row.hops[1] }],
+      heard_by: "HILL",
+    })
+  }
+
+  expect parse_log(log).frames == expected.sorted_by(frame => (frame.at, frame.number))
+}
+
+test "content keeps its line breaks, quotes and spaces" {
+  content = each("a\r\nb", "a\nb", "a\rb", "\"", " ", "", "\u{feff}a", "a\u{0}")
+  log = parse_log("{header}2027-01-07T09:00:00Z,A,,HILL,\"{content.replace(`"`, `""`)}\"\r\n")
+  expect log.frames.map(frame => frame.message.content) == [content]
+}

@@ -33,3 +33,29 @@ test "the first rule that accepts an alias and its count is the one that fires" 
   expect hill.rule_for(Leg { alias: "WIDE", hops: 4 }) is none
   expect hill.rule_for(Leg { alias: "WIDE2", hops: 1 }) is none
 }
+
+// Uploaded in this order, the names sort differently with and without their case.
+const drawn_names: List<Text> = ["b", "C-1", "a", "C", "B/2"]
+
+data DrawnRelay { window: WindowSeconds, heard_by: [Bool; 5], max_hops: [MaxHops; 2] }
+
+// The proofs start from what `build` returns, so they can't see it mix two relays up.
+test "each relay keeps its own window, rules and listeners" (drawn: [DrawnRelay; 5], shift: u8) {
+  order = List.filled_by(5, at => (at + shift) % 5)
+  uploaded = order.map(at => Description {
+    name: drawn_names[at],
+    dupe_window_seconds: drawn[at].window,
+    heard_by: order.filter(to => to != at and drawn[at].heard_by[to]).map(to => drawn_names[to]),
+    rules: drawn[at].max_hops.map(max_hops => Rule { alias: "wide{at}", max_hops }),
+  })
+
+  // A, B, B/2, C and C-1, as positions in `drawn_names`.
+  by_name: List<Int> = [2, 0, 4, 3, 1]
+  ids: List<RelayId> = [0, 1, 2, 3, 4]
+  expect build(uploaded) == by_name.map(at => Relay {
+    name: drawn_names[at].upper_ascii(),
+    dupe_window_seconds: drawn[at].window,
+    heard_by: ids.filter(id => by_name[id] != at and drawn[at].heard_by[by_name[id]]),
+    rules: drawn[at].max_hops.map(max_hops => Rule { alias: "WIDE{at}", max_hops }),
+  })
+}
