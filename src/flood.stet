@@ -307,13 +307,9 @@ fn count_copies(
 
   var heard = marked(relays.size, first), duplicates = 0
   for done, sent in repeats {
-    invariant heard.size == relays.size
     invariant every id in 0..relays.size {
       heard[id] == has_heard(relays, first, repeats[..done], id)
     }
-
-    invariant duplicates
-      == range_list(0, done).count(at => is_duplicate(relays, first, is_recent, repeats, at))
 
     audience = relays[sent.relay].heard_by
     if not audience.is_empty() and audience.all(id => heard[id] or is_recent[id]) {

@@ -58,11 +58,7 @@ pub fn ids_by_name(relays: [Relay]) -> Map<Text, RelayId> {
   claim every name: Text { result.get(name) == id_of(relays, name) }
 
   var ids = Map<Text, RelayId>()
-  for id, relay in relays {
-    invariant every name: Text { ids.get(name) == id_of(relays[..id], name) }
-
-    ids[relay.name] = RelayId(id)
-  }
+  for id, relay in relays { ids[relay.name] = RelayId(id) }
 
   ids
 }

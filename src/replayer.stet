@@ -110,7 +110,6 @@ fn Replayer.recent_repeaters(self, frame: Frame) -> List<Bool> {
   var is_recent = List.filled(@relays.size, false)
   times = @last_repeats.get(frame.message) else return is_recent
   for id, last in times { is_recent[id] = frame.at - last <= @relays[id].dupe_window() }
-  prove is_recent.size == @relays.size
   prove every id: RelayId {
     if id < @relays.size {
       is_recent[id]

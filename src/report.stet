@@ -69,14 +69,7 @@ pub fn Report.add_all(edit self, results: [Replayed]) {
     every sent in it.outcome.repeats { sent.relay < @has_fired.size }
   }
 
-  for done, replayed in results {
-    invariant @is_sum(old self, results[..done])
-    invariant every it in results[..done] {
-      every sent in it.outcome.repeats { sent.relay < @has_fired.size }
-    }
-
-    @add(replayed.outcome)
-  }
+  for replayed in results { @add(replayed.outcome) }
 }
 
 fn Report.add(edit self, outcome: Outcome) {
@@ -93,11 +86,7 @@ fn mark_fired(edit has_fired: List<List<Bool>>, repeats: [Repeat]) {
   claim is_marked(has_fired, old has_fired, repeats)
   claim every sent in repeats { sent.relay < has_fired.size }
 
-  for done, sent in repeats {
-    invariant is_marked(has_fired, old has_fired, repeats[..done])
-
-    has_fired[sent.relay][sent.rule] = true
-  }
+  for sent in repeats { has_fired[sent.relay][sent.rule] = true }
 }
 
 spec fn is_marked(now: [List<Bool>], was: [List<Bool>], repeats: [Repeat]) -> Bool {

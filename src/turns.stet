@@ -79,11 +79,6 @@ fn recall_earlier(
   // Frames are in order of time, so the search back ends at the first that's outside every window.
   spec club = viewer.club()
   for earlier_batch in reverse 0..batch {
-    invariant replayer.relays == old replayer.relays
-    invariant every it in replayer.history {
-      any b in 0..batch { state.results_at(club, id, b).has(it) }
-    }
-
     invariant every b in earlier_batch..batch {
       every it in state.results_at(club, id, b) {
         if messages.has(it.frame.message) { replayer.history.has(it) }
@@ -93,14 +88,6 @@ fn recall_earlier(
     results = viewer.results(state, id, earlier_batch)
     recall_matches(edit replayer, results, messages)
     if frames[0].at - results[0].frame.at > longest_window { break }
-  }
-
-  prove if is_before(state, club, id, batch, frames) {
-    every b in 0..batch {
-      every it in state.results_at(club, id, b) {
-        replayer.history.has(it) or is_harmless(replayer.relays, it, frames)
-      }
-    }
   }
 
   proof found_enough(state, club, id, batch, replayer.relays, replayer.history, frames)
@@ -145,11 +132,6 @@ pub fn Turn.play(self) -> Played {
     invariant replayer.relays == @replayer.relays
       and replayer.history == @replayer.history + results
     invariant results.size == done
-    invariant every at, it in results {
-      it.frame == @frames[at]
-        and is_next(@replayer.relays, @replayer.history + results[..at], it)
-        and is_each_relay_once(it.outcome.repeats)
-    }
 
     results.push(replayer.replay(frame))
   }

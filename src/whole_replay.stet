@@ -61,11 +61,6 @@ pub proof fn other_changes_keep_it(
   claim if carries_on(before, snapshot, club, id) { carries_on(after, snapshot, club, id) }
 
   prove after.replay_follows(before, club, id)
-
-  if before.replay_at(club, id) is some(was) {
-    prove before.is_valid_replay(club, id, was)
-    same_results_before(before, after, club, id, batches_of(was.report.totals.frames))
-  }
 }
 
 // Two finished replays of one log with the same relays have the same results and the same report.

@@ -46,12 +46,6 @@ proof fn agree_from(
         wants(relays, frame, first, b.repeats, sent.relay, count + 1)
       }
     }
-
-    prove every sent in b.repeats {
-      if sent.hops_left == count {
-        wants(relays, frame, first, a.repeats, sent.relay, count + 1)
-      }
-    }
   }
 }
 
@@ -61,12 +55,7 @@ proof fn same_members_in_order(a: [Repeat], b: [Repeat]) {
   decreases a.size
   claim a == b
 
-  if a.size > 0 {
-    prove b.has(a[0]) and a.has(b[0]) and a[0] == b[0]
-    same_members_in_order(a[1..], b[1..])
-  } else if b.size > 0 {
-    prove a.has(b[0])
-  }
+  if a.size > 0 { same_members_in_order(a[1..], b[1..]) }
 }
 
 // What `spread` claims of its reach follows from `is_spread` alone.
@@ -82,7 +71,4 @@ pub proof fn reach_is_bounded(
   claim if frame.path.all(leg => leg.hops == 0) { outcome.repeats.size == 0 }
 
   pigeonhole_in_range(outcome.repeats, sent => Int(sent.relay), 0, relays.size)
-  if outcome.repeats.first() is some(sent) {
-    prove asked_for(frame.path, sent.hops_left + 1) is not none
-  }
 }

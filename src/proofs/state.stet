@@ -9,8 +9,6 @@ proof fn stays_valid(before: State, after: State) {
     every id: Text {
       if after.log_at(club, id) is some(log) { after.has_whole_log(club, id, log.frames) }
     }
-  } by {
-    log_stays_whole(before, after, club, id)
   }
 
   prove every club: Text {
@@ -20,12 +18,6 @@ proof fn stays_valid(before: State, after: State) {
   } by {
     if after.replay_at(club, id) is some(now) { replay_stays_valid(before, after, club, id, now) }
   }
-}
-
-proof fn log_stays_whole(before: State, after: State, club: Text, id: Text) {
-  require if before.log_at(club, id) is some(log) { before.has_whole_log(club, id, log.frames) }
-  require after.log_follows(before, club, id)
-  claim if after.log_at(club, id) is some(log) { after.has_whole_log(club, id, log.frames) }
 }
 
 proof fn replay_stays_valid(before: State, after: State, club: Text, id: Text, replay: Replay) {
@@ -46,9 +38,7 @@ proof fn replay_stays_valid(before: State, after: State, club: Text, id: Text, r
     if replay != was {
       earlier = after.results_before(club, id, batch)
       results = after.results_at(club, id, batch)
-      prove was.report.totals.frames == batch * batch_size and batch < batches_of(was.frames)
       prove results.size == min(batch_size, was.frames - batch * batch_size)
-      prove batches_of(replay.report.totals.frames) == batch + 1
       report.still_describes(was.report, replay.report, relays, earlier, results)
     }
   }

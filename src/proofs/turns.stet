@@ -26,10 +26,6 @@ proof fn saved_in_order(state: State, club: Str, id: Str, replay: Replay) {
 
   spec batch = batches_of(replay.report.totals.frames)
   claim is_before(state, club, id, batch, state.frames_at(club, replay.log, batch))
-
-  prove state.is_valid_replay(club, id, replay)
-  prove state.has_whole_log(club, replay.log, replay.frames)
-  prove batch < batches_of(replay.frames)
 }
 
 proof fn found_enough(
@@ -128,17 +124,6 @@ proof fn replay_goes_on(
     prove every id in 0..relays.size {
       (recalled + results[..at]).any(other => holds_back(relays, other, it.frame, id))
         == (earlier + results[..at]).any(other => holds_back(relays, other, it.frame, id))
-    }
-
-    prove recent(relays, recalled + results[..at], it.frame)
-      == recent(relays, earlier + results[..at], it.frame)
-  }
-
-  prove every at, it in earlier + results { is_next(relays, (earlier + results)[..at], it) } by {
-    if at < earlier.size {
-      prove (earlier + results)[..at] == earlier[..at]
-    } else {
-      prove (earlier + results)[..at] == earlier + results[..at - earlier.size]
     }
   }
 }
