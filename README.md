@@ -71,18 +71,37 @@ Both relays repeat the first frame, and their dupe windows stop the second. HILL
 A list has `items` and `next`. Pass `next` as `?from=` for the following page, and `?limit=` for up to 500 items. NOTES.md has the limits on uploads.
 
 ## What's proved
-For any rule set and any frame:
-- A relay doesn't repeat a frame whose source and content match one that it repeated within its dupe window, whatever their paths. A replay goes in turns of 500 frames, and this covers the frames of one turn and the earlier ones that were found for it. Finding those is only tested.
-- Rewriting a path takes exactly one hop off one alias, and each repeat has exactly one hop less than a copy that its relay heard.
-- A frame whose count is zero is never repeated.
-- A frame's reach is at most the number of relays in the rule set, and counts no relay twice.
-- A club's uploads and results are only opened for one of its members, or by the code that runs replays.
+The proofs start from a rule set and a log as they were read from their uploads, and cover code that returns rather than panics.
 
-The compiler also checks that replaying a frame uses no clock, random numbers or other outside state.
+**A replay,** from its first frame to its last, across all of its turns of 500 frames:
+- A relay never repeats a frame whose source and content match one that it repeated within its dupe window, whatever their paths.
+- A relay repeats only a copy that it heard, by the first of its rules that accepts that copy's alias and count. If it hears a copy that it has a rule for, it does repeat the frame, unless its dupe window stops it.
+- Rewriting a path takes exactly one hop off one alias, and each repeat has exactly one hop less than a copy that its relay heard. A frame whose count is zero is never repeated.
+- A frame's reach is at most the number of relays in the rule set, and counts no relay twice. Its `duplicates`, `heard` and `suppressed` are as the table above says.
+- Two finished replays of one log with the same relays have the same results and the same report.
+
+**What's saved,** after every route and background job:
+- A log has all of its frames, in order of time. Uploads and saved results don't change until they're removed, and a replay keeps its rule set and its log.
+- A replay has one result for each frame that it has done. Its totals add up just those results, and a rule counts as fired just when one of them used it.
+- Only a club's members add or remove its uploads and replays. Only its owner lets someone in, or puts someone else out.
+
+**What's reported:**
+- A replay's totals, progress and unfired rules are those of its saved results.
+- Each row that's made for the JSON or the sheet has its saved result's counts and repeats, and so a reach of at most the number of relays. The sheet's `reach` and `duplicates` cells are that row's.
+
+**Who can look:** a club's uploads and results are only opened for one of its members, by the code that runs replays, or to index a replay. The compiler checks that there's no other way in.
+
+### Where the proofs stop
+- A turn is read, played and saved in three steps, while other requests go on. It's proved that those steps keep a replay right, that no other kind of change spoils it, and that a replay which still exists has what the turn read. That the runner makes those steps, that nothing else saves a turn, and that a removed replay's id never comes back, aren't proved.
+- They take the store's word that it returns what was saved, and the sign-in library's for who is calling. Rows that are already on the disk at startup aren't checked against the rules.
+- They end at the values that are handed to the JSON, CSV and HTML writers.
+- They don't say that a replay ever finishes, or how soon.
 
 ## What's only tested, or checked as it runs
-- That relays do repeat what they should, and the other counts, are tested against a separate plain model. Reading uploads, adding up reports, comparing them and writing the sheet are tested by examples.
-- That a replay finishes with the same report after a crash, a power cut or a full disk is tested in simulation.
-- That one club's backlog doesn't hold up another's check is tested in simulation, and on the built server with the largest log and rule set.
-- Every change is checked against rules about who may alter a club's members, uploads and replays. Every route is tested for leaks between clubs.
+- Checked on every call: that a turn's results are for the log's own frames, and that a new id isn't in use.
+- Reading uploads is tested with examples and generated inputs. Replaying is also tested against a separate plain model.
+- Which rows go on which page, writing the sheet, comparing two replays, the quotas, and sweeping away what was removed are tested by examples. So is accepting a valid request.
+- That a replay finishes after a crash, a power cut or a full disk, with the same report, is tested in simulation.
+- That one club's backlog doesn't hold up another's check is tested in simulation, and on the built server with the largest log and rule set and with windows of 30 seconds and a day. A turn is tested to reread no more results than its windows reach. If four clubs have long turns at once, they can take every worker, and another then waits for one to end before each of its own.
+- Every route is tested for leaks between clubs, though the events route only by an example. Routes are also tested to answer another club the same whether or not a club has an upload or a replay. How long a reply takes isn't compared.
 - The page's markup and events are tested. Its short script hasn't been run in a browser.

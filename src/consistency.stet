@@ -88,12 +88,15 @@ pub spec fn State.has_whole_log(self, club: Str, id: Str, size: Int) -> Bool {
   }
 }
 
+// Whether a new replay has its rule set and its log, and has counted nothing.
 spec fn State.is_blank_replay(self, club: Str, replay: Replay) -> Bool {
   @log_at(club, replay.log)?.frames == replay.frames
     and @relays_at(club, replay.rule_set) is some(relays)
     and replay.report.describes(relays, [])
 }
 
+// Whether `now` is an unfinished replay with these frames' results added. Whether those are the
+// right results is for whole_replay.stet.
 pub spec fn is_turn(was: Replay, now: Replay, frames: [Frame], results: [Replayed]) -> Bool {
   was.report.totals.frames != was.frames
     and now.report.is_sum(was.report, results)
@@ -111,6 +114,7 @@ pub spec fn batches_of(frames: Int) -> Int { frames.ceil_div(batch_size) }
 
 // ## What's always true
 
+// Nothing checks this of the rows that a server finds on its disk.
 pub spec fn State.is_valid(self) -> Bool {
   @has_distinct_keys()
     and (every club: Text {

@@ -202,6 +202,7 @@ spec fn is_complete_above(
   }
 }
 
+// Whether this relay wanted some copy with more than `floor` hops left.
 spec fn wants_above(
   relays: [Relay],
   frame: Frame,
@@ -228,6 +229,7 @@ spec fn wants(
     and rule_for_copy(relays, frame, id, count) is not none
 }
 
+// The rule by which this relay would repeat a copy that has `count` hops left.
 spec fn rule_for_copy(relays: [Relay], frame: Frame, id: Int, count: Int) -> Int? {
   first_rule(try relays.get(id), try asked_for(frame.path, count))
 }

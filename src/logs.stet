@@ -10,7 +10,7 @@ import ./frames { Frame, Timeline }
 import ./paging { Listing, Wanted }
 import ./quotas
 import ./replays
-import ./state { BatchKey, FrameLog, Leftovers, Name, State, batch_size, database }
+import ./state { BatchKey, FrameLog, Leftovers, Name, State, batch_size, batches_of, database }
 
 // Parsing takes many times an upload's size in memory, so only this much is parsed at once. It
 // leaves room for small uploads beside two of the largest.
@@ -69,6 +69,9 @@ fn save(caller: SignedIn<Text>, request: Request, club: Str, name: Name, upload:
 fn insert_frames(edit state: State, club: Str, id: Str, log: Timeline) {
   claim differs_only_in_frames(state, old state, club, id)
   claim state.has_whole_log(club, id, log.frames.size)
+  claim every batch in 0..batches_of(log.frames.size) {
+    state.frames_at(club, id, batch) == batch_of(log.frames, batch)
+  }
 
   for at in 0..log.frames.size.ceil_div(batch_size) {
     invariant differs_only_in_frames(state, old state, club, id)

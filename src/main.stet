@@ -1,14 +1,15 @@
 // A service that replays a radio club's frame logs against its relays' alias rules.
 //
 // What must never happen, and what stops it:
-// - A relay repeats a message twice within its dupe window. `Replayer.replay` claims that it can't,
-//   and `turns.next` reminds it of earlier turns.
-// - A hop is lost or gained, a spent frame is repeated, or a reach is more than the relays.
-//   `aliases.rewrite` and `flood.spread` have claims against those.
-// - The same log and rules give another report. Uploads can't be edited (`State.rules`), and a turn
-//   depends on nothing but what's saved.
-// - One club's replays hold up another's. runner.stet gives clubs short turns.
-// - An outsider reads or changes a club's data. The claim below and `State.rules` refuse that.
+// - A relay repeats a message twice within its dupe window, a spent frame is repeated, or a reach
+//   is more than the relays. `replayer.keeps_the_rules` says that a right replay does none of
+//   those, and whole_replay.stet that a saved one is right, across all of its turns.
+// - A hop is lost or gained, or a relay ignores its rules. `aliases.rewrite` and `flood.spread`
+//   have claims against those.
+// - A report doesn't match its results, or the same log and rules give another. `State.rules` keeps
+//   the tables as consistency.stet says, and `turns.same_report` allows only one report.
+// - One club's replays hold up another's. runner.stet gives clubs turns, and no club every worker.
+// - An outsider reads or changes a club's data. The claims below and `State.rules` refuse that.
 
 import cores
 import settings

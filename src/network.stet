@@ -63,6 +63,7 @@ pub fn ids_by_name(relays: [Relay]) -> Map<Text, RelayId> {
   ids
 }
 
+// `build` gives no two relays the same name, but if it did, the last would have it.
 pub spec fn id_of(relays: [Relay], name: [u8]) -> RelayId? {
   RelayId.of(try relays.find_last_where(relay => relay.name.bytes == name))
 }

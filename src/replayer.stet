@@ -45,6 +45,7 @@ pub spec fn is_next(relays: [Relay], earlier: [Replayed], replayed: Replayed) ->
   )
 }
 
+// The relays of the rule set that heard the source itself.
 pub spec fn first_hearers(relays: [Relay], frame: Frame) -> [RelayId] {
   frame.heard_by.word_list().filter_map(name => id_of(relays, name))
 }
@@ -54,6 +55,7 @@ pub spec fn recent(relays: [Relay], earlier: [Replayed], frame: Frame) -> [Bool]
   range_list(0, relays.size).map(id => earlier.any(it => holds_back(relays, it, frame, id)))
 }
 
+// Whether `earlier` is why this relay can't repeat `frame`.
 pub spec fn holds_back(relays: [Relay], earlier: Replayed, frame: Frame, id: Int) -> Bool {
   relays.get(id) is some(relay)
     and earlier.frame.message.source == frame.message.source

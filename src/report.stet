@@ -122,6 +122,7 @@ pub fn Report.unfired_rules(self, relays: [Relay]) -> List<UnfiredRule> {
   unfired
 }
 
+// Whether this names the relay's rule at position `at`, from 0.
 pub spec fn UnfiredRule.is_for(self, relay: Relay, at: Int) -> Bool {
   relay.rules.get(at) is some(rule)
     and @relay == relay.name

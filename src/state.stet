@@ -176,6 +176,8 @@ pub State is saved_state.Stored {
     if not tx.skips_proof {
       proved require if before.has_distinct_keys() { after.has_distinct_keys() and only_removed }
       proved require if before.has_distinct_keys() { after.follows(before) }
+
+      // This follows from the two above, and is what claims about reading the state rely on.
       proof if before.is_valid() { stays_valid(before, after) }
       proved require if before.is_valid() { after.is_valid() }
     }

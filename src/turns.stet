@@ -139,6 +139,7 @@ pub fn Turn.play(self) -> Played {
   Played { id: @id, batch: @batch, results }
 }
 
+// Whether each of the turn's frames has its right result, given those recalled and those before it.
 spec fn is_play_of(turn: Turn, played: Played) -> Bool {
   played.id == turn.id
     and played.batch == turn.batch
@@ -170,6 +171,7 @@ pub fn save(edit state: State, viewer: Viewer, played: Played) {
   proof turn_follows(before, state, viewer.club(), id, batch, was, saved)
 }
 
+// Returns the replay with a turn's results added. `frames` is the log's batch for that turn.
 fn advanced(replay: Replay, frames: [Frame], results: [Replayed]) -> Replay {
   proved require every it in results { is_each_relay_once(it.outcome.repeats) }
   claim result == Replay { ..replay, report: result.report }
