@@ -80,3 +80,8 @@ test "content keeps its line breaks, quotes and spaces" {
   log = parse_log("{header}2027-01-07T09:00:00Z,A,,HILL,\"{content.replace(`"`, `""`)}\"\r\n")
   expect log.frames.map(frame => frame.message.content) == [content]
 }
+
+test "the spaces between a frame's relays aren't kept" {
+  log = parse_log("{header}2027-01-07T09:00:00Z,A,,HILL{" ".repeat(100_000)}MILL,hi\n")
+  expect log.frames.map(frame => frame.heard_by.size) == ["HILL MILL".size]
+}
