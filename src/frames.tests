@@ -85,3 +85,21 @@ test "the spaces between a frame's relays aren't kept" {
   log = parse_log("{header}2027-01-07T09:00:00Z,A,,HILL{" ".repeat(100_000)}MILL,hi\n")
   expect log.frames.map(frame => frame.heard_by.size) == ["HILL MILL".size]
 }
+
+// A turn is short only because a frame's limits bound its size. So nothing that those limits don't
+// count may be kept.
+test "padding a row anywhere leaves its frame the same" (widths: [u8; 12], is_tabs: Bool) {
+  blanks = widths.map(width => (if is_tabs { "\t" } else { " " }).repeat(width))
+  zeros = "0".repeat(widths[10])
+  padded = [
+    "{blanks[0]}2027-01-07T09:00:00.5{zeros}Z{blanks[1]}",
+    "{blanks[2]}N0CALL{blanks[3]}",
+    "{blanks[4]}AREA-{zeros}1 {blanks[5]}WIDE-2{blanks[6]}",
+    "{blanks[7]}HILL {blanks[8]}MILL{blanks[9]}",
+    "hi",
+    "x".repeat(widths[11]),
+  ]
+
+  expect parse_log("time,source,path,heard_by,content,other\n{padded.join(",")}").frames
+    == parse_log("{header}2027-01-07T09:00:00.5Z,N0CALL,AREA-1 WIDE-2,HILL MILL,hi").frames
+}
