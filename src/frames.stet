@@ -18,8 +18,8 @@ pub data Frame {
   message: Message,
   path: List<Leg>,
 
-  // The relays that heard the source itself, in capitals and with spaces between them. A list would
-  // take many times the upload's size in memory.
+  // The relays that heard the source itself, in capitals and with one space between them. A list
+  // would take many times the upload's size in memory.
   heard_by: Text,
 }
 
@@ -82,7 +82,7 @@ fn read_frame(row: csv.Reader, number: Int) -> Frame {
     "path must be up to {aliases.max_legs} aliases like WIDE-2, with counts of 0 to 255",
   )
 
-  heard_by = cell(row, "heard_by").trim()
+  heard_by = cell(row, "heard_by")
   if not 1 <= heard_by.words().count() <= network.max_relays
       or not heard_by.words().all(name => network.is_call_sign(name)) {
     fail invalid(row, "heard_by must name 1 to {network.max_relays} relays, with spaces between")
@@ -94,7 +94,7 @@ fn read_frame(row: csv.Reader, number: Int) -> Frame {
   }
 
   message = Message { source: source.upper_ascii(), content }
-  Frame { number, at, message, path, heard_by: heard_by.upper_ascii() }
+  Frame { number, at, message, path, heard_by: heard_by.words().list().join(" ").upper_ascii() }
 }
 
 fn cell(row: csv.Reader, column: Str) -> Str {
