@@ -18,3 +18,18 @@ test "a club's turn starts at once, however long the turns of three other clubs 
 
   expect Clock.now() - began < 2s
 }
+
+test "four clubs' long turns don't hold up a fifth club's"
+    with Turns = new_queue(), slots.Slots = slots.SlotTable.new() {
+  began = Clock.now()
+  _ = tasks.race(
+    () => tasks.each_index(workers, _ => work_queue.worker(Turns, pretend_turn)),
+    () => tasks.each_index(16, at => run_to_end(("busy {at % 4}", "{at}"))),
+    () => {
+      _ = tasks.sleep(1s)
+      run_to_end(("quick", "0"))
+    },
+  )
+
+  expect Clock.now() - began < 2s
+}
