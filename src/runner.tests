@@ -4,32 +4,37 @@ fn pretend_turn(key: Key) -> Bool {
   false
 }
 
-test "a club's turn starts at once, however long the turns of three other clubs are"
-    with Turns = new_queue(), slots.Slots = slots.SlotTable.new() {
-  began = Clock.now()
+with Turns = new_queue(), slots.Slots = slots.SlotTable.new()
+
+// Returns how long ten turns take, when `clubs` others each have this many long replays.
+fn time_of_quick_check(clubs: Int, replays: Int) -> Duration {
+  began = Clock.now() + 1s
   _ = tasks.race(
     () => tasks.each_index(workers, _ => work_queue.worker(Turns, pretend_turn)),
-    () => tasks.each_index(90, at => run_to_end(("busy {at % 3}", "{at}"))),
+    () => {
+      tasks.each_index(clubs * replays, at => run_to_end(("busy {at % clubs}", "{at}")))
+      _ = tasks.sleep(1h)
+    },
     () => {
       _ = tasks.sleep(1s)
       for at in 0..10 { run_to_end(("quick", "{at}")) }
     },
   )
 
-  expect Clock.now() - began < 2s
+  Clock.now() - began
 }
 
-test "four clubs' long turns don't hold up a fifth club's"
-    with Turns = new_queue(), slots.Slots = slots.SlotTable.new() {
-  began = Clock.now()
-  _ = tasks.race(
-    () => tasks.each_index(workers, _ => work_queue.worker(Turns, pretend_turn)),
-    () => tasks.each_index(16, at => run_to_end(("busy {at % 4}", "{at}"))),
-    () => {
-      _ = tasks.sleep(1s)
-      run_to_end(("quick", "0"))
-    },
-  )
+test "a club's turn starts at once, however long the turns of three other clubs are" {
+  expect time_of_quick_check(clubs: 3, replays: 30) < 1s
+}
 
-  expect Clock.now() - began < 2s
+test "four clubs' long turns don't hold up a fifth club's" {
+  expect time_of_quick_check(clubs: 4, replays: 4) < 1s
+}
+
+type OtherClubs = Int where 1 <= it <= 99
+type Backlog = Int where 1 <= it <= 8
+
+test "no backlog of up to 99 other clubs holds up a turn" (clubs: OtherClubs, replays: Backlog) {
+  expect time_of_quick_check(clubs, replays) < 1s
 }
