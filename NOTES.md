@@ -35,7 +35,7 @@ Clubs and replays
 - Every member may add or remove any of the club's rule sets, logs and replays. None of those can be edited.
 - A rule set or a log can't be removed while a replay uses it. Removing a running replay stops it.
 - A replay's per-frame results and comparisons get 409 until it has finished, and its `unfired_rules` is null. Only replays of the same uploaded log can be compared.
-- The service runs 16 turns at once, and at most 4 of those are one club's.
+- Each of up to 100 clubs can have a turn running at once. They share 12 more, and one club runs 4 at most.
 - A replay never ends in failure. A turn that can't be saved is tried again until it can.
 - A club's founder is its owner, and can't leave. Clubs and accounts can't be deleted.
 

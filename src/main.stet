@@ -8,7 +8,8 @@
 //   have claims against those.
 // - A report doesn't match its results, or the same log and rules give another. `State.rules` keeps
 //   the tables as consistency.stet says, and `turns.same_report` allows only one report.
-// - One club's replays hold up another's. runner.stet gives clubs turns, and no club every worker.
+// - One club's replays hold up another's. runner.stet gives clubs turns, and keeps a worker for
+//   each.
 // - An outsider reads or changes a club's data. The claims below and `State.rules` refuse that.
 
 import cores

@@ -19,9 +19,12 @@ import ./access
 import ./state { Key, State, database }
 import ./turns
 
-// A turn rereads the results that are within its dupe windows, which can take a second or more. So
-// one club can't have every worker, or another would wait that long before each turn of its own.
-const workers = 16
+// A turn rereads the results that are within its dupe windows, which can take a second or more. A
+// club that found every worker busy would wait that long before each turn of its own. So clubs
+// share only a few workers, and there's one more for each club.
+const shared_workers = slots.Limit { name: "shared workers", max_per_key: 12 }
+const max_busy_clubs = 100
+const workers = shared_workers.max_per_key + max_busy_clubs
 const max_turns_per_club = 4
 
 // A job is a replay's key, and its result says whether there was a batch to do.
@@ -81,9 +84,16 @@ fn run_to_end(key: Key) {
 }
 
 fn ask_for_turn(key: Key) -> Bool {
-  slots.run_when_free("turns of {key.0}", () => max_turns_per_club, forever, () => {
-    work_queue.call(Turns, key)
-  }) else fail error.new(503, "the turn was canceled")
+  (club, _) = key
+  in_slot("turns of {club}", max_turns_per_club, () => {
+    slots.try_run(shared_workers, "", () => work_queue.call(Turns, key))
+      else in_slot("worker of {club}", 1, () => work_queue.call(Turns, key))
+  })
+}
+
+fn in_slot(name: Str, max_slots: Int, turn: fn() -> Bool fails error.Error) -> Bool {
+  slots.run_when_free(name, () => max_slots, forever, turn)
+    else fail error.new(503, "the turn was canceled")
 }
 
 // The queue tells tenants apart by a number, and takes 0 for none.

@@ -38,3 +38,13 @@ type Backlog = Int where 1 <= it <= 8
 test "no backlog of up to 99 other clubs holds up a turn" (clubs: OtherClubs, replays: Backlog) {
   expect time_of_quick_check(clubs, replays) < 1s
 }
+
+test "a club that has the service to itself runs four turns at once" {
+  began = Clock.now()
+  _ = tasks.race(
+    () => tasks.each_index(workers, _ => work_queue.worker(Turns, pretend_turn)),
+    () => tasks.each_index(20, at => run_to_end(("busy", "{at}"))),
+  )
+
+  expect 5m <= Clock.now() - began < 6m
+}
