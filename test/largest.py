@@ -122,6 +122,22 @@ def check_beside_long_turns(busy, quick):
         busy.send("DELETE", busy.path + replay)
 
 
+def check_beside_uploads(busy, quick):
+    """Many of the largest logs are uploaded at once. Every other writer waits while one is saved."""
+    rules, day = quick.add("/rule-sets", rule_set(3)), quick.add("/logs?name=day", log(10_000))
+    body, count = log(FRAMES).encode(), 12
+    with concurrent.futures.ThreadPoolExecutor(count) as pool:
+        uploads = [pool.submit(busy.add, "/logs?name=day", body) for _ in range(count)]
+        next(concurrent.futures.as_completed(uploads))
+        timed("a check beside uploads", lambda: quick.wait_for(quick.start(rules, day), 10_000))
+        saved = sum(upload.done() for upload in uploads)
+
+    # If each of the check's 20 turns waited for a log to be saved, the uploads would have finished.
+    assert saved <= count / 2, f"{saved} of {count} uploads were saved before the check ended"
+    for upload in uploads:
+        busy.send("DELETE", f"{busy.path}/logs/{upload.result()}")
+
+
 def main():
     server = start_server()
     try:
@@ -169,6 +185,7 @@ def main():
             timed("removal", lambda: busy.send("DELETE", busy.path + path))
 
         check_beside_long_turns(busy, quick)
+        check_beside_uploads(busy, quick)
         server.terminate()
         assert server.wait(60) == 0, "the server didn't stop cleanly"
     finally:
