@@ -122,20 +122,26 @@ def check_beside_long_turns(busy, quick):
         busy.send("DELETE", busy.path + replay)
 
 
-def check_beside_uploads(busy, quick):
-    """Many of the largest logs are uploaded at once. Every other writer waits while one is saved."""
+def check_beside_uploads(senders, quick, count, frames):
+    """Many large logs are uploaded at once. Every other writer waits while one is saved."""
     rules, day = quick.add("/rule-sets", rule_set(3)), quick.add("/logs?name=day", log(10_000))
-    body, count = log(FRAMES).encode(), 12
+    body = log(frames).encode()
+
+    def upload(n):
+        sender = senders[n % len(senders)]
+        return sender, sender.add("/logs?name=day", body)
+
     with concurrent.futures.ThreadPoolExecutor(count) as pool:
-        uploads = [pool.submit(busy.add, "/logs?name=day", body) for _ in range(count)]
+        uploads = [pool.submit(upload, n) for n in range(count)]
         next(concurrent.futures.as_completed(uploads))
-        timed("a check beside uploads", lambda: quick.wait_for(quick.start(rules, day), 10_000))
-        saved = sum(upload.done() for upload in uploads)
+        quick.wait_for(quick.start(rules, day), 10_000)
+        saved = sum(it.done() for it in uploads)
+    print(f"{saved} of {count} logs from {len(senders)} clubs were saved before a check ended")
 
     # If each of the check's 20 turns waited for a log to be saved, the uploads would have finished.
-    assert saved <= count / 2, f"{saved} of {count} uploads were saved before the check ended"
-    for upload in uploads:
-        busy.send("DELETE", f"{busy.path}/logs/{upload.result()}")
+    assert saved <= count / 2
+    for sender, log_id in (it.result() for it in uploads):
+        sender.send("DELETE", f"{sender.path}/logs/{log_id}")
 
 
 def main():
@@ -185,7 +191,10 @@ def main():
             timed("removal", lambda: busy.send("DELETE", busy.path + path))
 
         check_beside_long_turns(busy, quick)
-        check_beside_uploads(busy, quick)
+        senders = [busy, Club("cy"), Club("di"), Club("ed")]
+        for clubs, count, frames in (4, 30, FRAMES // 4), (2, 20, FRAMES // 2), (1, 12, FRAMES):
+            check_beside_uploads(senders[:clubs], quick, count, frames)
+
         server.terminate()
         assert server.wait(60) == 0, "the server didn't stop cleanly"
     finally:
