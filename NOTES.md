@@ -36,6 +36,7 @@ Clubs and replays
 - A rule set or a log can't be removed while a replay uses it. Removing a running replay stops it.
 - A replay's per-frame results and comparisons get 409 until it has finished, and its `unfired_rules` is null. Only replays of the same uploaded log can be compared.
 - Each of up to 100 clubs can have a turn running at once. They share 12 more, and one club runs 4 at most.
+- Logs are saved one at a time. An upload gets 503, and isn't kept, if it has waited 4 minutes for its turn or the server is shutting down.
 - A replay never ends in failure. A turn that can't be saved is tried again until it can.
 - A club's founder is its owner, and can't leave. Clubs and accounts can't be deleted.
 

@@ -7,7 +7,7 @@ An amateur radio club uploads its relays' alias rules and a log of the frames th
     stet build
     tmp/main
 
-It listens on http://127.0.0.1:8080, and keeps its data in data/. The variables `HOST`, `PORT` and `DATA` change those. On a public address, put it behind HTTPS and set `HOSTS` to its names.
+It listens on http://127.0.0.1:8080, and keeps its data in data/. The variables `HOST`, `PORT` and `DATA` change those. Give it 2 GB of memory if clubs upload the largest logs. On a public address, put it behind HTTPS and set `HOSTS` to its names.
 
 ## An example
 Sign up, which sets a session cookie, and found a club:
@@ -102,6 +102,6 @@ The proofs start from a rule set and a log as they were read from their uploads,
 - Reading uploads is tested with examples and generated inputs. Replaying is also tested against a separate plain model.
 - Which rows go on which page, writing the sheet, comparing two replays, the quotas, and sweeping away what was removed are tested by examples. So is accepting a valid request.
 - That a replay finishes after a crash, a power cut or a full disk, with the same report, is tested in simulation.
-- That one club's backlog doesn't hold up another's check is tested in simulation, and on the built server with the largest log and rule set and with windows of 30 seconds and a day. A turn is tested to reread no more results than its windows reach. A club's turn is tested to start at once beside the long turns of up to 99 other clubs, though it shares the processor and the disk with them.
+- That one club's backlog doesn't hold up another's check is tested in simulation, and on the built server with the largest log and rule set and with windows of 30 seconds and a day. It's tested there beside many large uploads too, where a check may wait while one of them is saved. A turn is tested to reread no more results than its windows reach. A club's turn is tested to start at once beside the long turns of up to 99 other clubs, though it shares the processor and the disk with them.
 - Every route is tested for leaks between clubs, though the events route only by an example. Routes are also tested to answer another club the same whether or not a club has an upload or a replay. How long a reply takes isn't compared.
 - The page's markup and events are tested. Its short script hasn't been run in a browser.

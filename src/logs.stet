@@ -1,6 +1,7 @@
 // The routes for a club's frame logs. One can't be edited, so a replay's frames never change.
 import error
 import json { Json }
+import tasks
 import server/http { Created, Reply, Request, Response, SignedIn }
 import server/private_rows { Private }
 import server/slots
@@ -12,14 +13,18 @@ import ./quotas
 import ./replays
 import ./state { BatchKey, FrameLog, Leftovers, Name, State, batch_size, batches_of, database }
 
+const max_bytes = 32 << 20
+
 // Parsing takes many times an upload's size in memory, so only this much is parsed at once. It
-// leaves room for small uploads beside two of the largest.
+// leaves room for small uploads beside two of the largest, and one person gets `max_bytes` of it.
 const max_bytes_parsing = 80 << 20
 
+// Long enough for a month of the largest logs to go first.
+const max_wait = 4m
+
 pub fn add_routes(edit router: http.Router<Text>) {
-  router.with(http.Options { max_body: 32 << 20, memory: 1 << 30, cpu: 10s }, group => {
-    group.write("POST /clubs/:club/logs", create)
-  })
+  limits = http.Options { max_body: max_bytes, memory: 1 << 30, cpu: 10s, time_limit: 10m }
+  router.with(limits, group => group.write("POST /clubs/:club/logs", create))
 
   router.read("GET /clubs/:club/logs", list)
   router.read("GET /clubs/:club/logs/:id", show)
@@ -41,19 +46,53 @@ fn create(
   body: http.Body,
 ) -> Response {
   _ = access.viewer_for(database.state(), caller, club)  // Don't parse a stranger's upload.
-  slots.run_when_free_by_size("logs", body.bytes.size, max_bytes_parsing, 20s, () => {
-    save(caller, request, club, new.name, body.bytes)
-  }) else fail error.new(503, "too many logs are being uploaded")
+  size = body.bytes.size
+  with_room_to_parse(size, () => {
+    parsed = request.compute(() => Frozen.of(frames.parse_log(body.bytes)))
+    paced(() => save(caller, request, club, new.name, size, parsed))
+  })
 }
 
-fn save(caller: SignedIn<Text>, request: Request, club: Str, name: Name, upload: [u8]) -> Response {
-  parsed = request.compute(() => Frozen.of(frames.parse_log(upload)))
+fn with_room_to_parse(size: Size, upload: fn() -> Response fails error.Error) -> Response {
+  slots.run_when_free_by_size("logs", size, max_bytes_parsing, max_wait, max_bytes, () => {
+    refuse_at_shutdown()
+    upload()
+  }) else fail too_many_uploads()
+}
+
+// Every other writer waits while a log is saved, and a replay has to write at each turn. So logs
+// are saved one at a time, and each then leaves the store to others for as long as it took.
+fn paced(save_log: fn() -> Response fails error.Error) -> Response {
+  slots.run_when_free("saving a log", () => 1, max_wait, () => {
+    refuse_at_shutdown()
+    began = Clock.monotonic()
+    response = save_log()
+    _ = tasks.sleep(Clock.monotonic() - began)
+    response
+  }) else fail too_many_uploads()
+}
+
+// A shutdown wouldn't wait for a long queue, and would cut off the upload that was being saved.
+fn refuse_at_shutdown() {
+  if http.is_draining() { fail error.new(503, "the server is shutting down") }
+}
+
+fn too_many_uploads() -> error.Error { error.new(503, "too many logs are being uploaded") }
+
+fn save(
+  caller: SignedIn<Text>,
+  request: Request,
+  club: Str,
+  name: Name,
+  bytes: Int,
+  parsed: Frozen<Timeline>,
+) -> Response {
   database.write(request, caller, (state, tx) => {
     viewer = access.writer_for(state, tx, club)
     log = FrameLog {
       name,
       frames: parsed.frames.size,
-      bytes: upload.size,
+      bytes,
       first_at: parsed.frames[0].at,
       last_at: parsed.frames[parsed.frames.size - 1].at,
     }

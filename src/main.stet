@@ -8,8 +8,8 @@
 //   have claims against those.
 // - A report doesn't match its results, or the same log and rules give another. `State.rules` keeps
 //   the tables as consistency.stet says, and `turns.same_report` allows only one report.
-// - One club's replays hold up another's. runner.stet gives clubs turns, and keeps a worker for
-//   each.
+// - One club's work holds up another's. runner.stet gives clubs turns and keeps a worker for each,
+//   and logs.stet spaces out the saving of uploads.
 // - An outsider reads or changes a club's data. The claims below and `State.rules` refuse that.
 
 import cores

@@ -6,7 +6,7 @@ import server/access_test { Customer }
 import server/request_search
 import server/scenarios {
   Reply, TestClient, anonymous, as_user, becomes_true, checkpoint, kill, power_loss, set_disk_fault,
-  start, wait,
+  send_sigterm, start, wait,
 }
 import server/two_worlds
 
@@ -147,6 +147,29 @@ test "none of a bad log is kept" with scenarios {
     refusal = club.owner.post("{club.path}/logs?name=x", morning_log.replace("-0,", ","), :text)
     expect refusal.status() == 400 and refusal.text_at("message").starts_with("line 4: path")
     expect club.owner.get("{club.path}/logs").int_at("items.size") == 0
+  })
+}
+
+test "at a shutdown, a log that's waiting its turn is refused, and isn't kept" with scenarios {
+  with_server(() => {
+    club = found_club("ann")
+    set_disk_fault(:slow(1s))
+    (statuses, _) = tasks.all(
+      () => tasks.map_index(
+        20,
+        _ => club.owner.post("{club.path}/logs?name=x", morning_log, :text).status(),
+      ),
+      () => {
+        wait(3s)
+        send_sigterm()
+      },
+    )
+
+    set_disk_fault(:ok)
+    start([])
+    expect Set.of(statuses) == Set.of([201, 503])
+    expect club.owner.get("{club.path}/logs").int_at("items.size")
+      == statuses.count(it => it == 201)
   })
 }
 
