@@ -49,8 +49,8 @@ class Club:
         return report
 
 
-def start_server():
-    server = subprocess.Popen([os.environ["PROGRAM"]], stdout=subprocess.PIPE)
+def start_server(**settings):
+    server = subprocess.Popen([os.environ["PROGRAM"]], stdout=subprocess.PIPE, env=os.environ | settings)
     assert server.stdout.readline(), "the server didn't start"
     return server
 
@@ -144,6 +144,22 @@ def check_beside_uploads(senders, quick, count, frames):
         sender.send("DELETE", f"{sender.path}/logs/{log_id}")
 
 
+def check_full_club():
+    """All that a club may keep has to take little memory, since one person can found 20."""
+    server = start_server(DATA="full", STET_MEMORY="96M")
+    try:
+        full, other = Club("ann"), Club("bo")
+        largest = rule_set(RELAYS)
+        for _ in range(200):
+            full.add("/rule-sets", largest)
+
+        rules, day = other.add("/rule-sets", rule_set(3)), other.add("/logs?name=day", log(900))
+        assert other.wait_for(other.start(rules, day), 900)["totals"]["repeats"] == 900
+    finally:
+        server.kill()
+        server.wait()
+
+
 def main():
     server = start_server()
     try:
@@ -201,4 +217,5 @@ def main():
         server.kill()
 
 
+check_full_club()
 main()
