@@ -101,6 +101,7 @@ The proofs start from a rule set and a log as they were read from their uploads,
 - Checked on every call: that a turn's results are for the log's own frames, and that a new id isn't in use.
 - Reading uploads is tested with examples and generated inputs. Replaying is also tested against a separate plain model.
 - Which rows go on which page, writing the sheet, comparing two replays, the quotas, and sweeping away what was removed are tested by examples. So is accepting a valid request.
+- A club at every one of its quotas is tested to fit on a server with 96 MB of memory.
 - That a replay finishes after a crash, a power cut or a full disk, with the same report, is tested in simulation.
 - That one club's backlog doesn't hold up another's check is tested in simulation, and on the built server with the largest log and rule set and with windows of 30 seconds and a day. It's tested there beside many large uploads too, where a check may wait while one of them is saved. A turn is tested to reread no more results than its windows reach. A club's turn is tested to start at once beside the long turns of up to 99 other clubs, though it shares the processor and the disk with them.
 - Every route is tested for leaks between clubs, though the events route only by an example. Routes are also tested to answer another club the same whether or not a club has an upload or a replay. How long a reply takes isn't compared.

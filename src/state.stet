@@ -87,14 +87,15 @@ pub type Key = (Text, Text)
 // The same, and then the batch's position, from 0.
 pub type BatchKey = (Text, Text, Int)
 
-// A `Private` row belongs to its club, and can only be read through access.stet.
+// A `Private` row belongs to its club, and can only be read through access.stet. What a club
+// uploads is on disk, so that it can't fill the memory that all clubs share.
 pub type State {
   pub clubs: store.Table<Text, Private<Club>> = store.Table(),
 
   // By member and club.
   pub roles: store.Table<(Text, Text), Role, store.InMemory, RoleIndexes> = store.Table(),
 
-  pub rule_sets: store.Table<Key, Private<RuleSet>> = store.Table(),
+  pub rule_sets: store.Table<Key, Private<RuleSet>, store.OnDisk> = store.Table(),
   pub logs: store.Table<Key, Private<FrameLog>> = store.Table(),
   pub frames: store.Table<BatchKey, Private<List<Frame>>, store.OnDisk> = store.Table(),
   pub replays: store.Table<Key, Private<Replay>, store.InMemory, ReplayIndexes> = store.Table(),
