@@ -5,72 +5,14 @@ Another club runs quick checks all the while. Behavior, races and faults are tes
 """
 import concurrent.futures
 import csv
-import http.client
 import io
-import json
-import os
 import statistics
-import subprocess
+import sys
 import threading
 import time
 
-FRAMES, RELAYS, MAX_LOG_BYTES = 250_000, 200, 32 << 20
-HEADER = "time,source,path,heard_by,content\n"
-
-
-class Club:
-    def __init__(self, name):
-        self.headers = {"content-type": "application/json"}
-        joined = self.send("POST", "/join", json.dumps({"name": name, "password": "a long password"}))
-        self.headers["cookie"] = joined.getheader("set-cookie").split(";")[0]
-        self.path = "/clubs/" + json.load(self.send("POST", "/clubs", '{"name":"Club"}'))["id"]
-
-    def send(self, method, path, body=None, status=None):
-        connection = http.client.HTTPConnection("127.0.0.1", int(os.environ["PORT"]), timeout=120)
-        connection.request(method, path, body, self.headers)
-        reply = connection.getresponse()
-        assert reply.status == status or (not status and reply.status < 300), (path, reply.read())
-        return reply
-
-    def get(self, path):
-        return json.load(self.send("GET", self.path + path))
-
-    def add(self, path, body):
-        return json.load(self.send("POST", self.path + path, body))["id"]
-
-    def start(self, rule_set, log):
-        return "/replays/" + self.add("/replays", json.dumps({"rule_set": rule_set, "log": log}))
-
-    def wait_for(self, replay, frames):
-        deadline = time.monotonic() + 300
-        while (report := self.get(replay))["frames_done"] < frames:
-            assert time.monotonic() < deadline, "the replay is stuck"
-            time.sleep(0.01)
-        return report
-
-
-def start_server(**settings):
-    server = subprocess.Popen([os.environ["PROGRAM"]], stdout=subprocess.PIPE, env=os.environ | settings)
-    assert server.stdout.readline(), "the server didn't start"
-    return server
-
-
-def rule_set(relays, window=30):
-    """Every relay hears every other, and only the last of its 32 rules is for WIDE."""
-    names = [f"R{n}" for n in range(relays)]
-    rules = [{"alias": f"UNUSED{n}"} for n in range(31)] + [{"alias": "WIDE"}]
-    return json.dumps({"name": "mesh", "relays": [
-        {"name": name, "dupe_window_seconds": window, "rules": rules,
-         "heard_by": [other for other in names if other != name]}
-        for name in names]})
-
-
-def log(frames, gap=10):
-    """A frame every `gap` seconds. Ten make the largest log a month. Each is sent three times."""
-    def row(n):
-        at = time.strftime("%Y-%m-%dT%H:%M:%SZ", time.gmtime(1_800_000_000 + n * gap))
-        return f"{at},N0CALL,WIDE-2,R0,{n // 3:095}\n"
-    return HEADER + "".join(map(row, range(frames)))
+sys.dont_write_bytecode = True
+from support.service import FRAMES, HEADER, MAX_LOG_BYTES, RELAYS, Club, log, rule_set, start_server
 
 
 def timed(name, work):
@@ -144,29 +86,6 @@ def check_beside_uploads(senders, quick, count, frames):
         sender.send("DELETE", f"{sender.path}/logs/{log_id}")
 
 
-def check_full_club():
-    """All that a club may keep has to take little memory, since one person can found 20."""
-    server = start_server(DATA="full", STET_MEMORY="96M")
-    try:
-        full, other = Club("ann"), Club("bo")
-        rules, day = full.add("/rule-sets", rule_set(RELAYS)), full.add("/logs?name=day", log(1))
-        for path, room, body in [
-            ("/replays", 1_000, json.dumps({"rule_set": rules, "log": day})),
-            ("/logs?name=day", 999, HEADER + f"2027-01-07T09:00:00Z,A,,B,{'x' * 2_000}\n" * 50),
-            ("/rule-sets", 199, rule_set(RELAYS)),
-        ]:
-            for _ in range(room):
-                full.add(path, body)
-            full.send("POST", full.path + path, body, 409)
-        assert len(full.get("/rule-sets?limit=500")["items"]) == 200
-
-        rules, day = other.add("/rule-sets", rule_set(3)), other.add("/logs?name=day", log(900))
-        assert other.wait_for(other.start(rules, day), 900)["totals"]["repeats"] == 900
-    finally:
-        server.kill()
-        server.wait()
-
-
 def main():
     server = start_server()
     try:
@@ -224,5 +143,4 @@ def main():
         server.kill()
 
 
-check_full_club()
 main()

@@ -1,0 +1,64 @@
+"""What the scripts share: the built server, a client for a club, and things to upload."""
+import http.client
+import json
+import os
+import subprocess
+import time
+
+FRAMES, RELAYS, MAX_LOG_BYTES = 250_000, 200, 32 << 20
+HEADER = "time,source,path,heard_by,content\n"
+
+
+class Club:
+    def __init__(self, name):
+        self.headers = {"content-type": "application/json"}
+        joined = self.send("POST", "/join", json.dumps({"name": name, "password": "a long password"}))
+        self.headers["cookie"] = joined.getheader("set-cookie").split(";")[0]
+        self.path = "/clubs/" + json.load(self.send("POST", "/clubs", '{"name":"Club"}'))["id"]
+
+    def send(self, method, path, body=None, status=None):
+        connection = http.client.HTTPConnection("127.0.0.1", int(os.environ["PORT"]), timeout=120)
+        connection.request(method, path, body, self.headers)
+        reply = connection.getresponse()
+        assert reply.status == status or (not status and reply.status < 300), (path, reply.read())
+        return reply
+
+    def get(self, path):
+        return json.load(self.send("GET", self.path + path))
+
+    def add(self, path, body):
+        return json.load(self.send("POST", self.path + path, body))["id"]
+
+    def start(self, rule_set, log):
+        return "/replays/" + self.add("/replays", json.dumps({"rule_set": rule_set, "log": log}))
+
+    def wait_for(self, replay, frames):
+        deadline = time.monotonic() + 300
+        while (report := self.get(replay))["frames_done"] < frames:
+            assert time.monotonic() < deadline, "the replay is stuck"
+            time.sleep(0.01)
+        return report
+
+
+def start_server(**settings):
+    server = subprocess.Popen([os.environ["PROGRAM"]], stdout=subprocess.PIPE, env=os.environ | settings)
+    assert server.stdout.readline(), "the server didn't start"
+    return server
+
+
+def rule_set(relays, window=30):
+    """Every relay hears every other, and only the last of its 32 rules is for WIDE."""
+    names = [f"R{n}" for n in range(relays)]
+    rules = [{"alias": f"UNUSED{n}"} for n in range(31)] + [{"alias": "WIDE"}]
+    return json.dumps({"name": "mesh", "relays": [
+        {"name": name, "dupe_window_seconds": window, "rules": rules,
+         "heard_by": [other for other in names if other != name]}
+        for name in names]})
+
+
+def log(frames, gap=10):
+    """A frame every `gap` seconds. Ten make the largest log a month. Each is sent three times."""
+    def row(n):
+        at = time.strftime("%Y-%m-%dT%H:%M:%SZ", time.gmtime(1_800_000_000 + n * gap))
+        return f"{at},N0CALL,WIDE-2,R0,{n // 3:095}\n"
+    return HEADER + "".join(map(row, range(frames)))
