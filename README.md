@@ -92,7 +92,7 @@ The proofs start from a rule set and a log as they were read from their uploads,
 **Who can look:** a club's uploads and results are only opened for one of its members, by the code that runs replays, or to index a replay. The compiler checks that there's no other way in.
 
 ### Where the proofs stop
-- A turn is read, played and saved in three steps, while other requests go on. It's proved that those steps keep a replay right, that no other kind of change spoils it, and that a replay which still exists has what the turn read. That the runner makes those steps, that nothing else saves a turn, and that a removed replay's id never comes back, aren't proved.
+- A turn is read, played and saved in three steps, while other requests go on. It's proved that those steps keep a replay right, that no other kind of change spoils it, and that a replay which still exists has what the turn read. The compiler checks that only the runner calls the step that saves. That the runner makes those steps, that no other code writes results by itself, and that a removed replay's id never comes back, aren't proved.
 - They take the store's word that it returns what was saved, and the sign-in library's for who is calling. Rows that are already on the disk at startup aren't checked against the rules.
 - They end at the values that are handed to the JSON, CSV and HTML writers.
 - They don't say that a replay ever finishes, or how soon.

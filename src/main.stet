@@ -34,6 +34,7 @@ import ./rule_sets
 import ./runner
 import ./state { database }
 import ./sweeper
+import ./turns
 
 // A club's rows can only be read by one of its members, or by the runner.
 claim never uses private_rows.read_as except [
@@ -44,6 +45,9 @@ claim never uses private_rows.read_as except [
 
 // An index is the other way into a row.
 claim never uses private_rows.Private.read_for_index except [state.ReplayIndexes.add_keys]
+
+// `State.rules` would take any results that add up. So only the runner's own turns are saved.
+claim never uses turns.save except [runner.take_turn]
 
 fn add_routes(edit router: http.Router<Text>) {
   accounts.add_routes(edit router)
