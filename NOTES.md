@@ -8,6 +8,9 @@ SPEC.md leaves these open. Each has the answer that the program gives today.
 - **Can a path have several aliases?** Yes. Relays act on the first one that has hops left, so a frame's count is zero once all of its aliases are at zero.
 - **Does a repeat take time?** No. A frame spreads at the instant that it was logged, and no copy is lost to a collision.
 - **Is a frame that comes exactly one dupe window later still within it?** Yes, so it isn't repeated.
+- **Who may sign up?** Anyone who can reach the service. Quotas are by club, and a person may own 20, so one account can ask for 200 GB of disk and about 250 MB of memory. Invitations, or a quota for each person, would stop that.
+- **Does someone have to agree to join a club?** No. Its owner adds them by name, and they can leave.
+- **Do long dupe windows have to be fast?** They're allowed, and slow only their own club. A turn rereads every result within the longest window, so a day's log of 250,000 frames takes about 20 times as long with a day's window as with 30 seconds. Saving what each relay remembers would mend that, for more disk and more work at every turn.
 
 ## Rules that must always hold
 1. A relay never repeats a frame whose source and content match one that it repeated within its dupe window, however their paths differ.
@@ -29,7 +32,7 @@ Relays and frames
 - A relay already has a frame if it has heard this one, or repeated a match within its window.
 - A log's rows may be in any order. They're replayed by time, with ties in the order uploaded.
 - A relay that a log names and the rule set doesn't is ignored. `unheard_frames` counts the frames that this leaves with no listener.
-- A log's columns may be in any order, and others are ignored. One bad row refuses the whole log.
+- A log's columns may be in any order, and others are ignored. It may have 64, and no two with the same name. One bad row refuses the whole log.
 
 Clubs and replays
 - Every member may add or remove any of the club's rule sets, logs and replays. None of those can be edited.
@@ -42,7 +45,7 @@ Clubs and replays
 
 Limits
 - A rule set has 1 to 200 relays, each with up to 32 rules and a dupe window of 0 to 86,400 seconds. Its upload may be 4 MiB.
-- A log has 1 to 250,000 frames, in up to 32 MiB of UTF-8. A frame has up to 8 aliases with counts of 0 to 255, and up to 2,000 bytes of content.
+- A log has 1 to 250,000 frames, in up to 32 MiB of UTF-8. A frame has up to 8 aliases with counts of 0 to 255, 1 to 200 relays that heard it, and up to 2,000 bytes of content.
 - A call sign or a relay's name is 1 to 16 letters, digits, `-` or `/`. An alias is 1 to 16 letters or digits.
 - A person owns up to 20 clubs. A club keeps up to 200 rule sets, 1,000 logs and 1,000 replays.
 - A club's logs and replays share 10 GB. A replay counts as its log's size, and 4 bytes more for each relay and frame.

@@ -81,7 +81,7 @@ The proofs start from a rule set and a log as they were read from their uploads,
 - Two finished replays of one log with the same relays have the same results and the same report.
 
 **What's saved,** after every route and background job:
-- A log has all of its frames, in order of time. Uploads and saved results don't change until they're removed, and a replay keeps its rule set and its log.
+- A log has as many frames as it says, in order of time. Uploads and saved results don't change until they're removed, and a replay keeps its rule set and its log.
 - A replay has one result for each frame that it has done. Its totals add up just those results, and a rule counts as fired just when one of them used it.
 - Only a club's members add or remove its uploads and replays. Only its owner lets someone in, or puts someone else out.
 
@@ -99,7 +99,7 @@ The proofs start from a rule set and a log as they were read from their uploads,
 
 ## What's only tested, or checked as it runs
 - Checked on every call: that a turn's results are for the log's own frames, and that a new id isn't in use.
-- Reading uploads is tested with examples and generated inputs. Replaying is also tested against a separate plain model.
+- Reading uploads is tested with examples and generated inputs. That a log's count is its upload's, and that a replay is of the rule set and log that were asked for, are tested by examples. Replaying is also tested against a separate plain model.
 - Which rows go on which page, writing the sheet, comparing two replays, the quotas, and sweeping away what was removed are tested by examples. So is accepting a valid request.
 - A club at every one of its quotas is tested to fit on a server with 96 MB of memory.
 - That a replay finishes after a crash, a power cut or a full disk, with the same report, is tested in simulation.
