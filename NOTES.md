@@ -1,16 +1,7 @@
 # Notes
 
 ## Open questions
-SPEC.md leaves these open. Each has the answer that the program gives today.
-
-- **Is a frame's reach the relays that repeated it, or those that heard it?** Those that repeated it. The number that heard it is reported beside it.
-- **What is a duplicate transmission?** A repeat that at least one relay hears, when every relay that hears it already has the frame. It's airtime that took the frame nowhere new.
-- **Can a path have several aliases?** Yes. Relays act on the first one that has hops left, so a frame's count is zero once all of its aliases are at zero.
-- **Does a repeat take time?** No. A frame spreads at the instant that it was logged, and no copy is lost to a collision.
-- **Is a frame that comes exactly one dupe window later still within it?** Yes, so it isn't repeated.
-- **Who may sign up?** Anyone who can reach the service. Quotas are by club, and a person may own 20, so one account can ask for 200 GB of disk and about 250 MB of memory. Invitations, or a quota for each person, would stop that.
-- **Does someone have to agree to join a club?** No. Its owner adds them by name, and they can leave.
-- **Do long dupe windows have to be fast?** They're allowed, and slow only their own club. A turn rereads every result within the longest window, so a day's log of 250,000 frames takes about 20 times as long with a day's window as with 30 seconds. Saving what each relay remembers would mend that, for more disk and more work at every turn.
+None.
 
 ## Rules that must always hold
 1. A relay never repeats a frame whose source and content match one that it repeated within its dupe window, however their paths differ.
@@ -20,9 +11,18 @@ SPEC.md leaves these open. Each has the answer that the program gives today.
 5. Replaying the same log with the same rules always gives the same report, even if the server crashes partway.
 6. One club's month of logs doesn't hold up another club's quick check.
 7. Nobody outside a club sees or changes what it has uploaded, or its results.
+8. The relays' `heard`, `repeats`, `duplicates` and `suppressed` add up to those of the replay's frames, and each counts only what that relay did.
+9. A relay's `fired` counts add up to its `repeats`, and are 0 for just the rules reported as never fired.
+10. For every relay, `heard` in the first of two replays, less `lost`, plus `gained`, is `heard` in the second.
+11. Figures by relay are of the whole log, or aren't given.
 
 ## Other rules
 Relays and frames
+- A frame's reach is the relays that repeated it. The number that heard it is reported beside it.
+- A duplicate transmission is a repeat that at least one relay hears, when every relay that hears it already has the frame.
+- A path may have several aliases. Relays act on the first one that has hops left, so a frame's count is zero once all of its aliases are at zero.
+- A repeat takes no time. A frame spreads at the instant that it was logged, and no copy is lost to a collision.
+- A frame that comes exactly one dupe window later is still within it, so it isn't repeated.
 - Call signs, relays' names and aliases match whatever their case, and are shown in capitals. Content has to match exactly.
 - A dupe window runs from the relay's last repeat. A frame that it only heard, or suppressed, doesn't start or extend one.
 - A relay repeats one logged frame once at most, even if its window is 0. It then suppresses a match at the same instant only.
@@ -34,11 +34,22 @@ Relays and frames
 - A relay that a log names and the rule set doesn't is ignored. `unheard_frames` counts the frames that this leaves with no listener.
 - A log's columns may be in any order, and others are ignored. It may have 64, and no two with the same name. One bad row refuses the whole log.
 
+By relay
+- A relay has heard a frame if a copy came to it from the source or from another relay's repeat. A frame counts once, however many copies came.
+- Figures by relay list every relay of the rule set, idle ones too, in order of name. A finished replay's page has them with the most duplicates first, and ties by name.
+- A comparison by relay lists every relay of either rule set, matched by name. A relay that a rule set lacks heard nothing there.
+- A frame is lost to a relay that heard it in the first replay and not in the second, and gained if it's the reverse, even if the same relays repeated it in both.
+- A replay that was started before there were figures by relay has none. It keeps its other answers, and finishes if it's under way. The routes by relay then give 409 `replay_again`, and its page says to replay it.
+- The routes by relay refuse an outsider first, then a replay that's missing or unfinished, different logs, a replay without figures, and last a `relay` that's empty or left out (400) or in neither rule set (404).
+
 Clubs and replays
+- Anyone who can reach the service may sign up. Quotas are by club, so one account can ask for 200 GB of disk and about 250 MB of memory.
+- An owner adds a member by name, without their agreement. The member can leave.
 - Every member may add or remove any of the club's rule sets, logs and replays. None of those can be edited.
 - A rule set or a log can't be removed while a replay uses it. Removing a running replay stops it.
-- A replay's per-frame results and comparisons get 409 until it has finished, and its `unfired_rules` is null. Only replays of the same uploaded log can be compared.
+- A replay's per-frame results, figures by relay and comparisons get 409 until it has finished, and its `unfired_rules` is null. Only replays of the same uploaded log can be compared.
 - Each of up to 100 clubs can have a turn running at once. They share 12 more, and one club runs 4 at most.
+- Long dupe windows are allowed, and slow only their own club. A day's log of 250,000 frames takes about 20 times as long with a day's window as with 30 seconds.
 - Logs are saved one at a time. An upload gets 503, and isn't kept, if it has waited 4 minutes for its turn or the server is shutting down.
 - A replay never ends in failure. A turn that can't be saved is tried again until it can.
 - A club's founder is its owner, and can't leave. Clubs and accounts can't be deleted.
