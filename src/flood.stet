@@ -21,13 +21,21 @@ pub data Outcome {
 
 pub fn Outcome.reach(self) -> Size { @repeats.size }
 
+// The relays that are behind an outcome's counts. Each list has a place for every relay.
+pub data Marks { heard: List<Bool>, duplicated: List<Bool>, suppressed: List<Bool> }
+
 // `first` is the relays that heard the source. `is_recent` says, for each relay, whether it has
 // repeated this frame's source and content within its dupe window.
-pub fn spread(relays: [Relay], frame: Frame, first: [RelayId], is_recent: [Bool]) -> Outcome {
+pub fn spread(
+  relays: [Relay],
+  frame: Frame,
+  first: [RelayId],
+  is_recent: [Bool],
+) -> (Outcome, Marks) {
   require is_recent.size == relays.size
-  claim result.reach() <= relays.size
-  claim if hops_left(frame.path) == 0 { result.repeats.is_empty() }
-  claim is_spread(relays, frame, first, is_recent, result)
+  claim result.0.reach() <= relays.size
+  claim if hops_left(frame.path) == 0 { result.0.repeats.is_empty() }
+  claim is_spread(relays, frame, first, is_recent, result.0)
 
   var path = copy frame.path, repeats = List<Repeat>()
   var hears = marked(relays.size, first)
@@ -68,8 +76,15 @@ pub fn spread(relays: [Relay], frame: Frame, first: [RelayId], is_recent: [Bool]
     is_suppressed[id] == (is_recent[id] and wants_above(relays, frame, first, repeats, id, 0))
   }
 
-  (heard, duplicates) = count_copies(relays, first, is_recent, repeats)
-  Outcome { repeats, heard, duplicates, suppressed: is_suppressed.count(it => it) }
+  (heard, duplicated, duplicates) = follow_copies(relays, first, is_recent, repeats)
+  outcome = Outcome {
+    repeats,
+    heard: heard.count(it => it),
+    duplicates,
+    suppressed: is_suppressed.count(it => it),
+  }
+
+  (outcome, Marks { heard, duplicated, suppressed: is_suppressed })
 }
 
 // Has each relay that hears a copy decide what to do with it, and returns their repeats. The copy
@@ -295,19 +310,21 @@ fn listeners(relays: [Relay], wave: [Repeat]) -> List<Bool> {
   hears
 }
 
-// Returns how many relays heard the frame, and how many of its repeats were duplicates.
-fn count_copies(
+// Returns which relays heard the frame, which made a duplicate, and how many duplicates there were.
+fn follow_copies(
   relays: [Relay],
   first: [RelayId],
   is_recent: [Bool],
   repeats: [Repeat],
-) -> (Int, Int) {
+) -> (List<Bool>, List<Bool>, Int) {
   require is_recent.size == relays.size
-  claim result.0 == range_list(0, relays.size).count(id => has_heard(relays, first, repeats, id))
-  claim result.1
+  claim result.0.size == relays.size
+  claim every id in 0..relays.size { result.0[id] == has_heard(relays, first, repeats, id) }
+  claim result.2
     == range_list(0, repeats.size).count(at => is_duplicate(relays, first, is_recent, repeats, at))
 
   var heard = marked(relays.size, first), duplicates = 0
+  var duplicated = List.filled(relays.size, false)
   for done, sent in repeats {
     invariant every id in 0..relays.size {
       heard[id] == has_heard(relays, first, repeats[..done], id)
@@ -315,11 +332,12 @@ fn count_copies(
 
     audience = relays[sent.relay].heard_by
     if not audience.is_empty() and audience.all(id => heard[id] or is_recent[id]) {
+      duplicated[sent.relay] = true
       duplicates += 1
     }
 
     for id in audience { heard[id] = true }
   }
 
-  (heard.count(it => it), duplicates)
+  (heard, duplicated, duplicates)
 }

@@ -21,7 +21,7 @@ fn send(relays: [Relay], path: Str, recent: [RelayId] = []) -> Outcome {
     heard_by: "R",
   }
 
-  spread(relays, frame, [0], marked(relays.size, recent))
+  spread(relays, frame, [0], marked(relays.size, recent)).0
 }
 
 fn Outcome.sent(self) -> List<(Int, Int)> { @repeats.map(it => (Int(it.relay), Int(it.hops_left))) }

@@ -1,6 +1,6 @@
 // Replays frames one after another, keeping what each relay remembers of its own repeats.
 import ./aliases { hops_left }
-import ./flood { Outcome, is_each_relay_once }
+import ./flood { Marks, Outcome, is_each_relay_once }
 import ./frames { Frame, Message }
 import ./network { Relay, RelayId, id_of }
 
@@ -75,22 +75,22 @@ pub fn Replayer.new(take relays: List<Relay>) -> Replayer {
 }
 
 // Decides which relays repeat this frame. Those that aren't in the rule set don't hear it.
-pub fn Replayer.replay(edit self, take frame: Frame) -> Replayed uses nothing {
-  claim result.frame == old frame and @relays == old @relays
-  claim @history == old @history + [result]
-  claim is_next(@relays, old @history, result)
-  claim result.outcome.reach() <= @relays.size
-  claim if hops_left(result.frame.path) == 0 { result.outcome.reach() == 0 }
+pub fn Replayer.replay(edit self, take frame: Frame) -> (Replayed, Marks) uses nothing {
+  claim result.0.frame == old frame and @relays == old @relays
+  claim @history == old @history + [result.0]
+  claim is_next(@relays, old @history, result.0)
+  claim result.0.outcome.reach() <= @relays.size
+  claim if hops_left(result.0.frame.path) == 0 { result.0.outcome.reach() == 0 }
 
   // No relay repeats the same source and content twice within its dupe window.
-  claim is_each_relay_once(result.outcome.repeats)
+  claim is_each_relay_once(result.0.outcome.repeats)
   claim every earlier in old @history {
     every before in earlier.outcome.repeats {
-      every again in result.outcome.repeats {
+      every again in result.0.outcome.repeats {
         if again.relay == before.relay
-            and result.frame.message.source == earlier.frame.message.source
-            and result.frame.message.content == earlier.frame.message.content {
-          result.frame.at - earlier.frame.at
+            and result.0.frame.message.source == earlier.frame.message.source
+            and result.0.frame.message.content == earlier.frame.message.content {
+          result.0.frame.at - earlier.frame.at
             > Duration.from_seconds(@relays[again.relay].dupe_window_seconds)
         }
       }
@@ -99,10 +99,10 @@ pub fn Replayer.replay(edit self, take frame: Frame) -> Replayed uses nothing {
 
   first = frame.heard_by.words().filter_map(name => @ids.get(name))
   prove first == first_hearers(@relays, frame)
-  outcome = flood.spread(@relays, frame, first, @recent_repeaters(frame))
+  (outcome, marks) = flood.spread(@relays, frame, first, @recent_repeaters(frame))
   replayed = Replayed { frame, outcome }
   @recall(replayed)
-  replayed
+  (replayed, marks)
 }
 
 // Says, for each relay, whether it has repeated this frame's message within its dupe window.

@@ -1,5 +1,6 @@
 import ./aliases { Leg }
 import ./network { Rule }
+import ./shares { Share }
 
 fn relay(name: Str, window: network.WindowSeconds) -> Relay {
   Relay {
@@ -14,7 +15,7 @@ fn relay(name: Str, window: network.WindowSeconds) -> Relay {
 fn reaches(rows: [Str]) -> List<Int> {
   log = "time,source,path,heard_by,content\n" + rows.map(row => "2027-01-07T09:{row}").join("\n")
   var replayer = Replayer([relay("A", 30), relay("B", 0)])
-  frames.parse_log(log).frames.map(frame => replayer.replay(frame).outcome.reach())
+  frames.parse_log(log).frames.map(frame => replayer.replay(frame).0.outcome.reach())
 }
 
 test "a frame within the window isn't repeated, however its path differs" {
@@ -79,12 +80,14 @@ fn DrawnFrame.frame(self, second: Int) -> Frame {
 data Transmission { relay: Int, second: Int, is_from_k1: Bool, says_hi: Bool }
 data InFlight { to: Int, area: Int, wide: Int }
 
-// Follows each copy of the frame, and searches all that was ever sent for a dupe.
+// Follows each copy of the frame, and searches all that was ever sent for a dupe. It counts what
+// each relay does as it happens.
 fn model(
   relays: [DrawnRelay],
   frame: DrawnFrame,
   second: Int,
   edit air: List<Transmission>,
+  edit counts: [Share],
 ) -> Outcome {
   var copies = frame.heard_by.map(to => InFlight { to, area: frame.area, wide: frame.wide })
   var heard = Set.of(copies.map(it => it.to)), held = Set<Int>()
@@ -110,6 +113,8 @@ fn model(
 
     rule: u8 = if area > 0 and relay.wide_up_to > 0 { 1 } else { 0 }
     repeats.push(flood.Repeat { relay: u8(to), rule, hops_left: u16(area + wide - 1) })
+    counts[to].repeats += 1
+    counts[to].fired[rule] += 1
 
     var listeners = 0, newcomers = 0
     for other in 0..5 {
@@ -129,9 +134,14 @@ fn model(
       )
     }
 
-    if listeners > 0 and newcomers == 0 { duplicates += 1 }
+    if listeners > 0 and newcomers == 0 {
+      duplicates += 1
+      counts[to].duplicates += 1
+    }
   }
 
+  for id in heard { counts[id].heard += 1 }
+  for id in held { counts[id].suppressed += 1 }
   Outcome { repeats, heard: heard.size, duplicates, suppressed: held.size }
 }
 
@@ -150,11 +160,18 @@ fn has_sent_lately(
   })
 }
 
-test "every outcome matches a plain model" (relays: [DrawnRelay; 5], log: List<DrawnFrame>) {
+test "every outcome, and each relay's share, matches a plain model" (
+  relays: [DrawnRelay; 5],
+  log: List<DrawnFrame>,
+) {
   var replayer = Replayer(List.filled_by(5, id => relays[id].relay(id)))
   var air = List<Transmission>(), second = 0
+  var found = shares.blank(replayer.relays), expected = shares.blank(replayer.relays)
   for drawn in log {
     second += drawn.gap
-    expect replayer.replay(drawn.frame(second)).outcome == model(relays, drawn, second, edit air)
+    (replayed, marks) = replayer.replay(drawn.frame(second))
+    shares.add_frame(edit found, replayed.outcome.repeats, marks)
+    expect replayed.outcome == model(relays, drawn, second, edit air, edit expected)
+    expect found == expected
   }
 }

@@ -133,7 +133,8 @@ pub fn Turn.play(self) -> Played {
       and replayer.history == @replayer.history + results
     invariant results.size == done
 
-    results.push(replayer.replay(frame))
+    (replayed, _) = replayer.replay(frame)
+    results.push(replayed)
   }
 
   Played { id: @id, batch: @batch, results }

@@ -60,7 +60,7 @@ test "a replay in turns gives the same results as one that never stops" {
     in_turns.extend(viewer.results(state, "run", turn.batch))
   }
 
-  expect in_turns == log.map(frame => unbroken.replay(frame))
+  expect in_turns == log.map(frame => unbroken.replay(frame).0)
 }
 
 test "a turn isn't saved twice, or for a replay that has been removed" {
