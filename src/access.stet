@@ -6,6 +6,7 @@ import server/private_rows { Private, Reader }
 import server/saved_state { Tx }
 import ./frames { Frame }
 import ./replayer { Replayed }
+import ./shares { Share }
 import ./state { BatchKey, FrameLog, Key, Replay, RuleSet, State }
 
 // The right to work with one club's rows, which each of its members has.
@@ -73,6 +74,11 @@ pub fn Viewer.results(self, state: State, replay: Str, batch: Int) -> List<Repla
   claim result == state.results_at(@club(), replay, batch)
 
   @open(state.results.get(@batch_key(replay, batch)) else panic("a batch that's done is saved"))
+}
+
+// Returns none for a replay that was started before shares were kept.
+pub fn Viewer.shares(self, state: State, replay: Str) -> List<Share>? {
+  @open(try state.shares.get(@key(replay)))
 }
 
 pub fn require_owner(state: State, tx: Tx, club: Str) {

@@ -11,6 +11,7 @@ import ./paging { Listing, Wanted }
 import ./quotas
 import ./replayer { Replayed }
 import ./report { Report, Totals, UnfiredRule, is_fired_in }
+import ./shares
 import ./state { Leftovers, Replay, State, Status, database }
 
 pub fn add_routes(edit router: http.Router<Text>) {
@@ -113,6 +114,7 @@ fn create(caller: SignedIn<Text>, request: Request, club: Str, new: NewReplay) -
     }
 
     state.replays.insert(viewer.key(id), Private(viewer.club(), replay))
+    state.shares.insert(viewer.key(id), Private(viewer.club(), shares.blank(relays)))
     Accepted(summary(id, replay)).respond()
   })
 }
@@ -142,6 +144,7 @@ fn delete(caller: SignedIn<Text>, request: Request, club: Str, id: Str) -> Respo
     viewer = access.writer_for(state, tx, club)
     batches = viewer.replay(state, id).batches_done()
     state.replays.remove(viewer.key(id))
+    state.shares.remove(viewer.key(id))
     state.leftovers.insert(viewer.key(id), Leftovers { kind: :results, batches, due: tx.now })
     http.empty(204)
   })

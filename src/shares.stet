@@ -32,3 +32,15 @@ pub fn add_frame(edit shares: List<Share>, repeats: [Repeat], marks: Marks) {
     shares[sent.relay].fired[sent.rule] += 1
   }
 }
+
+pub fn add_all(edit shares: List<Share>, more: [Share]) {
+  for id in 0..shares.size { shares[id].add(more[id]) }
+}
+
+fn Share.add(edit self, more: Share) {
+  @heard += more.heard
+  @repeats += more.repeats
+  @duplicates += more.duplicates
+  @suppressed += more.suppressed
+  for rule in 0..@fired.size { @fired[rule] += more.fired[rule] }
+}

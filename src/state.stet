@@ -8,6 +8,7 @@ import ./frames { Frame, is_in_order }
 import ./network { Relay }
 import ./replayer { Replayed }
 import ./report { Report }
+import ./shares { Share }
 
 // What a club calls itself, or something that it uploads.
 pub type Name = Text where not it.is_blank() and it.size <= 200, "must be 1 to 200 bytes of text"
@@ -101,6 +102,10 @@ pub type State {
   pub replays: store.Table<Key, Private<Replay>, store.InMemory, ReplayIndexes> = store.Table(),
   pub results: store.Table<BatchKey, Private<List<Replayed>>, store.OnDisk> = store.Table(),
   pub leftovers: store.Table<Key, Leftovers, store.InMemory, LeftoverIndexes> = store.Table(),
+
+  // By replay, for the frames that it has done. One that was started before these were kept has
+  // none. They're apart from its report, which is in memory, since they're many times its size.
+  pub shares: store.Table<Key, Private<List<Share>>, store.OnDisk> = store.Table(),
 }
 
 pub State is store.Tables
@@ -115,7 +120,8 @@ pub State is saved_state.Stored {
   fn rules(before: State, after: State, edit tx: Tx) {
     // A new table won't compile until it's listed here. The batches' rule is `follows`, which never
     // runs, since it would read a whole log while other writers wait.
-    State { clubs, roles, rule_sets, logs, frames: _, replays, results: _, leftovers } = after
+    State { clubs, roles, rule_sets, logs, frames: _, replays, results: _, leftovers, shares } =
+      after
 
     clubs_stay = clubs.all_old_rows(before.clubs, _ => false)
     kept_clubs_stay = tx.keeps_rule("a club is never replaced", clubs_stay)
@@ -168,6 +174,13 @@ pub State is saved_state.Stored {
 
     kept_inputs_stay = tx.keeps_rule("a replay keeps its rule set and its log", inputs_stay)
     proved require kept_inputs_stay
+
+    shares_go = replays.all_changes(before.replays, (key, _, now) => {
+      now is not none or not shares.has(key)
+    })
+
+    kept_shares_go = tx.keeps_rule("a replay's shares are removed with it", shares_go)
+    proved require kept_shares_go
 
     only_removed = leftovers.all_changes(before.leftovers, (key, _, _) => {
       not logs.has(key) and not replays.has(key)

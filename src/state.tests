@@ -93,6 +93,16 @@ test "a replay keeps its rule set and its log" {
   })
 }
 
+test "a replay's shares are removed with it" {
+  key: Key = ("hill", "run")
+  is_removed = each(true, false)
+  expect is_removed == is_allowed("bo", state => {
+    state.shares.insert(key, Private("hill", []))
+    state.replays.remove(key)
+    if is_removed { state.shares.remove(key) }
+  })
+}
+
 test "only a removed log or replay has its batches swept" {
   leftovers = Leftovers { kind: :results, batches: 1, due: Moment.epoch() }
   expect is_allowed("bo", state => state.leftovers.insert(("hill", "gone"), leftovers))

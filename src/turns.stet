@@ -10,13 +10,14 @@ import ./flood { is_each_relay_once }
 import ./frames { Frame, Message }
 import ./network { Relay }
 import ./replayer { Replayed, Replayer, has_one_result, holds_back, is_next, is_replay, recent }
+import ./shares { Share }
 import ./state { BatchKey, Replay, State, batch_size, batches_of, is_turn, same_results_before }
 
 // All that a turn needs, so that it can be played away from the store.
 pub type Turn { id: Text, batch: Int, frames: List<Frame>, replayer: Replayer }
 
-// A turn's results, which only `Turn.play` can make.
-pub type Played { id: Text, batch: Int, results: List<Replayed> }
+// A turn's results and each relay's share of them, which only `Turn.play` can make.
+pub type Played { id: Text, batch: Int, results: List<Replayed>, shares: List<Share> }
   claim every it in @results { is_each_relay_once(it.outcome.repeats) }
 
 // Returns none if the replay has finished or been removed.
@@ -128,16 +129,18 @@ pub fn Turn.play(self) -> Played {
   claim is_play_of(self, result)
 
   var replayer = copy @replayer, results = List<Replayed>()
+  var counted = shares.blank(replayer.relays)
   for done, frame in @frames {
     invariant replayer.relays == @replayer.relays
       and replayer.history == @replayer.history + results
     invariant results.size == done
 
-    (replayed, _) = replayer.replay(frame)
+    (replayed, marks) = replayer.replay(frame)
+    shares.add_frame(edit counted, replayed.outcome.repeats, marks)
     results.push(replayed)
   }
 
-  Played { id: @id, batch: @batch, results }
+  Played { id: @id, batch: @batch, results, shares: counted }
 }
 
 // Whether each of the turn's frames has its right result, given those recalled and those before it.
@@ -160,7 +163,7 @@ pub fn save(edit state: State, viewer: Viewer, played: Played) {
   claim identical(state, old state)
     or (old state).replays.count_by(it => it.unfinished, played.id) > 0
 
-  Played { id, batch, results } = played
+  Played { id, batch, results, .. } = played
   was = viewer.open(state.replays.get(viewer.key(id)) else return)
   if was.is_finished() or was.batches_done() != batch { return }
 
@@ -169,7 +172,15 @@ pub fn save(edit state: State, viewer: Viewer, played: Played) {
   spec saved = now
   state.results.insert(viewer.batch_key(id, batch), Private<List<Replayed>>(viewer.club(), results))
   state.replays.put(viewer.key(id), Private(viewer.club(), now))
+  add_shares(edit state, viewer, id, played.shares)
   proof turn_follows(before, state, viewer.club(), id, batch, was, saved)
+}
+
+// A replay that began without shares stays so, since they would leave out its earlier turns.
+fn add_shares(edit state: State, viewer: Viewer, id: Str, more: [Share]) {
+  var total = viewer.shares(state, id) else return
+  shares.add_all(edit total, more)
+  state.shares.put(viewer.key(id), Private(viewer.club(), total))
 }
 
 // Returns the replay with a turn's results added. `frames` is the log's batch for that turn.

@@ -47,10 +47,11 @@ fn queued(relays: [Relay], log: [Frame]) -> State {
   }
 
   state.replays.insert(("hill", "run"), Private("hill", replay))
+  state.shares.insert(("hill", "run"), Private("hill", shares.blank(relays)))
   state
 }
 
-test "a replay in turns gives the same results as one that never stops" {
+test "a replay in turns gives the same results and shares as one that never stops" {
   relays = ring([0, each(0, 30), each(1, 250, 500, 86_400)])
   log = random_log(each(1, 2))
   var unbroken = Replayer(relays), state = queued(relays, log), in_turns = List<Replayed>()
@@ -60,7 +61,26 @@ test "a replay in turns gives the same results as one that never stops" {
     in_turns.extend(viewer.results(state, "run", turn.batch))
   }
 
-  expect in_turns == log.map(frame => unbroken.replay(frame).0)
+  var results = List<Replayed>(), counted = shares.blank(relays)
+  for frame in log {
+    (replayed, marks) = unbroken.replay(frame)
+    shares.add_frame(edit counted, replayed.outcome.repeats, marks)
+    results.push(replayed)
+  }
+
+  expect in_turns == results and viewer.shares(state, "run") == counted
+}
+
+test "a replay that has no shares finishes, and gets none for its last turns" {
+  var state = queued(ring([30, 30, 30]), random_log(1))
+  viewer = access.runner_for("hill")
+  first_without = each(0, 1)
+  while next(state, viewer, "run") is some(turn) {
+    if turn.batch == first_without { state.shares.remove(("hill", "run")) }
+    save(edit state, viewer, turn.play())
+  }
+
+  expect viewer.replay(state, "run").is_finished() and viewer.shares(state, "run") is none
 }
 
 test "a turn isn't saved twice, or for a replay that has been removed" {
@@ -69,11 +89,14 @@ test "a turn isn't saved twice, or for a replay that has been removed" {
   first = next(state, viewer, "run") else panic("it hasn't finished")
   for _ in 0..2 { save(edit state, viewer, first.play()) }
   expect viewer.replay(state, "run").frames_done() == batch_size
+  expect viewer.shares(state, "run") == first.play().shares
 
   second = next(state, viewer, "run") else panic("it hasn't finished")
   state.replays.remove(("hill", "run"))
+  state.shares.remove(("hill", "run"))
   save(edit state, viewer, second.play())
   expect state.replays.size() == 0 and not state.results.has(("hill", "run", 1))
+  expect state.shares.size() == 0
   expect next(state, viewer, "run") is none
 }
 
