@@ -27,6 +27,7 @@ import ./accounts
 import ./clubs
 import ./comparison
 import ./logs
+import ./relay_report
 import ./replay_page
 import ./replays
 import ./results
@@ -57,6 +58,7 @@ fn add_routes(edit router: http.Router<Text>) {
   replays.add_routes(edit router)
   results.add_routes(edit router)
   comparison.add_routes(edit router)
+  relay_report.add_routes(edit router)
   replay_page.add_routes(edit router)
   runner.add_tasks(edit router)
   sweeper.add_tasks(edit router)

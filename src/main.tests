@@ -259,6 +259,8 @@ test "whatever fails, a replay that was accepted finishes once, with the same re
     expect club.owner.get("{club.path}/replays").int_at("items.size") == 1
     expect club.report("{club.path}/replays/{id}").json_at("totals")
       == `{"frames":520,"unheard_frames":0,"unrepeated_frames":503,"repeats":51,"duplicates":17,"suppressed":503}`
+    expect relay_counts(club.owner.get("{club.path}/replays/{id}/relays"))
+      == ["HILL 520 17 0 503", "MILL 17 17 0 0", "TOWN 17 17 17 0"]
   })
 }
 
@@ -415,6 +417,118 @@ test "a comparison matches relays by name" with scenarios {
   })
 }
 
+// The tests of figures by relay use these two.
+const usual_rules = """
+  \{"name": "Usual", "relays": [
+    \{"name": "HILL", "dupe_window_seconds": 30, "heard_by": ["MILL", "TOWN"],
+      "rules": [\{"alias": "WIDE"}, \{"alias": "LOCAL"}]},
+    \{"name": "MILL", "dupe_window_seconds": 30, "heard_by": ["HILL", "TOWN"],
+      "rules": [\{"alias": "WIDE", "max_hops": 1}, \{"alias": "WIDE"}]},
+    \{"name": "TOWN", "dupe_window_seconds": 30, "heard_by": ["HILL", "MILL", "FARM"],
+      "rules": [\{"alias": "WIDE"}]},
+    \{"name": "FARM", "dupe_window_seconds": 30, "heard_by": ["TOWN"], "rules": []}]}
+  """
+
+const five_frames = """
+  time,source,path,heard_by,content
+  2027-01-07T09:00:00Z,K1,WIDE-2,HILL,a
+  2027-01-07T09:00:10Z,K1,WIDE-1,HILL MILL,a
+  2027-01-07T09:01:00Z,K2,WIDE-2,MILL MILL PIER,b
+  2027-01-07T09:01:10Z,K3,WIDE-0,FARM,c
+  2027-01-07T09:01:20Z,K4,WIDE-1,HILL,d
+  """
+
+// Uploads the rules, replays the log with them to its end, and returns the replay's path.
+fn TestClub.replay(self, rule_set: Str, log: Str) -> Text {
+  replay = @start_replay(@add_rules(rule_set), log)
+  _ = @report(replay)
+  replay
+}
+
+// Each item of a list, as these of its fields.
+fn listed(page: Reply, fields: [Str]) -> List<Text> {
+  List.filled_by(page.int_at("items.size"), at => {
+    fields.map(field => page.json_at("items.{at}.{field}").replace(`"`, "")).join(" ")
+  })
+}
+
+fn relay_counts(page: Reply) -> List<Text> {
+  listed(page, ["relay", "heard", "repeats", "duplicates", "suppressed"])
+}
+
+test "each relay's share can be read, or downloaded as a spreadsheet" with scenarios {
+  with_server(() => {
+    club = found_club("ann")
+    replay = club.replay(usual_rules, club.add_log(five_frames))
+    all = club.owner.get("{replay}/relays")
+    expect relay_counts(all) == ["FARM 3 0 0 0", "HILL 4 3 1 1", "MILL 4 2 1 1", "TOWN 3 2 0 0"]
+    expect listed(all, ["rules"]) == [
+      `[]`,
+      `[{rule:1,alias:WIDE,fired:3},{rule:2,alias:LOCAL,fired:0}]`,
+      `[{rule:1,alias:WIDE,fired:1},{rule:2,alias:WIDE,fired:1}]`,
+      `[{rule:1,alias:WIDE,fired:2}]`,
+    ]
+
+    first = club.owner.get("{replay}/relays?limit=3")
+    rest = club.owner.get("{replay}/relays?from={first.text_at("next")}")
+    expect relay_counts(first) + relay_counts(rest) == relay_counts(all)
+    expect rest.int_at("items.size") == 1 and rest.json_at("next") == "null"
+    expect club.owner.get("{replay}/relays?from=4").status() == 400
+
+    sheet = club.owner.get("{replay}/relays.csv")
+    expect sheet.header("content-disposition").contains("relays.csv")
+    expect sheet.body.starts_with("\u{feff}")
+    expect sheet_rows(sheet) == [
+      "relay|heard|repeats|duplicates|suppressed",
+      "FARM|3|0|0|0",
+      "HILL|4|3|1|1",
+      "MILL|4|2|1|1",
+      "TOWN|3|2|0|0",
+    ]
+  })
+}
+
+// A spreadsheet would run the first name as a formula, and turn the second into a number.
+const odd_names = """
+  \{"name": "Odd", "relays": [
+    \{"name": "-A1-B1", "dupe_window_seconds": 0, "rules": []},
+    \{"name": "007", "dupe_window_seconds": 0, "rules": []}]}
+  """
+
+test "a relay's name opens in a spreadsheet as it's written" with scenarios {
+  with_server(() => {
+    club = found_club("ann")
+    replay = club.replay(odd_names, club.add_log())
+    expect sheet_rows(club.owner.get("{replay}/relays.csv"))[1..]
+      == ["'-A1-B1|0|0|0|0", "'007|0|0|0|0"]
+  })
+}
+
+fn steady_log() -> Text {
+  beacon_log(1_200).replace("N0CALL,WIDE-3,HILL,beacon", "K1,WIDE-2,HILL,a")
+}
+
+test "the relays' shares wait for the end, and are the same after a crash" with scenarios {
+  with_server(() => {
+    club = found_club("ann")
+    (rules, log) = (club.add_rules(usual_rules), club.add_log(steady_log()))
+    set_disk_fault(:slow(1s))
+    replay = club.start_replay(rules, log)
+    expect becomes_true(1m, () => club.owner.get(replay).int_at("frames_done") == 500)
+    for route in ["relays", "relays.csv"] {
+      expect club.owner.get("{replay}/{route}").text_at("error") == "not_finished"
+    }
+
+    ending = each("none", "kill", "power")
+    if ending == "kill" { kill() } else if ending == "power" { power_loss() }
+    set_disk_fault(:ok)
+    if ending != "none" { start([]) }
+    _ = club.report(replay)
+    expect relay_counts(club.owner.get("{replay}/relays"))
+      == ["FARM 39 0 0 0", "HILL 1200 39 0 1161", "MILL 39 39 39 0", "TOWN 39 39 0 0"]
+  })
+}
+
 test "a member watches a replay's page move on to its end" with scenarios {
   with_server(() => {
     club = found_club("ann")
@@ -490,11 +604,11 @@ fn set_up_customer(name: Str) -> Customer {
   club = found_club(name)
   (member, _) = club.add_member("{name}_member")
   (spare, spares_seat) = club.add_member("{name}_spare")
-  rules = club.add_rules(line_of_relays("{name}'s rules"))
+  rules = club.add_rules(line_of_relays("{name}'s rules").replace("TOWN", name))
   log = club.add_log(morning_log.replace("morning", name), name)
   replay = club.start_replay(rules, log)
   expect club.compare(replay, club.start_replay(rules, log), "?from=1").status() == 200
-  expect member.get("{replay}/frames?from=1").status() == 200
+  for route in ["frames", "relays"] { expect member.get("{replay}/{route}?from=1").status() == 200 }
   Customer {
     people: [club.owner, member],
     leavers: [(spare, club.owner.new_request("DELETE", spares_seat, ""))],

@@ -43,6 +43,11 @@ pub fn Wanted.page_of_batches<T: Copy + Owned>(
   Listing { items, next: none }
 }
 
+// Makes a page from a list that's all at hand, and isn't empty.
+pub fn Wanted.page_of<T: Copy + Owned>(self, all: [T]) -> Listing<T> {
+  @page_of_batches(all.size, all.size, _ => all.map(item => some(item)))
+}
+
 fn bad_cursor() -> error.Error {
   error.with_field(error.bad_request("that isn't the next of an earlier page"), "from")
 }
