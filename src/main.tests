@@ -546,12 +546,34 @@ test "a member watches a replay's page move on to its end" with scenarios {
       expect events.next(30s).contains("changed")
       shown = bo.get("{replay}/page").body
       expect shown.contains("<p>{progress}") and shown.contains("with &lt;b&gt;")
-      expect shown.contains("frames.csv") == (progress == "1,001 of")
+      for ending in ["frames.csv", "By relay", `<a href="relays.csv">`] {
+        expect shown.contains(ending) == (progress == "1,001 of")
+      }
     }
 
     expect bo.get("{replay}/page").contains("HILL, rule 2: SPARE")
     expect bo.get("{replay}/page").body.contains(`data-status="finished"`)
     expect anonymous().get("/replay.js").contains("EventSource")
+  })
+}
+
+test "a finished replay's page has the relays, with the most duplicates first and ties by name"
+    with scenarios {
+  with_server(() => {
+    club = found_club("ann")
+    shown = club.owner.get("{club.replay(usual_rules, club.add_log(five_frames))}/page").body
+    expect shown.contains("<th>Heard</th><th>Repeats</th><th>Duplicates</th><th>Suppressed</th>")
+    expect shown.contains(
+      [
+        "<tbody>",
+        "<tr><th>HILL</th><td>4</td><td>3</td><td>1</td><td>1</td></tr>",
+        "<tr><th>MILL</th><td>4</td><td>2</td><td>1</td><td>1</td></tr>",
+        "<tr><th>FARM</th><td>3</td><td>0</td><td>0</td><td>0</td></tr>",
+        "<tr><th>TOWN</th><td>3</td><td>2</td><td>0</td><td>0</td></tr>",
+        "</tbody>",
+      ].join("")
+    )
+    expect not shown.contains("Replay it again")
   })
 }
 

@@ -5,10 +5,11 @@ import server/http { Anyone, Request, Response, SignedIn }
 import server/page
 import server/updates
 import server/verbs { Verbs }
-import ./access
+import ./access { Viewer }
+import ./relay_report { Count, RelayRow }
 import ./replays { ReplayView }
 import ./report { UnfiredRule }
-import ./state { database }
+import ./state { State, database }
 
 const script: Literal = embed "replay_page.js"
 
@@ -44,14 +45,18 @@ fn watch(caller: SignedIn<Text>, edit out: http.Stream, club: Str, id: Str, requ
 }
 
 fn show(caller: SignedIn<Text>, request: Request, club: Str, id: Str) -> Response {
-  view =
-    database.read(request, state => replays.view(state, access.viewer_for(state, caller, club), id))
-  page.html(200, document(progress(view)))
+  body = database.read(request, state => content(state, access.viewer_for(state, caller, club), id))
+  page.html(200, document(body))
 }
 
-fn progress(view: ReplayView) -> Html {
+fn content(state: State, viewer: Viewer, id: Str) -> Html {
+  view = replays.view(state, viewer, id)
+  unfired = view.unfired_rules else return progress(view, "")
+  progress(view, findings(relay_report.rows_if_kept(state, viewer, id), unfired))
+}
+
+fn progress(view: ReplayView, ending: Html) -> Html {
   (summary, totals) = (view.summary.value, view.totals)
-  ending: Html = if view.unfired_rules is some(rules) { findings(rules) } else { "" }
   """
     <main data-status="{summary.status}">
       <h1>Replay of {view.log_name} with {view.rule_set_name}</h1>
@@ -69,7 +74,7 @@ fn progress(view: ReplayView) -> Html {
     """
 }
 
-fn findings(unfired: [UnfiredRule]) -> Html {
+fn findings(relays: List<RelayRow>?, unfired: [UnfiredRule]) -> Html {
   var items = List<Html>()
   for it in unfired {
     items.push("<li>{it.relay}, rule {it.rule}: {it.alias}</li>")
@@ -78,9 +83,31 @@ fn findings(unfired: [UnfiredRule]) -> Html {
   listed: Html = if items.is_empty() { "<p>Every rule fired.</p>" } else { "<ul>{items}</ul>" }
   """
     <p><a href="frames.csv">Download each frame's results</a></p>
+    <h2>By relay</h2>
+    {by_relay(relays)}
     <h2>Rules that never fired</h2>
     {listed}
     """
+}
+
+fn by_relay(relays: List<RelayRow>?) -> Html {
+  rows = relays
+    else return "<p>This replay is too old to have figures by relay. Replay it again to see them.</p>"
+
+  lines = rows.sorted_by(row => (-row.duplicates, row.relay[..])).map(row => relay_line(row))
+  """
+    <table>
+      <thead><tr><th>Relay</th><th>Heard</th><th>Repeats</th><th>Duplicates</th><th>Suppressed</th></tr></thead>
+      <tbody>{lines}</tbody>
+    </table>
+    <p><a href="relays.csv">Download each relay's figures</a></p>
+    """
+}
+
+fn relay_line(row: RelayRow) -> Html {
+  var cells = List<Html>()
+  for count in Count.all { cells.push("<td>{row.count(count).with_commas()}</td>") }
+  "<tr><th>{row.relay}</th>{cells}</tr>"
 }
 
 fn document(body: Html) -> Html {
@@ -94,7 +121,7 @@ fn document(body: Html) -> Html {
       body \{ font: 1rem/1.5 system-ui, sans-serif; max-width: 40rem; margin: 2rem auto; padding: 0 1rem }
       progress, table \{ width: 100% }
       th \{ text-align: left; font-weight: normal }
-      td \{ text-align: right; font-variant-numeric: tabular-nums }
+      td, th + th \{ text-align: right; font-variant-numeric: tabular-nums }
     </style>
     <script type="module" src="/replay.js"></script>
     {body}
