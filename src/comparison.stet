@@ -3,7 +3,7 @@ import error
 import json { Json }
 import server/http { Request, SignedIn }
 import server/verbs { Verbs }
-import ./access
+import ./access { Viewer }
 import ./aliases
 import ./flood { Outcome }
 import ./frames { Frame }
@@ -11,7 +11,7 @@ import ./network { Relay }
 import ./paging { Listing, Wanted }
 import ./replays { ReplayView }
 import ./results
-import ./state { batch_size, database }
+import ./state { Replay, State, batch_size, database }
 
 pub fn add_routes(edit router: http.Router<Text>) {
   // If few frames differ, one page has to look through the whole log.
@@ -45,12 +45,7 @@ fn compare(
 ) -> Comparison {
   database.read(request, state => {
     viewer = access.viewer_for(state, caller, club)
-    first = results.finished_replay(state, viewer, id)
-    second = results.finished_replay(state, viewer, other)
-    if first.log != second.log {
-      fail error.conflict("the replays are of different logs", code: "different_logs")
-    }
-
+    (first, second) = finished_pair(state, viewer, id, other)
     first_relays = viewer.rule_set(state, first.rule_set).relays
     second_relays = viewer.rule_set(state, second.rule_set).relays
     differences = wanted.page_of_batches(first.frames, batch_size, batch => {
@@ -70,6 +65,17 @@ fn compare(
       differences,
     }
   })
+}
+
+// Returns the two replays, unless they can't be compared.
+pub fn finished_pair(state: State, viewer: Viewer, id: Str, other: Str) -> (Replay, Replay) {
+  first = results.finished_replay(state, viewer, id)
+  second = results.finished_replay(state, viewer, other)
+  if first.log != second.log {
+    fail error.conflict("the replays are of different logs", code: "different_logs")
+  }
+
+  (first, second)
 }
 
 fn side(relays: [Relay], outcome: Outcome) -> Side {

@@ -286,7 +286,7 @@ spec fn is_duplicate(
     }
 }
 
-fn marked(size: Size, ids: [RelayId]) -> List<Bool> {
+pub fn marked(size: Size, ids: [RelayId]) -> List<Bool> {
   claim result.size == size
   claim every id in 0..size { result[id] == ids.any(it => it == id) }
 

@@ -27,6 +27,7 @@ import ./accounts
 import ./clubs
 import ./comparison
 import ./logs
+import ./relay_comparison
 import ./relay_report
 import ./replay_page
 import ./replays
@@ -59,6 +60,7 @@ fn add_routes(edit router: http.Router<Text>) {
   results.add_routes(edit router)
   comparison.add_routes(edit router)
   relay_report.add_routes(edit router)
+  relay_comparison.add_routes(edit router)
   replay_page.add_routes(edit router)
   runner.add_tasks(edit router)
   sweeper.add_tasks(edit router)

@@ -499,8 +499,10 @@ test "a relay's name opens in a spreadsheet as it's written" with scenarios {
   with_server(() => {
     club = found_club("ann")
     replay = club.replay(odd_names, club.add_log())
-    expect sheet_rows(club.owner.get("{replay}/relays.csv"))[1..]
-      == ["'-A1-B1|0|0|0|0", "'007|0|0|0|0"]
+    for path in [replay, versus(replay, replay)] {
+      rows = csv.rows(club.owner.get("{path}/relays.csv").body, ',')
+      expect rows.map(row => row[0]) == ["relay", "'-A1-B1", "'007"]
+    }
   })
 }
 
@@ -526,6 +528,127 @@ test "the relays' shares wait for the end, and are the same after a crash" with 
     _ = club.report(replay)
     expect relay_counts(club.owner.get("{replay}/relays"))
       == ["FARM 39 0 0 0", "HILL 1200 39 0 1161", "MILL 39 39 39 0", "TOWN 39 39 0 0"]
+  })
+}
+
+// Usual with no rules at TOWN.
+fn quiet_rules() -> Text {
+  usual_rules.replace(`"rules": [{"alias": "WIDE"}]`, `"rules": []`)
+}
+
+// Usual with FARM renamed.
+fn moved_rules() -> Text { usual_rules.replace("FARM", "PIER") }
+
+// A and B repeat WIDE, and C hears only `sender`.
+fn rules_where_c_hears(sender: Str) -> Text {
+  senders = ["A", "B"].map(name => """
+    \{"name": "{name}", "dupe_window_seconds": 30, "rules": [\{"alias": "WIDE"}],
+      "heard_by": [{if name == sender { `"C"` } else { "" }}]},
+    """)
+  """
+    \{"name": "{sender}", "relays": [{senders.join("")}
+      \{"name": "C", "dupe_window_seconds": 30, "rules": []}]}
+    """
+}
+
+const heard_by_a_then_b = """
+  time,source,path,heard_by,content
+  2027-01-07T09:00:00Z,K1,WIDE-1,A,a
+  2027-01-07T09:00:01Z,K1,WIDE-1,B,b
+  """
+
+// The path that the comparison of two replays begins with.
+fn versus(first: Str, second: Str) -> Text { "{first}/compare/{second.cut_last('/').1 else ""}" }
+
+fn relay_changes(page: Reply) -> List<Text> { listed(page, ["relay", "lost", "gained"]) }
+
+test "a comparison by relay gives both of each relay's items, and what it lost and gained"
+    with scenarios {
+  with_server(() => {
+    club = found_club("ann")
+    log = club.add_log(five_frames)
+    (usual, quiet) = (club.replay(usual_rules, log), club.replay(quiet_rules(), log))
+    compared = club.owner.get("{versus(usual, quiet)}/relays")
+    expect relay_changes(compared) == ["FARM 2 0", "HILL 0 0", "MILL 0 0", "TOWN 0 0"]
+    expect relay_changes(club.owner.get("{versus(quiet, usual)}/relays"))
+      == ["FARM 0 2", "HILL 0 0", "MILL 0 0", "TOWN 0 0"]
+
+    (firsts, seconds) = (club.owner.get("{usual}/relays"), club.owner.get("{quiet}/relays"))
+    expect relay_counts(seconds)[0] == "FARM 1 0 0 0" and relay_counts(seconds)[3] == "TOWN 3 0 0 0"
+    for at in 0..4 {
+      expect compared.json_at("items.{at}.first") == firsts.json_at("items.{at}")
+      expect compared.json_at("items.{at}.second") == seconds.json_at("items.{at}")
+    }
+  })
+}
+
+test "a relay that a rule set lacks heard nothing there" with scenarios {
+  with_server(() => {
+    club = found_club("ann")
+    log = club.add_log(five_frames)
+    pair = versus(club.replay(usual_rules, log), club.replay(moved_rules(), log))
+    first = club.owner.get("{pair}/relays?limit=3")
+    rest = club.owner.get("{pair}/relays?from={first.text_at("next")}")
+    expect relay_changes(first) == ["FARM 3 0", "HILL 0 0", "MILL 0 0"]
+    expect relay_changes(rest) == ["PIER 0 2", "TOWN 0 0"] and rest.json_at("next") == "null"
+    expect first.json_at("items.0.second") == "null" and rest.json_at("items.0.first") == "null"
+
+    sheet = club.owner.get("{pair}/relays.csv")
+    expect sheet.body.starts_with("\u{feff}")
+    expect sheet_rows(sheet) == [
+      "relay|lost|gained|first_heard|first_repeats|first_duplicates|first_suppressed"
+        + "|second_heard|second_repeats|second_duplicates|second_suppressed",
+      "FARM|3|0|3|0|0|0||||",
+      "HILL|0|0|4|3|1|1|4|3|1|1",
+      "MILL|0|0|4|2|1|1|4|2|1|1",
+      "PIER|0|2|||||2|0|0|0",
+      "TOWN|0|0|3|2|0|0|3|2|1|0",
+    ]
+  })
+}
+
+test "a relay that hears as many frames may still lose one and gain another" with scenarios {
+  with_server(() => {
+    club = found_club("ann")
+    log = club.add_log(heard_by_a_then_b)
+    pair =
+      versus(club.replay(rules_where_c_hears("A"), log), club.replay(rules_where_c_hears("B"), log))
+    compared = club.owner.get("{pair}/relays")
+    expect listed(compared, ["relay", "first.heard", "lost", "gained", "second.heard"])
+      == ["A 1 0 0 1", "B 1 0 0 1", "C 1 1 1 1"]
+  })
+}
+
+const comparisons_by_relay: List<Text> = ["relays", "relays.csv"]
+
+test "the routes by relay are for members, and compare only finished replays of one log"
+    with scenarios {
+  with_server(() => {
+    (club, other) = (found_club("ann"), found_club("bo"))
+    log = club.add_log(steady_log())
+    (done, elsewhere) =
+      (club.replay(usual_rules, log), club.replay(usual_rules, club.add_log(five_frames)))
+    set_disk_fault(:slow(1s))
+    running = club.start_replay(club.add_rules(quiet_rules()), log)
+    for route in ["relays", "relays.csv"] {
+      expect other.owner.get("{done}/{route}").status() == 404
+    }
+
+    for route in comparisons_by_relay {
+      expect other.owner.get("{versus(done, done)}/{route}").status() == 404
+      for (pair, code) in [
+        (versus(done, running), "not_finished"),
+        (versus(running, done), "not_finished"),
+        (versus(elsewhere, done), "different_logs"),
+      ] {
+        refusal = club.owner.get("{pair}/{route}")
+        expect refusal.status() == 409 and refusal.text_at("error") == code
+      }
+    }
+
+    // Each of the three turns has some of what FARM loses.
+    _ = club.report(running)
+    expect relay_changes(club.owner.get("{versus(done, running)}/relays"))[0] == "FARM 39 0"
   })
 }
 
@@ -631,6 +754,7 @@ fn set_up_customer(name: Str) -> Customer {
   replay = club.start_replay(rules, log)
   expect club.compare(replay, club.start_replay(rules, log), "?from=1").status() == 200
   for route in ["frames", "relays"] { expect member.get("{replay}/{route}?from=1").status() == 200 }
+  expect member.get("{versus(replay, replay)}/relays?from=1").status() == 200
   Customer {
     people: [club.owner, member],
     leavers: [(spare, club.owner.new_request("DELETE", spares_seat, ""))],

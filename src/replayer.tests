@@ -1,4 +1,5 @@
 import ./aliases { Leg }
+import ./hearing { Hearing }
 import ./network { Rule }
 import ./shares { Share }
 
@@ -165,13 +166,17 @@ test "every outcome, and each relay's share, matches a plain model" (
   log: List<DrawnFrame>,
 ) {
   var replayer = Replayer(List.filled_by(5, id => relays[id].relay(id)))
+  hearing = Hearing(replayer.relays, replayer.relays.map(relay => relay.name))
   var air = List<Transmission>(), second = 0
   var found = shares.blank(replayer.relays), expected = shares.blank(replayer.relays)
   for drawn in log {
     second += drawn.gap
     (replayed, marks) = replayer.replay(drawn.frame(second))
     shares.add_frame(edit found, replayed.outcome.repeats, marks)
+    heard_before = expected.map(share => share.heard)
     expect replayed.outcome == model(relays, drawn, second, edit air, edit expected)
     expect found == expected
+    expect hearing.hearers(replayed)
+      == List.filled_by(5, id => expected[id].heard > heard_before[id])
   }
 }

@@ -1,0 +1,97 @@
+// The routes that compare two replays of one log by what each relay heard.
+import json { Json }
+import server/http { Request, Response, SignedIn }
+import server/sheets
+import server/verbs { Verbs }
+import ./access { Viewer }
+import ./comparison
+import ./hearing { Hearing }
+import ./paging { Listing, Wanted }
+import ./relay_report { Count, RelayRow }
+import ./replayer { Replayed }
+import ./state { State, database }
+
+pub fn add_routes(edit router: http.Router<Text>) {
+  // Each of these may look through both replays from end to end.
+  router.with(http.Options { cpu: 20s }, group => {
+    group.read("GET /clubs/:club/replays/:id/compare/:other/relays", list)
+    group.read("GET /clubs/:club/replays/:id/compare/:other/relays.csv", download)
+  })
+}
+
+// `first` or `second` is null if that replay's rule set lacks the relay.
+data RelayChange { relay: Text, first: RelayRow?, second: RelayRow?, lost: Int, gained: Int }
+RelayChange is Json { writes_null = true }
+
+// Every relay of either rule set, in order of name.
+fn changes(state: State, viewer: Viewer, id: Str, other: Str) -> List<RelayChange> {
+  (first, second) = comparison.finished_pair(state, viewer, id, other)
+  firsts = relay_report.rows(state, viewer, id)
+  seconds = relay_report.rows(state, viewer, other)
+  names = Set.of((firsts + seconds).map(row => row.relay)).keys().sorted()
+  before = Hearing(viewer.rule_set(state, first.rule_set).relays, names)
+  after = Hearing(viewer.rule_set(state, second.rule_set).relays, names)
+
+  var lost = List.filled(names.size, 0), gained = List.filled(names.size, 0)
+  for batch in 0..first.batches_done() {
+    (olds, news) = (viewer.results(state, id, batch), viewer.results(state, other, batch))
+    for at in 0..olds.size {
+      count_changes(edit lost, edit gained, before.hearers(olds[at]), after.hearers(news[at]))
+    }
+  }
+
+  List.filled_by(names.size, at => RelayChange {
+    relay: names[at],
+    first: firsts.last_where(row => row.relay == names[at]),
+    second: seconds.last_where(row => row.relay == names[at]),
+    lost: lost[at],
+    gained: gained[at],
+  })
+}
+
+fn count_changes(edit lost: [Int], edit gained: [Int], before: [Bool], after: [Bool]) {
+  require lost.size == gained.size == before.size == after.size
+
+  for at in 0..lost.size {
+    lost[at] += Int(before[at] and not after[at])
+    gained[at] += Int(after[at] and not before[at])
+  }
+}
+
+fn list(
+  caller: SignedIn<Text>,
+  request: Request,
+  club: Str,
+  id: Str,
+  other: Str,
+  wanted: Wanted,
+) -> Listing<RelayChange> {
+  database.read(request, state => {
+    wanted.page_of(changes(state, access.viewer_for(state, caller, club), id, other))
+  })
+}
+
+fn download(caller: SignedIn<Text>, request: Request, club: Str, id: Str, other: Str) -> Response {
+  found = database.read(request, state => {
+    changes(state, access.viewer_for(state, caller, club), id, other)
+  })
+
+  var columns: List<Text> = ["lost", "gained"]
+  for side in ["first", "second"] {
+    for count in Count.all { columns.push("{side}_{count.name}") }
+  }
+
+  var sheet = relay_report.new_sheet(columns)
+  for it in found {
+    var cells: List<Text> = [it.relay, "{it.lost}", "{it.gained}"]
+    for side in [it.first, it.second] {
+      for count in Count.all {
+        cells.push(if side is some(row) { "{row.count(count)}" } else { "" })
+      }
+    }
+
+    sheet.write_row(cells)
+  }
+
+  sheets.download("relay-changes.csv", sheet)
+}
