@@ -616,10 +616,55 @@ test "a relay that hears as many frames may still lose one and gain another" wit
     compared = club.owner.get("{pair}/relays")
     expect listed(compared, ["relay", "first.heard", "lost", "gained", "second.heard"])
       == ["A 1 0 0 1", "B 1 0 0 1", "C 1 1 1 1"]
+
+    first = club.owner.get("{pair}/heard?relay=C&limit=1")
+    rest = club.owner.get("{pair}/heard?relay=C&limit=1&from={first.text_at("next")}")
+    expect frame_changes(first) == ["1 lost"] and frame_changes(rest) == ["2 gained"]
+    expect rest.json_at("next") == "null"
   })
 }
 
-const comparisons_by_relay: List<Text> = ["relays", "relays.csv"]
+fn frame_changes(page: Reply) -> List<Text> { listed(page, ["frame", "change"]) }
+
+test "the frames that a relay lost or gained can be listed" with scenarios {
+  with_server(() => {
+    club = found_club("ann")
+    log = club.add_log(five_frames)
+    (usual, quiet) = (club.replay(usual_rules, log), club.replay(quiet_rules(), log))
+    heard = "{versus(usual, quiet)}/heard"
+    lost = club.owner.get("{heard}?relay=farm")
+    expect frame_changes(lost) == ["1 lost", "3 lost"]
+    expect lost.json_at("items.1")
+      == `{"frame":3,"time":"2027-01-07T09:01:00.000Z","source":"K2","path":"WIDE-2","content":"b","change":"lost"}`
+    expect frame_changes(club.owner.get("{versus(quiet, usual)}/heard?relay=farm"))
+      == ["1 gained", "3 gained"]
+
+    expect club.owner.get("{heard}?relay=HILL").body == `{"items":[],"next":null}`
+    expect club.owner.get("{heard}?relay=PIER").status() == 404  // Only the log names it.
+    for query in ["", "?relay="] { expect club.owner.get("{heard}{query}").status() == 400 }
+
+    // The comparison by frame leaves out those that the same relays repeated in both.
+    moved = versus(usual, club.replay(moved_rules(), log))
+    expect frame_changes(club.owner.get("{moved}/heard?relay=FARM"))
+      == ["1 lost", "3 lost", "4 lost"]
+    expect frame_changes(club.owner.get("{moved}/heard?relay=PIER")) == ["1 gained", "3 gained"]
+    by_frame = club.owner.get(moved)
+    expect by_frame.int_at("differences.items.size") == 1
+      and by_frame.int_at("differences.items.0.frame") == 3
+  })
+}
+
+test "the frames that a relay lost are in the replay's order, and not the upload's" with scenarios {
+  with_server(() => {
+    club = found_club("ann")
+    log = club.add_log(five_frames.replace("09:01:10", "08:00:00"))
+    pair = versus(club.replay(usual_rules, log), club.replay(moved_rules(), log))
+    expect frame_changes(club.owner.get("{pair}/heard?relay=FARM"))
+      == ["4 lost", "1 lost", "3 lost"]
+  })
+}
+
+const comparisons_by_relay: List<Text> = ["relays", "relays.csv", "heard?relay=FARM", "heard"]
 
 test "the routes by relay are for members, and compare only finished replays of one log"
     with scenarios {
@@ -649,6 +694,8 @@ test "the routes by relay are for members, and compare only finished replays of 
     // Each of the three turns has some of what FARM loses.
     _ = club.report(running)
     expect relay_changes(club.owner.get("{versus(done, running)}/relays"))[0] == "FARM 39 0"
+    expect frame_changes(club.owner.get("{versus(done, running)}/heard?relay=FARM"))
+      == List.filled_by(39, n => "{1 + 31 * n} lost")
   })
 }
 
@@ -717,16 +764,16 @@ test "a replay's page and events are only for the club's members" with scenarios
   })
 }
 
-// The test tries each of the scene's words in each part of each path, so these have very few.
-const tiny_rules =
-  `{"name":"A","relays":[{"name":"A","dupe_window_seconds":30,"rules":[{"alias":"A"}]}]}`
+// The test tries each of the scene's words in each part of each path, and a comparison's path has
+// three. So these have very few, and the people are named with words that the server sends anyway.
+const tiny_rules = `{"name":"A","relays":[{"name":"A","dupe_window_seconds":1,"rules":[{"alias":"A","max_hops":1}]}]}`
 
 const tiny_log = "time,source,path,heard_by,content\n2027-01-07T09:00:00Z,A,A-1,A,A"
 
 test "another club can't tell what a club has uploaded or replayed" with scenarios {
   set_time_limit(5m)
   two_worlds.run(with_server, worlds => {
-    (club, other) = (found_club("ann"), found_club("bo"))
+    (club, other) = (found_club("owner"), found_club("guest"))
     (rules, log) = (club.add_rules(tiny_rules), club.add_log(tiny_log, "A"))
 
     // The secret has each kind of row, and puts the uploads above in use.
@@ -750,11 +797,15 @@ fn set_up_customer(name: Str) -> Customer {
   (member, _) = club.add_member("{name}_member")
   (spare, spares_seat) = club.add_member("{name}_spare")
   rules = club.add_rules(line_of_relays("{name}'s rules").replace("TOWN", name))
-  log = club.add_log(morning_log.replace("morning", name), name)
+  log = club.add_log(morning_log.replace("Good morning", name), name)
   replay = club.start_replay(rules, log)
   expect club.compare(replay, club.start_replay(rules, log), "?from=1").status() == 200
   for route in ["frames", "relays"] { expect member.get("{replay}/{route}?from=1").status() == 200 }
-  expect member.get("{versus(replay, replay)}/relays?from=1").status() == 200
+  pair = versus(replay, club.replay(line_of_relays(), log))
+  for route in ["relays?from=1", "heard?relay=TOWN&from=1"] {
+    expect member.get("{pair}/{route}").status() == 200
+  }
+
   Customer {
     people: [club.owner, member],
     leavers: [(spare, club.owner.new_request("DELETE", spares_seat, ""))],

@@ -1,21 +1,25 @@
 // The routes that compare two replays of one log by what each relay heard.
+import error
 import json { Json }
 import server/http { Request, Response, SignedIn }
 import server/sheets
 import server/verbs { Verbs }
 import ./access { Viewer }
+import ./aliases
 import ./comparison
+import ./frames { Frame }
 import ./hearing { Hearing }
 import ./paging { Listing, Wanted }
 import ./relay_report { Count, RelayRow }
 import ./replayer { Replayed }
-import ./state { State, database }
+import ./state { State, batch_size, database }
 
 pub fn add_routes(edit router: http.Router<Text>) {
   // Each of these may look through both replays from end to end.
   router.with(http.Options { cpu: 20s }, group => {
     group.read("GET /clubs/:club/replays/:id/compare/:other/relays", list)
     group.read("GET /clubs/:club/replays/:id/compare/:other/relays.csv", download)
+    group.read("GET /clubs/:club/replays/:id/compare/:other/heard", list_frames)
   })
 }
 
@@ -94,4 +98,60 @@ fn download(caller: SignedIn<Text>, request: Request, club: Str, id: Str, other:
   }
 
   sheets.download("relay-changes.csv", sheet)
+}
+
+// Any other text is just a name that neither rule set has.
+type GivenName = Text where not it.is_empty(), "is needed"
+
+data WhichRelay is http.Query { relay: GivenName }
+
+type Change = lost | gained
+
+data FrameChange is Json {
+  frame: Int,
+  time: Moment,
+  source: Text,
+  path: Text,
+  content: Text,
+  change: Change,
+}
+
+fn list_frames(
+  caller: SignedIn<Text>,
+  request: Request,
+  club: Str,
+  id: Str,
+  other: Str,
+  which: http.Later<WhichRelay>,  // So that an outsider gets 404 with or without it.
+  wanted: Wanted,
+) -> Listing<FrameChange> {
+  database.read(request, state => {
+    viewer = access.viewer_for(state, caller, club)
+    (first, second) = comparison.finished_pair(state, viewer, id, other)
+    rows = relay_report.rows(state, viewer, id) + relay_report.rows(state, viewer, other)
+    name = which.read().relay.upper_ascii()
+    if not rows.any(row => row.relay == name) { fail error.not_found() }
+
+    before = Hearing(viewer.rule_set(state, first.rule_set).relays, [name])
+    after = Hearing(viewer.rule_set(state, second.rule_set).relays, [name])
+    wanted.page_of_batches(first.frames, batch_size, batch => {
+      (olds, news) = (viewer.results(state, id, batch), viewer.results(state, other, batch))
+      List.filled_by(olds.size, at => {
+        frame_change(olds[at].frame, before.hearers(olds[at])[0], after.hearers(news[at])[0])
+      })
+    })
+  })
+}
+
+fn frame_change(frame: Frame, heard_before: Bool, heard_after: Bool) -> FrameChange? {
+  if heard_before == heard_after { return none }
+
+  FrameChange {
+    frame: frame.number,
+    time: frame.at,
+    source: frame.message.source,
+    path: aliases.path_text(frame.path),
+    content: frame.message.content,
+    change: if heard_before { :lost } else { :gained },
+  }
 }
