@@ -10,11 +10,14 @@ HEADER = "time,source,path,heard_by,content\n"
 
 
 class Club:
-    def __init__(self, name):
+    def __init__(self, name, is_new=True):
         self.headers = {"content-type": "application/json"}
-        joined = self.send("POST", "/join", json.dumps({"name": name, "password": "a long password"}))
+        account = json.dumps({"name": name, "password": "a long password"})
+        joined = self.send("POST", "/join" if is_new else "/login", account)
         self.headers["cookie"] = joined.getheader("set-cookie").split(";")[0]
-        self.path = "/clubs/" + json.load(self.send("POST", "/clubs", '{"name":"Club"}'))["id"]
+        if is_new:
+            self.send("POST", "/clubs", '{"name":"Club"}')
+        self.path = "/clubs/" + json.load(self.send("GET", "/clubs"))["items"][0]["id"]
 
     def send(self, method, path, body=None, status=None):
         connection = http.client.HTTPConnection("127.0.0.1", int(os.environ["PORT"]), timeout=120)
@@ -25,6 +28,9 @@ class Club:
 
     def get(self, path):
         return json.load(self.send("GET", self.path + path))
+
+    def text(self, path):
+        return self.send("GET", self.path + path).read().decode("utf-8-sig")
 
     def add(self, path, body):
         return json.load(self.send("POST", self.path + path, body))["id"]
@@ -38,6 +44,10 @@ class Club:
             assert time.monotonic() < deadline, "the replay is stuck"
             time.sleep(0.01)
         return report
+
+
+def versus(first, second):
+    return f"{first}/compare/{second.split('/')[-1]}"
 
 
 def start_server(**settings):
