@@ -15,8 +15,9 @@ import ./replayer { Replayed }
 import ./state { State, batch_size, database }
 
 pub fn add_routes(edit router: http.Router<Text>) {
-  // Each of these may look through both replays from end to end.
-  router.with(http.Options { cpu: 20s }, group => {
+  // Each of these may look through both replays from end to end. That takes seconds for the
+  // largest, and several at once may have to share one core.
+  router.with(http.Options { cpu: 20s, time_limit: 5m }, group => {
     group.read("GET /clubs/:club/replays/:id/compare/:other/relays", list)
     group.read("GET /clubs/:club/replays/:id/compare/:other/relays.csv", download)
     group.read("GET /clubs/:club/replays/:id/compare/:other/heard", list_frames)

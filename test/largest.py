@@ -12,7 +12,7 @@ import threading
 import time
 
 sys.dont_write_bytecode = True
-from support.service import FRAMES, HEADER, MAX_LOG_BYTES, RELAYS, Club, log, rule_set, start_server
+from support.service import FRAMES, HEADER, MAX_LOG_BYTES, RELAYS, Club, log, rule_set, start_server, versus
 
 
 def timed(name, work):
@@ -86,6 +86,18 @@ def check_beside_uploads(senders, quick, count, frames):
         sender.send("DELETE", f"{sender.path}/logs/{log_id}")
 
 
+def check_by_relay(club, first, second, sent):
+    """Only R0 hears the source. It repeats `sent` of the frames, and every other relay does too."""
+    changes = club.get(versus(first, second) + "/relays?limit=500")["items"]
+    assert len(changes) == RELAYS
+    for it in changes:
+        counts = [it["first"][count] for count in ("heard", "repeats", "duplicates", "suppressed")]
+        assert counts == ([FRAMES, sent, 0, FRAMES - sent] if it["relay"] == "R0" else [sent, sent, sent, 0])
+        assert [rule["fired"] for rule in it["first"]["rules"]] == [0] * 31 + [sent]
+        assert it["second"] == it["first"] and it["lost"] == it["gained"] == 0
+    assert club.get(first + "/relays?limit=500")["items"] == [it["first"] for it in changes]
+
+
 def main():
     server = start_server()
     try:
@@ -125,6 +137,7 @@ def main():
         compared = timed("comparison", lambda: busy.get(f"{first}/compare/{reports[1]['id']}"))
         assert compared["differences"] == {"items": [], "next": None}
         assert len(busy.get(f"{first}/frames?limit=500&from={FRAMES - 500}")["items"]) == 500
+        timed("by relay", lambda: check_by_relay(busy, first, second, sent))
         sheet = timed("sheet", lambda: busy.send("GET", f"{busy.path}{first}/frames.csv").read())
         rows = csv.DictReader(io.StringIO(sheet.decode("utf-8-sig")))
         assert [int(row["reach"]) for row in rows] == [0 if n % 3 else RELAYS for n in range(FRAMES)]
