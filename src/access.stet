@@ -78,6 +78,8 @@ pub fn Viewer.results(self, state: State, replay: Str, batch: Int) -> List<Repla
 
 // Returns none for a replay that was started before shares were kept.
 pub fn Viewer.shares(self, state: State, replay: Str) -> List<Share>? {
+  claim result == state.shares_at(@club(), replay)
+
   @open(try state.shares.get(@key(replay)))
 }
 

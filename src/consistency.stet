@@ -28,6 +28,10 @@ pub spec fn State.results_at(self, club: Str, id: Str, batch: Int) -> [Replayed]
   stored.read(private_rows.read_as(club)) else []
 }
 
+pub spec fn State.shares_at(self, club: Str, id: Str) -> List<Share>? {
+  (try @shares.row((club, id))).read(private_rows.read_as(club))
+}
+
 // All that a replay has done so far.
 pub spec fn State.results_of(self, club: Str, id: Str, replay: Replay) -> [Replayed] {
   @results_before(club, id, batches_of(replay.report.totals.frames))
@@ -62,7 +66,7 @@ spec fn State.log_follows(self, before: State, club: Str, id: Str) -> Bool {
 
 pub spec fn State.replay_follows(self, before: State, club: Str, id: Str) -> Bool {
   replay = @replay_at(club, id) else return true
-  was = before.replay_at(club, id) else return @is_blank_replay(club, replay)
+  was = before.replay_at(club, id) else return @is_blank_replay(club, id, replay)
   batch = batches_of(was.report.totals.frames)
   replay == Replay { ..was, report: replay.report }
     and (if before.relays_at(club, was.rule_set) is some(relays) {
@@ -72,6 +76,8 @@ pub spec fn State.replay_follows(self, before: State, club: Str, id: Str) -> Boo
     and (every done in 0..batch {
       @results_at(club, id, done) == before.results_at(club, id, done)
     })
+    and (@shares_at(club, id) is none) == (before.shares_at(club, id) is none)
+    and (if replay == was { @shares_at(club, id) == before.shares_at(club, id) })
     and (replay == was
       or is_turn(was, replay, @frames_at(club, was.log, batch), @results_at(club, id, batch)))
 }
@@ -89,10 +95,12 @@ pub spec fn State.has_whole_log(self, club: Str, id: Str, size: Int) -> Bool {
 }
 
 // Whether a new replay has its rule set and its log, and has counted nothing.
-spec fn State.is_blank_replay(self, club: Str, replay: Replay) -> Bool {
+spec fn State.is_blank_replay(self, club: Str, id: Str, replay: Replay) -> Bool {
   @log_at(club, replay.log)?.frames == replay.frames
     and @relays_at(club, replay.rule_set) is some(relays)
     and replay.report.describes(relays, [])
+    and @shares_at(club, id) is some(counted)
+    and are_blank(counted, relays)
 }
 
 // Whether `now` is an unfinished replay with these frames' results added. Whether those are the

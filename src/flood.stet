@@ -36,6 +36,7 @@ pub fn spread(
   claim result.0.reach() <= relays.size
   claim if hops_left(frame.path) == 0 { result.0.repeats.is_empty() }
   claim is_spread(relays, frame, first, is_recent, result.0)
+  claim result.1.describes(relays, frame, first, is_recent, result.0.repeats)
 
   var path = copy frame.path, repeats = List<Repeat>()
   var hears = marked(relays.size, first)
@@ -161,6 +162,47 @@ pub spec fn is_spread(
       == ids.count(id => is_recent[id] and wants_above(relays, frame, first, repeats, id, 0))
 }
 
+// Whether each relay is marked for just what it did.
+pub spec fn Marks.describes(
+  self,
+  relays: [Relay],
+  frame: Frame,
+  first: [RelayId],
+  is_recent: [Bool],
+  repeats: [Repeat],
+) -> Bool {
+  @heard.size == @duplicated.size == @suppressed.size == relays.size
+    and every id in 0..relays.size {
+      @heard[id] == has_heard(relays, first, repeats, id)
+        and @duplicated[id] == has_duplicated(relays, first, is_recent, repeats, id)
+        and @suppressed[id] == is_held_back(relays, frame, first, is_recent, repeats, id)
+    }
+}
+
+pub spec fn has_duplicated(
+  relays: [Relay],
+  first: [RelayId],
+  is_recent: [Bool],
+  repeats: [Repeat],
+  id: Int,
+) -> Bool {
+  any at in 0..repeats.size {
+    repeats[at].relay == id and is_duplicate(relays, first, is_recent, repeats, at)
+  }
+}
+
+// Whether this relay would have repeated the frame, but for its dupe window.
+pub spec fn is_held_back(
+  relays: [Relay],
+  frame: Frame,
+  first: [RelayId],
+  is_recent: [Bool],
+  repeats: [Repeat],
+  id: Int,
+) -> Bool {
+  is_recent.get(id) == true and wants_above(relays, frame, first, repeats, id, 0)
+}
+
 // Copies that have come fewer hops go first, and then relays act in order of name.
 spec fn is_in_order(repeats: [Repeat]) -> Bool {
   every j in 0..repeats.size {
@@ -266,7 +308,7 @@ spec fn is_heard_by(relays: [Relay], sent: Repeat, id: Int) -> Bool {
   sent.relay < relays.size and relays[sent.relay].heard_by.any(it => it == id)
 }
 
-spec fn has_heard(relays: [Relay], first: [RelayId], repeats: [Repeat], id: Int) -> Bool {
+pub spec fn has_heard(relays: [Relay], first: [RelayId], repeats: [Repeat], id: Int) -> Bool {
   first.any(it => it == id) or repeats.any(sent => is_heard_by(relays, sent, id))
 }
 
@@ -318,8 +360,12 @@ fn follow_copies(
   repeats: [Repeat],
 ) -> (List<Bool>, List<Bool>, Int) {
   require is_recent.size == relays.size
-  claim result.0.size == relays.size
+  claim result.0.size == result.1.size == relays.size
   claim every id in 0..relays.size { result.0[id] == has_heard(relays, first, repeats, id) }
+  claim every id in 0..relays.size {
+    result.1[id] == has_duplicated(relays, first, is_recent, repeats, id)
+  }
+
   claim result.2
     == range_list(0, repeats.size).count(at => is_duplicate(relays, first, is_recent, repeats, at))
 
@@ -328,6 +374,12 @@ fn follow_copies(
   for done, sent in repeats {
     invariant every id in 0..relays.size {
       heard[id] == has_heard(relays, first, repeats[..done], id)
+    }
+
+    invariant duplicated.size == relays.size and every id in 0..relays.size {
+      duplicated[id] == any at in 0..done {
+        repeats[at].relay == id and is_duplicate(relays, first, is_recent, repeats, at)
+      }
     }
 
     audience = relays[sent.relay].heard_by

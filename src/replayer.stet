@@ -45,6 +45,30 @@ pub spec fn is_next(relays: [Relay], earlier: [Replayed], replayed: Replayed) ->
   )
 }
 
+// Whether each relay is marked for just what it did with this frame, after the `earlier` ones.
+pub spec fn are_marks_of(marks: Marks, relays: [Relay], earlier: [Replayed], it: Replayed) -> Bool {
+  marks.heard.size == marks.duplicated.size == marks.suppressed.size == relays.size
+    and every id in 0..relays.size {
+      marks.heard[id] == hears(relays, it, id)
+        and marks.duplicated[id] == duplicates(relays, earlier, it, id)
+        and marks.suppressed[id] == suppresses(relays, earlier, it, id)
+    }
+}
+
+pub spec fn hears(relays: [Relay], it: Replayed, id: Int) -> Bool {
+  flood.has_heard(relays, first_hearers(relays, it.frame), it.outcome.repeats, id)
+}
+
+pub spec fn duplicates(relays: [Relay], earlier: [Replayed], it: Replayed, id: Int) -> Bool {
+  (first, is_recent) = (first_hearers(relays, it.frame), recent(relays, earlier, it.frame))
+  flood.has_duplicated(relays, first, is_recent, it.outcome.repeats, id)
+}
+
+pub spec fn suppresses(relays: [Relay], earlier: [Replayed], it: Replayed, id: Int) -> Bool {
+  (first, is_recent) = (first_hearers(relays, it.frame), recent(relays, earlier, it.frame))
+  flood.is_held_back(relays, it.frame, first, is_recent, it.outcome.repeats, id)
+}
+
 // The relays of the rule set that heard the source itself.
 pub spec fn first_hearers(relays: [Relay], frame: Frame) -> [RelayId] {
   frame.heard_by.word_list().filter_map(name => id_of(relays, name))
@@ -79,6 +103,7 @@ pub fn Replayer.replay(edit self, take frame: Frame) -> (Replayed, Marks) uses n
   claim result.0.frame == old frame and @relays == old @relays
   claim @history == old @history + [result.0]
   claim is_next(@relays, old @history, result.0)
+  claim are_marks_of(result.1, @relays, old @history, result.0)
   claim result.0.outcome.reach() <= @relays.size
   claim if hops_left(result.0.frame.path) == 0 { result.0.outcome.reach() == 0 }
 

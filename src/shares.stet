@@ -1,6 +1,10 @@
 // Each relay's share of a replay. A list of shares has one for every relay of the rule set.
-import ./flood { Marks, Repeat }
+part proofs/shares
+
+import ./flood { Marks, Repeat, is_each_relay_once }
 import ./network { Relay }
+import ./replayer { Replayed, are_marks_of, duplicates, hears, recent, suppresses }
+import ./report { has_rule }
 
 pub data Share {
   heard: Int,        // The frames that it heard, from their source or from a repeat.
@@ -10,7 +14,42 @@ pub data Share {
   fired: List<Int>,  // The repeats that each of its rules made.
 }
 
+// Whether each share counts just what its relay did in `results`, which came after `earlier`.
+pub spec fn are_shares_of(
+  shares: [Share],
+  relays: [Relay],
+  earlier: [Replayed],
+  results: [Replayed],
+) -> Bool {
+  shares.size == relays.size and every id, share in shares {
+    share.heard == results.count(it => hears(relays, it, id))
+      and share.repeats == results.count(it => has_repeated(it.outcome.repeats, id))
+      and share.duplicates == duplicates_by(relays, earlier, results, id)
+      and share.suppressed == suppressed_by(relays, earlier, results, id)
+      and share.fired.size == relays[id].rules.size
+      and every rule, fired in share.fired {
+        fired == results.count(it => has_rule(it.outcome.repeats, id, rule))
+      }
+  }
+}
+
+spec fn has_repeated(repeats: [Repeat], id: Int) -> Bool { repeats.any(sent => sent.relay == id) }
+
+spec fn duplicates_by(relays: [Relay], earlier: [Replayed], results: [Replayed], id: Int) -> Int {
+  last = results.last() else return 0
+  rest = results[..results.size - 1]
+  duplicates_by(relays, earlier, rest, id) + Int(duplicates(relays, earlier + rest, last, id))
+}
+
+spec fn suppressed_by(relays: [Relay], earlier: [Replayed], results: [Replayed], id: Int) -> Int {
+  last = results.last() else return 0
+  rest = results[..results.size - 1]
+  suppressed_by(relays, earlier, rest, id) + Int(suppresses(relays, earlier + rest, last, id))
+}
+
 pub fn blank(relays: [Relay]) -> List<Share> {
+  claim are_blank(result, relays)
+
   relays.map(relay => Share {
     heard: 0,
     repeats: 0,
@@ -20,7 +59,17 @@ pub fn blank(relays: [Relay]) -> List<Share> {
   })
 }
 
+pub spec fn are_blank(shares: [Share], relays: [Relay]) -> Bool {
+  shares.size == relays.size and every id, share in shares {
+    share.heard == share.repeats == share.duplicates == share.suppressed == 0
+      and share.fired.size == relays[id].rules.size
+      and every fired in share.fired { fired == 0 }
+  }
+}
+
 pub fn add_frame(edit shares: List<Share>, repeats: [Repeat], marks: Marks) {
+  claim if is_each_relay_once(repeats) { has_frame_added(shares, old shares, repeats, marks) }
+
   for id in 0..shares.size {
     shares[id].heard += Int(marks.heard[id])
     shares[id].duplicates += Int(marks.duplicated[id])
@@ -33,11 +82,41 @@ pub fn add_frame(edit shares: List<Share>, repeats: [Repeat], marks: Marks) {
   }
 }
 
+pub spec fn has_frame_added(now: [Share], was: [Share], repeats: [Repeat], marks: Marks) -> Bool {
+  now.size == was.size and every id, share in now {
+    share.heard == was[id].heard + Int(marks.heard.get(id) == true)
+      and share.repeats == was[id].repeats + Int(has_repeated(repeats, id))
+      and share.duplicates == was[id].duplicates + Int(marks.duplicated.get(id) == true)
+      and share.suppressed == was[id].suppressed + Int(marks.suppressed.get(id) == true)
+      and share.fired.size == was[id].fired.size
+      and every rule, fired in share.fired {
+        fired == was[id].fired[rule] + Int(has_rule(repeats, id, rule))
+      }
+  }
+}
+
 pub fn add_all(edit shares: List<Share>, more: [Share]) {
+  claim are_sums(shares, old shares, more)
+
   for id in 0..shares.size { shares[id].add(more[id]) }
 }
 
+pub spec fn are_sums(now: [Share], was: [Share], more: [Share]) -> Bool {
+  now.size == was.size <= more.size and every id, share in now { share.is_sum(was[id], more[id]) }
+}
+
+spec fn Share.is_sum(self, was: Share, more: Share) -> Bool {
+  @heard == was.heard + more.heard
+    and @repeats == was.repeats + more.repeats
+    and @duplicates == was.duplicates + more.duplicates
+    and @suppressed == was.suppressed + more.suppressed
+    and @fired.size == was.fired.size <= more.fired.size
+    and every rule, fired in @fired { fired == was.fired[rule] + more.fired[rule] }
+}
+
 fn Share.add(edit self, more: Share) {
+  claim @is_sum(old self, more)
+
   @heard += more.heard
   @repeats += more.repeats
   @duplicates += more.duplicates

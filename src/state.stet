@@ -8,7 +8,7 @@ import ./frames { Frame, is_in_order }
 import ./network { Relay }
 import ./replayer { Replayed }
 import ./report { Report }
-import ./shares { Share }
+import ./shares { Share, are_blank }
 
 // What a club calls itself, or something that it uploads.
 pub type Name = Text where not it.is_blank() and it.size <= 200, "must be 1 to 200 bytes of text"

@@ -10,8 +10,10 @@ import ./flood { is_each_relay_once }
 import ./frames { Frame, Message }
 import ./network { Relay }
 import ./replayer { Replayed, Replayer, has_one_result, holds_back, is_next, is_replay, recent }
-import ./shares { Share }
-import ./state { BatchKey, Replay, State, batch_size, batches_of, is_turn, same_results_before }
+import ./shares { Share, are_shares_of }
+import ./state {
+  BatchKey, Key, Replay, State, batch_size, batches_of, is_turn, same_results_before,
+}
 
 // All that a turn needs, so that it can be played away from the store.
 pub type Turn { id: Text, batch: Int, frames: List<Frame>, replayer: Replayer }
@@ -134,20 +136,27 @@ pub fn Turn.play(self) -> Played {
     invariant replayer.relays == @replayer.relays
       and replayer.history == @replayer.history + results
     invariant results.size == done
+    invariant are_shares_of(counted, @replayer.relays, @replayer.history, results)
 
+    spec was = counted
     (replayed, marks) = replayer.replay(frame)
     shares.add_frame(edit counted, replayed.outcome.repeats, marks)
+    proof shares.one_more_frame(
+      was, counted, @replayer.relays, @replayer.history, results, replayed, marks,
+    )
     results.push(replayed)
   }
 
   Played { id: @id, batch: @batch, results, shares: counted }
 }
 
-// Whether each of the turn's frames has its right result, given those recalled and those before it.
+// Whether each of the turn's frames has its right result, given those recalled and those before it,
+// and each relay its share of them.
 spec fn is_play_of(turn: Turn, played: Played) -> Bool {
   played.id == turn.id
     and played.batch == turn.batch
     and played.results.size == turn.frames.size
+    and are_shares_of(played.shares, turn.replayer.relays, turn.replayer.history, played.results)
     and every at, it in played.results {
       it.frame == turn.frames[at]
         and is_next(turn.replayer.relays, turn.replayer.history + played.results[..at], it)
@@ -178,6 +187,10 @@ pub fn save(edit state: State, viewer: Viewer, played: Played) {
 
 // A replay that began without shares stays so, since they would leave out its earlier turns.
 fn add_shares(edit state: State, viewer: Viewer, id: Str, more: [Share]) {
+  claim identical(state, State { ..old state, shares: state.shares })
+  claim has_same_other_shares(old state, state, viewer.club(), id)
+  claim has_shares_added(old state, state, viewer.club(), id, more)
+
   var total = viewer.shares(state, id) else return
   shares.add_all(edit total, more)
   state.shares.put(viewer.key(id), Private(viewer.club(), total))
@@ -186,13 +199,15 @@ fn add_shares(edit state: State, viewer: Viewer, id: Str, more: [Share]) {
 // Returns the replay with a turn's results added. `frames` is the log's batch for that turn.
 fn advanced(replay: Replay, frames: [Frame], results: [Replayed]) -> Replay {
   proved require every it in results { is_each_relay_once(it.outcome.repeats) }
-  claim result == Replay { ..replay, report: result.report }
+  claim result == Replay { ..replay, report: result.report } and result != replay
   claim replay.is_finished() or is_turn(replay, result, frames, results)
 
   // The turn was read from an earlier state, and a proof can't tell that its log is this one.
   if frames.size != results.size or not (every at, it in results { it.frame == frames[at] }) {
     panic("a log never changes")
   }
+
+  if frames.is_empty() { panic("a batch has a frame") }
 
   var report = copy replay.report
   report.add_all(results)
@@ -214,4 +229,16 @@ spec fn is_saved(before: State, after: State, club: Str, played: Played) -> Bool
     and after.results_at(club, played.id, played.batch) == played.results
     and after.replay_at(club, played.id) is some(now)
     and now.report.is_sum(was.report, played.results)
+    and has_shares_added(before, after, club, played.id, played.shares)
+}
+
+spec fn has_shares_added(before: State, after: State, club: Str, id: Str, more: [Share]) -> Bool {
+  was = before.shares_at(club, id) else return after.shares_at(club, id) is none
+  after.shares_at(club, id) is some(now) and shares.are_sums(now, was, more)
+}
+
+spec fn has_same_other_shares(before: State, after: State, club: Str, id: Str) -> Bool {
+  every key: Key {
+    (key.0 == club and key.1 == id) or after.shares.row(key) == before.shares.row(key)
+  }
 }

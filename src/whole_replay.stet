@@ -10,6 +10,14 @@ pub spec fn is_right(state: State, club: Str, id: Str) -> Bool {
     and is_replay(relays, state.results_of(club, id, replay))
 }
 
+// Whether its shares, if it has any, count just what each relay did in all of those results.
+pub spec fn has_right_shares(state: State, club: Str, id: Str) -> Bool {
+  replay = state.replay_at(club, id) else return true
+  counted = state.shares_at(club, id) else return true
+  state.relays_at(club, replay.rule_set) is some(relays)
+    and are_shares_of(counted, relays, [], state.results_of(club, id, replay))
+}
+
 // Whether `later` has the same replay as `earlier`, with all that it had done by then.
 pub spec fn carries_on(later: State, earlier: State, club: Str, id: Str) -> Bool {
   later.replay_at(club, id) is some(now)
@@ -29,6 +37,9 @@ pub fn read_play_and_save(snapshot: State, edit state: State, viewer: Viewer, id
       and carries_on(old state, snapshot, viewer.club(), id)
       and is_right(old state, viewer.club(), id) {
     is_right(state, viewer.club(), id)
+      and if has_right_shares(old state, viewer.club(), id) {
+        has_right_shares(state, viewer.club(), id)
+      }
   }
 
   spec before = state
@@ -56,6 +67,12 @@ pub proof fn other_changes_keep_it(
   claim if before.replay_at(club, id) is none { is_right(after, club, id) }
   claim if after.replay_at(club, id) == before.replay_at(club, id) and is_right(before, club, id) {
     is_right(after, club, id)
+  }
+
+  claim if before.replay_at(club, id) is none { has_right_shares(after, club, id) }
+  claim if after.replay_at(club, id) == before.replay_at(club, id)
+      and has_right_shares(before, club, id) {
+    has_right_shares(after, club, id)
   }
 
   claim if carries_on(before, snapshot, club, id) { carries_on(after, snapshot, club, id) }

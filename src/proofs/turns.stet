@@ -82,6 +82,7 @@ proof fn turn_is_right(
     is_play_of(turn, played),
     is_saved(before, after, club, played)
   claim is_right(after, club, id)
+  claim if has_right_shares(before, club, id) { has_right_shares(after, club, id) }
 
   if before.replay_at(club, id) is some(was)
       and snapshot.replay_at(club, id) is some(seen)
@@ -101,6 +102,15 @@ proof fn turn_is_right(
     replay_goes_on(
       turn.replayer.relays, turn.replayer.history, earlier, turn.frames, played.results,
     )
+
+    if has_right_shares(before, club, id)
+        and before.shares_at(club, id) is some(counted)
+        and after.shares_at(club, id) is some(total) {
+      shares.one_more_turn(
+        counted, played.shares, total, turn.replayer.relays, turn.replayer.history, earlier,
+        played.results,
+      )
+    }
   }
 }
 
@@ -119,8 +129,13 @@ proof fn replay_goes_on(
   }
 
   claim is_replay(relays, earlier + results)
+  claim shares.recalls_enough(relays, recalled, earlier, results)
 
-  prove every at, it in results { is_next(relays, earlier + results[..at], it) } by {
+  prove every at, it in results {
+    recent(relays, recalled + results[..at], it.frame)
+        == recent(relays, earlier + results[..at], it.frame)
+      and is_next(relays, earlier + results[..at], it)
+  } by {
     prove every id in 0..relays.size {
       (recalled + results[..at]).any(other => holds_back(relays, other, it.frame, id))
         == (earlier + results[..at]).any(other => holds_back(relays, other, it.frame, id))
@@ -155,7 +170,16 @@ proof fn turn_follows(
   was: Replay,
   now: Replay,
 ) {
-  require identical(after, State { ..before, replays: after.replays, results: after.results })
+  require identical(after, State {
+    ..before,
+    replays: after.replays,
+    results: after.results,
+    shares: after.shares,
+  })
+
+  require has_same_other_shares(before, after, club, id)
+  require (after.shares_at(club, id) is none) == (before.shares_at(club, id) is none)
+  require now != was
   require batch == batches_of(was.report.totals.frames)
   require after.replays.differs_only_at(before.replays, (club, id))
   require every key: BatchKey {
