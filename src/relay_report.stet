@@ -31,8 +31,36 @@ pub data RelayRow {
 
 pub RelayRow is Json
 
+// Whether this row is that relay's, and gives its share.
+pub spec fn RelayRow.shows(self, relay: Relay, share: Share) -> Bool {
+  @relay == relay.name
+    and (@heard, @repeats, @duplicates, @suppressed)
+      == (share.heard, share.repeats, share.duplicates, share.suppressed)
+    and @rules.size == relay.rules.size
+    and every at, it in @rules {
+      it.rule == at + 1 and it.alias == relay.rules[at].alias and share.fired.get(at) == it.fired
+    }
+}
+
+// Whether the replay has finished, and these rows give each of its relays' saved shares.
+pub spec fn are_rows_of(found: [RelayRow], state: State, club: Str, id: Str) -> Bool {
+  state.replay_at(club, id) is some(replay)
+    and replay.is_finished()
+    and state.relays_at(club, replay.rule_set) is some(relays)
+    and state.shares_at(club, id) is some(saved)
+    and found.size == relays.size <= saved.size
+    and every at, row in found { row.shows(relays[at], saved[at]) }
+}
+
 // Returns none for a replay that was started before shares were kept.
 pub fn rows_if_kept(state: State, viewer: Viewer, id: Str) -> List<RelayRow>? {
+  claim if succeeds {
+    match result {
+      some(found) => are_rows_of(found, state, viewer.club(), id)
+      none => state.shares_at(viewer.club(), id) is none
+    }
+  }
+
   replay = results.finished_replay(state, viewer, id)
   saved = try viewer.shares(state, id)
   relays = viewer.rule_set(state, replay.rule_set).relays
@@ -40,6 +68,8 @@ pub fn rows_if_kept(state: State, viewer: Viewer, id: Str) -> List<RelayRow>? {
 }
 
 pub fn rows(state: State, viewer: Viewer, id: Str) -> List<RelayRow> {
+  claim if succeeds { are_rows_of(result, state, viewer.club(), id) }
+
   rows_if_kept(state, viewer, id) else fail error.conflict(
     "the replay is too old to have figures by relay, so replay it again",
     code: "replay_again",
@@ -47,6 +77,8 @@ pub fn rows(state: State, viewer: Viewer, id: Str) -> List<RelayRow> {
 }
 
 fn view(relay: Relay, share: Share) -> RelayRow {
+  claim result.shows(relay, share)
+
   RelayRow {
     relay: relay.name,
     heard: share.heard,

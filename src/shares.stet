@@ -3,8 +3,10 @@ part proofs/shares
 
 import ./flood { Marks, Repeat, is_each_relay_once }
 import ./network { Relay }
-import ./replayer { Replayed, are_marks_of, duplicates, hears, recent, suppresses }
-import ./report { has_rule }
+import ./replayer {
+  Replayed, are_marks_of, duplicates, first_hearers, hears, is_replay, recent, suppresses,
+}
+import ./report { Report, has_rule }
 
 pub data Share {
   heard: Int,        // The frames that it heard, from their source or from a repeat.
@@ -45,6 +47,25 @@ spec fn suppressed_by(relays: [Relay], earlier: [Replayed], results: [Replayed],
   last = results.last() else return 0
   rest = results[..results.size - 1]
   suppressed_by(relays, earlier, rest, id) + Int(suppresses(relays, earlier + rest, last, id))
+}
+
+// The relays' counts add up to the frames', and each relay's rules account for all of its repeats.
+pub proof fn add_up(shares: [Share], relays: [Relay], results: [Replayed], report: Report) {
+  require is_replay(relays, results), are_shares_of(shares, relays, [], results)
+  require report.describes(relays, results)
+  claim shares.sum(share => share.heard) == results.sum(it => it.outcome.heard)
+  claim shares.sum(share => share.repeats) == report.totals.repeats
+  claim shares.sum(share => share.duplicates) == report.totals.duplicates
+  claim shares.sum(share => share.suppressed) == report.totals.suppressed
+  claim every share in shares { share.fired.sum() == share.repeats }
+  claim every id, share in shares {
+    every rule, fired in share.fired { (fired == 0) == not report.has_fired[id][rule] }
+  }
+
+  counts_add_up(relays, results)
+  prove every id, share in shares { share.fired.sum() == share.repeats } by {
+    rules_add_up(relays, results, id)
+  }
 }
 
 pub fn blank(relays: [Relay]) -> List<Share> {
