@@ -69,6 +69,14 @@ fn compare(
 
 // Returns the two replays, unless they can't be compared.
 pub fn finished_pair(state: State, viewer: Viewer, id: Str, other: Str) -> (Replay, Replay) {
+  claim if succeeds {
+    state.replay_at(viewer.club(), id) == result.0
+      and state.replay_at(viewer.club(), other) == result.1
+      and result.0.is_finished()
+      and result.1.is_finished()
+      and result.0.log == result.1.log
+  }
+
   first = results.finished_replay(state, viewer, id)
   second = results.finished_replay(state, viewer, other)
   if first.log != second.log {

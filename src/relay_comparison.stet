@@ -1,4 +1,6 @@
 // The routes that compare two replays of one log by what each relay heard.
+part proofs/relay_comparison
+
 import error
 import json { Json }
 import server/http { Request, Response, SignedIn }
@@ -8,11 +10,13 @@ import ./access { Viewer }
 import ./aliases
 import ./comparison
 import ./frames { Frame }
-import ./hearing { Hearing }
+import ./hearing { Hearing, name_hears, only_in_first }
+import ./network { Relay, id_of }
 import ./paging { Listing, Wanted }
 import ./relay_report { Count, RelayRow }
-import ./replayer { Replayed }
-import ./state { State, batch_size, database }
+import ./replayer { Replayed, hears }
+import ./state { Replay, State, batch_size, batches_of, database }
+import ./turns { has_right_shares }
 
 pub fn add_routes(edit router: http.Router<Text>) {
   // Each of these may look through both replays from end to end. That takes seconds for the
@@ -28,8 +32,46 @@ pub fn add_routes(edit router: http.Router<Text>) {
 data RelayChange { relay: Text, first: RelayRow?, second: RelayRow?, lost: Int, gained: Int }
 RelayChange is Json { writes_null = true }
 
+// How many frames this relay heard in the replay `id` and not in `other`, in their first batches.
+spec fn lost_by(state: State, club: Str, id: Str, other: Str, name: Str, batches: Int) -> Int {
+  if batches <= 0 { return 0 }
+  (firsts, seconds) =
+    (state.results_at(club, id, batches - 1), state.results_at(club, other, batches - 1))
+  lost_by(state, club, id, other, name, batches - 1) + only_in_first(
+    relays_of(state, club, id),
+    firsts,
+    relays_of(state, club, other),
+    seconds,
+    name,
+    firsts.size,
+  )
+}
+
+spec fn relays_of(state: State, club: Str, id: Str) -> [Relay] {
+  replay = state.replay_at(club, id) else return []
+  state.relays_at(club, replay.rule_set) else []
+}
+
 // Every relay of either rule set, in order of name.
 fn changes(state: State, viewer: Viewer, id: Str, other: Str) -> List<RelayChange> {
+  spec club = viewer.club()
+  claim if succeeds and state.is_valid() {
+    state.replay_at(club, id) is some(replay) and every it in result {
+      it.lost == lost_by(state, club, id, other, it.relay, batches_of(replay.frames))
+        and it.gained == lost_by(state, club, other, id, it.relay, batches_of(replay.frames))
+    }
+  }
+
+  // No frame goes missing between the two sides.
+  claim if succeeds
+      and state.is_valid()
+      and has_right_shares(state, club, id)
+      and has_right_shares(state, club, other) {
+    every it in result {
+      (it.first?.heard else 0) - it.lost + it.gained == (it.second?.heard else 0)
+    }
+  }
+
   (first, second) = comparison.finished_pair(state, viewer, id, other)
   firsts = relay_report.rows(state, viewer, id)
   seconds = relay_report.rows(state, viewer, other)
@@ -39,28 +81,37 @@ fn changes(state: State, viewer: Viewer, id: Str, other: Str) -> List<RelayChang
 
   var lost = List.filled(names.size, 0), gained = List.filled(names.size, 0)
   for batch in 0..first.batches_done() {
+    invariant lost.size == gained.size == names.size
+    invariant if state.is_valid() {
+      every at, name in names {
+        lost[at] == lost_by(state, club, id, other, name, batch)
+          and gained[at] == lost_by(state, club, other, id, name, batch)
+      }
+    }
+
     (olds, news) = (viewer.results(state, id, batch), viewer.results(state, other, batch))
-    for at in 0..olds.size {
-      count_changes(edit lost, edit gained, before.hearers(olds[at]), after.hearers(news[at]))
+    proof if state.is_valid() { line_up(state, club, id, other, first, second) }
+    hearing.count_changes(edit lost, edit gained, before, olds, after, news)
+  }
+
+  proof if state.is_valid() { line_up(state, club, id, other, first, second) }
+  prove every name in names {
+    if state.is_valid() {
+      is_balanced(state, club, id, other, name, batches_of(first.frames))
+    }
+  } by {
+    if state.is_valid() {
+      balancing(state, club, id, other, name, batches_of(first.frames))
     }
   }
 
   List.filled_by(names.size, at => RelayChange {
     relay: names[at],
-    first: firsts.last_where(row => row.relay == names[at]),
-    second: seconds.last_where(row => row.relay == names[at]),
+    first: before.followed[at].map(found => firsts[found]),
+    second: after.followed[at].map(found => seconds[found]),
     lost: lost[at],
     gained: gained[at],
   })
-}
-
-fn count_changes(edit lost: [Int], edit gained: [Int], before: [Bool], after: [Bool]) {
-  require lost.size == gained.size == before.size == after.size
-
-  for at in 0..lost.size {
-    lost[at] += Int(before[at] and not after[at])
-    gained[at] += Int(after[at] and not before[at])
-  }
 }
 
 fn list(
