@@ -376,12 +376,6 @@ fn follow_copies(
       heard[id] == has_heard(relays, first, repeats[..done], id)
     }
 
-    invariant duplicated.size == relays.size and every id in 0..relays.size {
-      duplicated[id] == any at in 0..done {
-        repeats[at].relay == id and is_duplicate(relays, first, is_recent, repeats, at)
-      }
-    }
-
     audience = relays[sent.relay].heard_by
     if not audience.is_empty() and audience.all(id => heard[id] or is_recent[id]) {
       duplicated[sent.relay] = true

@@ -136,6 +136,8 @@ pub fn Turn.play(self) -> Played {
     invariant replayer.relays == @replayer.relays
       and replayer.history == @replayer.history + results
     invariant results.size == done
+
+    // The frames that were only recalled decide what's recent, but aren't counted again.
     invariant are_shares_of(counted, @replayer.relays, @replayer.history, results)
 
     spec was = counted

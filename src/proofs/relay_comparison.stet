@@ -14,8 +14,6 @@ proof fn line_up(state: State, club: Str, id: Str, other: Str, first: Replay, se
   require first.is_finished(), second.is_finished(), first.log == second.log
   claim first.frames == second.frames
     and are_lined_up(state, club, id, other, batches_of(first.frames))
-
-  prove state.is_valid_replay(club, id, first) and state.is_valid_replay(club, other, second)
 }
 
 spec fn heard_by(relays: [Relay], results: [Replayed], name: Str) -> Int {

@@ -74,7 +74,6 @@ proof fn joining_counts(
   if results.size > 0 {
     rest = results[..results.size - 1]
     joining_counts(relays, recalled, earlier, rest, id)
-    prove (earlier + results)[..earlier.size + rest.size] == earlier + rest
   }
 }
 

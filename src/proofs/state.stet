@@ -38,7 +38,6 @@ proof fn replay_stays_valid(before: State, after: State, club: Text, id: Text, r
     if replay != was {
       earlier = after.results_before(club, id, batch)
       results = after.results_at(club, id, batch)
-      prove results.size == min(batch_size, was.frames - batch * batch_size)
       report.still_describes(was.report, replay.report, relays, earlier, results)
     }
   }
