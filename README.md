@@ -1,6 +1,6 @@
 # Alias Rule Replay Service
 
-An amateur radio club uploads its relays' alias rules and a log of the frames that they received. The service replays the log in the background, and reports each frame's reach, the duplicate transmissions that it caused, and the rules that never fired. Members can watch a replay's progress, download its results as a spreadsheet, and compare two rule sets on one log.
+An amateur radio club uploads its relays' alias rules and a log of the frames that they received. The service replays the log in the background, and reports each frame's reach, the duplicate transmissions that it caused, each relay's share of those, and the rules that never fired. Members can watch a replay's progress, download its results as a spreadsheet, and compare two rule sets on one log, down to which relay would stop hearing which frame.
 
 ## Running it
 
@@ -35,7 +35,8 @@ Upload a log as CSV, and replay it. A `path` is aliases with their hops left, as
 ```sh
 log=$(new_id "$club/logs?name=Thursday" --data-binary 'time,source,path,heard_by,content
 2027-01-07T09:00:00Z,N0CALL,WIDE-2,HILL,Good morning
-2027-01-07T09:00:10Z,N0CALL,WIDE-1,HILL MILL,Good morning')
+2027-01-07T09:00:10Z,N0CALL,WIDE-1,HILL MILL,Good morning
+2027-01-07T09:05:00Z,K1ABC,WIDE-1,MILL,Anyone there?')
 
 replay=$club/replays/$(new_id $club/replays --json "{\"rule_set\": \"$rules\", \"log\": \"$log\"}")
 echo "Watch it at http://127.0.0.1:8080$replay/page"
@@ -44,7 +45,7 @@ api $replay
 api $replay/frames.csv
 ```
 
-Both relays repeat the first frame, and their dupe windows stop the second. HILL's rule for LOCAL never fires.
+Both relays repeat the first frame, and their dupe windows stop the second. MILL brings the third to HILL. HILL's rule for LOCAL never fires.
 
 | Column | What it has |
 |-|-|
@@ -53,6 +54,36 @@ Both relays repeat the first frame, and their dupe windows stop the second. HILL
 | `duplicates` | How many of those repeats were heard, but only by relays that already had the frame |
 | `heard` | How many relays heard it, from its source or from each other |
 | `suppressed` | How many relays would have repeated it, but for their dupe window |
+
+## Finding the noisiest relay, and what quieting it costs
+A finished replay's page lists the relays with the most duplicates first. The same figures are in order of name at `/relays`, which also says how often each rule `fired`, and in a sheet:
+
+```sh
+api $replay/relays.csv
+```
+
+    relay,heard,repeats,duplicates,suppressed
+    HILL,3,1,0,1
+    MILL,3,2,1,1
+
+Those count the frames that the relay heard, those that it repeated, its repeats that were duplicates, and the frames that its dupe window stopped. When two relays bring a frame to one place in as many hops, the later name makes the duplicate. So a noisy relay may only be the second of a pair, and it's worth trying to quiet either one.
+
+Here MILL made the duplicate. Replay the same log without its rule, and compare the two by relay:
+
+```sh
+quiet=$(new_id $club/rule-sets --json '{"name": "Quiet", "relays": [
+  {"name": "HILL", "dupe_window_seconds": 30, "heard_by": ["MILL"],
+   "rules": [{"alias": "WIDE", "max_hops": 3}, {"alias": "LOCAL"}]},
+  {"name": "MILL", "dupe_window_seconds": 30, "heard_by": ["HILL"], "rules": []}]}')
+other=$(new_id $club/replays --json "{\"rule_set\": \"$quiet\", \"log\": \"$log\"}")
+sleep 1
+api $replay/compare/$other/relays.csv
+api "$replay/compare/$other/heard?relay=HILL"
+```
+
+A relay has `lost` the frames that it heard in the first replay and not in the second, and `gained` the reverse. The duplicate is gone, but HILL has lost one frame, and the last call shows that it's K1ABC's.
+
+A replay that was started before the service had these figures gets 409 `replay_again` for them. Start another with the same rule set and log.
 
 ## Routes
 | Route | What it does |
@@ -63,10 +94,13 @@ Both relays repeat the first frame, and their dupe windows stop the second. HILL
 | `DELETE /clubs/CLUB/members/ID` | Removes a member, or leaves |
 | `POST`, `GET /clubs/CLUB/rule-sets`, `/logs`, `/replays` | Adds one, or lists them |
 | `GET`, `DELETE` any of those with `/ID` | Shows or removes one. A replay shows its progress and its report |
-| `GET REPLAY/page` | A web page that follows its progress |
+| `GET REPLAY/page` | A web page that follows its progress, and ends with a table of the relays |
 | `GET REPLAY/events` | Server-sent events, with a `changed` whenever it has moved on |
 | `GET REPLAY/frames`, `/frames.csv` | Each frame's results, as JSON or a spreadsheet |
+| `GET REPLAY/relays`, `/relays.csv` | Each relay's figures, as JSON or a spreadsheet |
 | `GET REPLAY/compare/OTHER_ID` | Both reports, and the frames whose duplicates or repeating relays differ |
+| `GET REPLAY/compare/OTHER_ID/relays`, `/relays.csv` | Every relay of either rule set, with its `first` and `second` figures, and how many frames it `lost` and `gained` |
+| `GET REPLAY/compare/OTHER_ID/heard?relay=NAME` | The frames that one relay lost or gained |
 
 A list has `items` and `next`. Pass `next` as `?from=` for the following page, and `?limit=` for up to 500 items. NOTES.md has the limits on uploads.
 
@@ -79,30 +113,37 @@ The proofs start from a rule set and a log as they were read from their uploads,
 - Rewriting a path takes exactly one hop off one alias, and each repeat has exactly one hop less than a copy that its relay heard. A frame whose count is zero is never repeated.
 - A frame's reach is at most the number of relays in the rule set, and counts no relay twice. Its `duplicates`, `heard` and `suppressed` are as the table above says.
 - Two finished replays of one log with the same relays have the same results and the same report.
+- Each relay's `heard`, `repeats`, `duplicates`, `suppressed` and `fired` count just what that relay did, in all of the frames so far. The relays' four counts add up to the frames'. A relay's `fired` counts add up to its `repeats`, and are 0 for just the rules that never fired.
 
 **What's saved,** after every route and background job:
 - A log has as many frames as it says, in order of time. Uploads and saved results don't change until they're removed, and a replay keeps its rule set and its log.
 - A replay has one result for each frame that it has done. Its totals add up just those results, and a rule counts as fired just when one of them used it.
+- A new replay has figures by relay, which go when it's removed. An older one that has none never gets any.
 - Only a club's members add or remove its uploads and replays. Only its owner lets someone in, or puts someone else out.
 
 **What's reported:**
 - A replay's totals, progress and unfired rules are those of its saved results.
 - Each row that's made for the JSON or the sheet has its saved result's counts and repeats, and so a reach of at most the number of relays. The sheet's `reach` and `duplicates` cells are that row's.
+- The rows by relay are only made for a finished replay, and have every relay's saved figures.
+- In a comparison by relay, `lost` and `gained` count just the frames that the relay heard on one side alone. Its first `heard`, less `lost`, plus `gained`, is its second.
 
 **Who can look:** a club's uploads and results are only opened for one of its members, by the code that runs replays, or to index a replay. The compiler checks that there's no other way in.
 
 ### Where the proofs stop
-- A turn is read, played and saved in three steps, while other requests go on. It's proved that those steps keep a replay right, that no other kind of change spoils it, and that a replay which still exists has what the turn read. The compiler checks that only the runner calls the step that saves. That the runner makes those steps, that no other code writes results by itself, and that a removed replay's id never comes back, aren't proved.
+- A turn is read, played and saved in three steps, while other requests go on. It's proved that those steps keep a replay right, that no other kind of change spoils it, and that a replay which still exists has what the turn read. The compiler checks that only the runner calls the step that saves. That the runner makes those steps, that no other code writes results or figures by itself, and that a removed replay's id never comes back, aren't proved.
 - They take the store's word that it returns what was saved, and the sign-in library's for who is calling. Rows that are already on the disk at startup aren't checked against the rules.
-- They end at the values that are handed to the JSON, CSV and HTML writers.
+- They end at the values that are handed to the JSON, CSV and HTML writers. For figures by relay, they end at the rows from which the lists, the sheets and the page are made.
 - They don't say that a replay ever finishes, or how soon.
 
 ## What's only tested, or checked as it runs
-- Checked on every call: that a turn's results are for the log's own frames, and that a new id isn't in use.
-- Reading uploads is tested with examples and generated inputs. That a log's count is its upload's, and that a replay is of the rule set and log that were asked for, are tested by examples. Replaying is also tested against a separate plain model.
-- Which rows go on which page, writing the sheet, comparing two replays, the quotas, and sweeping away what was removed are tested by examples. So is accepting a valid request.
+- Checked on every call: that a turn's results are for the log's own frames, that it has a frame, and that a new id isn't in use.
+- Reading uploads is tested with examples and generated inputs. That a log's count is its upload's, and that a replay is of the rule set and log that were asked for, are tested by examples. Replaying is also tested against a separate plain model, and so are the relays' figures.
+- Which rows go on which page, writing the sheets, comparing two replays by frame, the quotas, and sweeping away what was removed are tested by examples. So is accepting a valid request.
+- Which relays a comparison lists, their order and the rest of their two sides, the list of one relay's lost and gained frames, and the page's table are tested by examples.
+- A replay from before there were figures by relay is tested on data that the earlier build wrote.
 - A club at every one of its quotas is tested to fit on a server with 96 MB of memory.
-- That a replay finishes after a crash, a power cut or a full disk, with the same report, is tested in simulation.
+- That a replay finishes after a crash, a power cut or a full disk, with the same report and figures by relay, is tested in simulation.
 - That one club's backlog doesn't hold up another's check is tested in simulation, and on the built server with the largest log and rule set and with windows of 30 seconds and a day. It's tested there beside many large uploads too, where a check may wait while one of them is saved. A turn is tested to reread no more results than its windows reach. A club's turn is tested to start at once beside the long turns of up to 99 other clubs, though it shares the processor and the disk with them.
+- slow/by_relay.py, which is run by hand, tests another club's check beside eight of the largest comparisons by relay. One of those takes about 4 seconds alone, for each page that's asked for.
 - Every route is tested for leaks between clubs, though the events route only by an example. Routes are also tested to answer another club the same whether or not a club has an upload or a replay. How long a reply takes isn't compared.
 - The page's markup and events are tested. Its short script hasn't been run in a browser.

@@ -8,6 +8,11 @@
 //   have claims against those.
 // - A report doesn't match its results, or the same log and rules give another. `State.rules` keeps
 //   the tables as consistency.stet says, and `turns.same_report` allows only one report.
+// - A relay is counted for what another did, or the relays' shares don't add up.
+//   `turns.has_right_shares` holds across all of a replay's turns, and `shares.add_up` follows.
+// - A relay's figures leave out some turns. Only a new replay is given shares, by `State.follows`.
+// - A comparison loses track of a frame that a relay heard. `relay_comparison.changes` has claims
+//   against that.
 // - One club's work holds up another's. runner.stet gives clubs turns and keeps a worker for each,
 //   and logs.stet spaces out the saving of uploads.
 // - An outsider reads or changes a club's data. The claims below and `State.rules` refuse that.
