@@ -178,6 +178,9 @@ pub fn save(edit state: State, viewer: Viewer, played: Played) {
   was = viewer.open(state.replays.get(viewer.key(id)) else return)
   if was.is_finished() or was.batches_done() != batch { return }
 
+  // Said here, before any table has changed, this takes no long search.
+  prove state.replays.count_by(it => it.unfinished, id) > 0
+
   now = advanced(was, viewer.frames(state, was.log, batch), results)
   spec before = state
   spec saved = now
