@@ -1,7 +1,7 @@
 # Notes
 
 ## Open questions
-None.
+1. Should a station's rule repeat a frame that has no hops left, or that's within the relay's dupe window? Its ticket says "every frame that it hears from that station, whatever the frame's path", but SPEC.md forbids both repeats (rules 1 and 3 below). SPEC.md wins for now. So a station that sends with an empty path or `WIDE-0` isn't carried, and its frames stop when their hops run out.
 
 ## Rules that must always hold
 1. A relay never repeats a frame whose source and content match one that it repeated within its dupe window, however their paths differ.
@@ -15,6 +15,8 @@ None.
 9. A relay's `fired` counts add up to its `repeats`, and are 0 for just the rules reported as never fired.
 10. For every relay, `heard` in the first of two replays, less `lost`, plus `gained`, is `heard` in the second.
 11. Figures by relay are of the whole log, or aren't given.
+12. A station's rule never fires on another station's frame.
+13. A rule set with no station's rule gives the same results as it did before there were such rules.
 
 ## Other rules
 Relays and frames
@@ -26,7 +28,9 @@ Relays and frames
 - Call signs, relays' names and aliases match whatever their case, and are shown in capitals. Content has to match exactly.
 - A dupe window runs from the relay's last repeat. A frame that it only heard, or suppressed, doesn't start or extend one.
 - A relay repeats one logged frame once at most, even if its window is 0. It then suppresses a match at the same instant only.
-- The first of a relay's rules that accepts a frame is the one that applies. It has fired only if the relay then repeats the frame.
+- A station's rule accepts any copy of a frame whose source is that whole call sign, whichever alias it asks for and however it came. The copy still needs a hop to spend, and the dupe window still stops it.
+- The first of a relay's rules that accepts a frame is the one that applies, whichever kind it is. It has fired only if the relay then repeats the frame.
+- A rule has `alias`, with or without `max_hops`, or else `source` alone. Any other rule gets 400, as does a null for one of those.
 - A relay that turns down one copy of a frame may repeat a later copy, which has fewer hops left.
 - Copies that have come fewer hops go first, and then relays act in order of name. So of two relays that bring a frame to the same place, the later name makes the duplicate.
 - A relay already has a frame if it has heard this one, or repeated a match within its window.
@@ -55,7 +59,7 @@ Clubs and replays
 - A club's founder is its owner, and can't leave. Clubs and accounts can't be deleted.
 
 Limits
-- A rule set has 1 to 200 relays, each with up to 32 rules and a dupe window of 0 to 86,400 seconds. Its upload may be 4 MiB.
+- A rule set has 1 to 200 relays, each with up to 32 rules of either kind and a dupe window of 0 to 86,400 seconds. Its upload may be 4 MiB.
 - A log has 1 to 250,000 frames, in up to 32 MiB of UTF-8. A frame has up to 8 aliases with counts of 0 to 255, 1 to 200 relays that heard it, and up to 2,000 bytes of content.
 - A call sign or a relay's name is 1 to 16 letters, digits, `-` or `/`. An alias is 1 to 16 letters or digits.
 - A person owns up to 20 clubs. A club keeps up to 200 rule sets, 1,000 logs and 1,000 replays.
