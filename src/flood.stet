@@ -67,7 +67,16 @@ pub fn spread(
     }
 
     count = hops_left(path)
-    wave = decide(relays, leg, count, hears, is_recent, edit has_repeated, edit is_suppressed)
+    wave = decide(
+      relays,
+      frame.message.source,
+      leg,
+      count,
+      hears,
+      is_recent,
+      edit has_repeated,
+      edit is_suppressed,
+    )
     if wave.is_empty() { break }
     hears = listeners(relays, wave)
     repeats.extend(wave)
@@ -89,9 +98,10 @@ pub fn spread(
 }
 
 // Has each relay that hears a copy decide what to do with it, and returns their repeats. The copy
-// asks for `leg`, and is sent on with `count` hops left.
+// is from `source`, asks for `leg`, and is sent on with `count` hops left.
 fn decide(
   relays: [Relay],
+  source: Str,
   leg: Leg,
   count: Int,
   hears: [Bool],
@@ -105,7 +115,7 @@ fn decide(
   claim every sent in result {
     sent.relay < relays.size
       and sent.hops_left == count
-      and first_rule(relays[sent.relay], leg) == Int(sent.rule)
+      and first_rule(relays[sent.relay], source, leg) == Int(sent.rule)
       and hears[sent.relay]
       and not is_recent[sent.relay]
       and not (old has_repeated)[sent.relay]
@@ -116,7 +126,8 @@ fn decide(
   }
 
   claim every id in 0..relays.size {
-    is_wanted = hears[id] and not (old has_repeated)[id] and first_rule(relays[id], leg) is not none
+    is_wanted =
+      hears[id] and not (old has_repeated)[id] and first_rule(relays[id], source, leg) is not none
     has_repeated[id] == ((old has_repeated)[id] or (is_wanted and not is_recent[id]))
       and is_suppressed[id] == ((old is_suppressed)[id] or (is_wanted and is_recent[id]))
   }
@@ -126,7 +137,7 @@ fn decide(
     invariant every sent in wave { sent.relay < id }
 
     if not hears[id] or has_repeated[id] { continue }
-    rule = relay.rule_for(leg) else continue
+    rule = relay.rule_for(source, leg) else continue
     if is_recent[id] {
       is_suppressed[id] = true
     } else {
@@ -288,7 +299,7 @@ spec fn wants(
 
 // The rule by which this relay would repeat a copy that has `count` hops left.
 spec fn rule_for_copy(relays: [Relay], frame: Frame, id: Int, count: Int) -> Int? {
-  first_rule(try relays.get(id), try asked_for(frame.path, count))
+  first_rule(try relays.get(id), frame.message.source, try asked_for(frame.path, count))
 }
 
 // Whether a copy with `count` hops left came to this relay, from the source or from a repeat.

@@ -7,7 +7,7 @@ fn wide_relays(audiences: [List<RelayId>]) -> List<Relay> {
     name: "R",
     dupe_window_seconds: 30,
     heard_by,
-    rules: [Rule { alias: "WIDE" }],
+    rules: [:alias("WIDE", 255)],
   })
 }
 
@@ -57,13 +57,36 @@ test "a relay that has repeated the frame lately stops it" {
 
 test "a relay that turns down one copy may take a later one" {
   var relays = wide_relays([[1, 2], [2], []])
-  relays[2].rules = [Rule { alias: "LOCAL" }, Rule { alias: "WIDE", max_hops: 1 }]
+  relays[2].rules = [:alias("LOCAL", 255), :alias("WIDE", 1)]
   expect send(relays, "WIDE-3").repeats.last() == Repeat { relay: 2, rule: 1, hops_left: 0 }
 }
 
 test "each alias of a path needs a rule of its own" {
   var relays = line()
   expect send(relays, "LOCAL-1 WIDE-1").reach() == 0
-  relays[0].rules = [Rule { alias: "LOCAL" }]
+  relays[0].rules = [:alias("LOCAL", 255)]
   expect send(relays, "LOCAL-1 WIDE-1").sent() == [(0, 1), (1, 0)]
+}
+
+fn line_for_station() -> List<Relay> {
+  line().map(relay => Relay { ..relay, rules: [:source("N0CALL")] })
+}
+
+test "a station's rule takes a copy from its source or from a relay, and spends a hop as usual" {
+  var relays = line_for_station()
+  expect send(relays, "AREA-1 WIDE-3").sent() == [(0, 3), (1, 2), (2, 1)]
+
+  // The hop came off AREA, so the next relay is asked for WIDE.
+  relays[1].rules = [:alias("AREA", 255)]
+  expect send(relays, "AREA-1 WIDE-3").sent() == [(0, 3)]
+}
+
+test "a station's rule needs a hop left, and keeps to the dupe window" {
+  relays = line_for_station()
+  expect send(relays, each("", "AREA-0", "AREA-0 WIDE-0"))
+    == Outcome { repeats: [], heard: 1, duplicates: 0, suppressed: 0 }
+  expect send(relays, "AREA-2").sent() == [(0, 1), (1, 0)]
+
+  held = send(relays, "AREA-3", recent: [1])
+  expect held.sent() == [(0, 2)] and held.suppressed == 1
 }

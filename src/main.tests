@@ -699,6 +699,93 @@ test "the routes by relay are for members, and compare only finished replays of 
   })
 }
 
+// The tests of stations' rules use these two.
+const net_rules = """
+  \{"name": "Net", "relays": [
+    \{"name": "HILL", "dupe_window_seconds": 30, "heard_by": ["MILL"],
+      "rules": [\{"alias": "WIDE", "max_hops": 2}, \{"source": "n0net"}]},
+    \{"name": "MILL", "dupe_window_seconds": 30, "heard_by": ["HILL", "TOWN"],
+      "rules": [\{"source": "N0NET"}, \{"alias": "WIDE"}]},
+    \{"name": "TOWN", "dupe_window_seconds": 30, "heard_by": ["MILL"],
+      "rules": [\{"alias": "WIDE"}, \{"source": "K9WX"}]}]}
+  """
+
+const evening_log = """
+  time,source,path,heard_by,content
+  2027-01-07T19:00:00Z,N0NET,AREA-3,HILL,a
+  2027-01-07T19:01:00Z,K1,AREA-3,HILL,b
+  2027-01-07T19:02:00Z,N0NET-7,AREA-3,HILL,c
+  2027-01-07T19:03:00Z,n0net,WIDE-2,HILL,d
+  2027-01-07T19:04:00Z,N0NET,WIDE-5,HILL,e
+  2027-01-07T19:05:00Z,N0NET,AREA-1 WIDE-2,MILL,f
+  """
+
+test "a station's rule is read back with just its source, and carries just that station"
+    with scenarios {
+  with_server(() => {
+    club = found_club("ann")
+    path = "{club.path}/rule-sets/{club.add_rules(net_rules)}"
+    kill()
+    start([])
+
+    saved = club.owner.get(path)
+    expect saved.json_at("relays.0.rules") == `[{"alias":"WIDE","max_hops":2},{"source":"N0NET"}]`
+    expect saved.json_at("relays.1.rules") == `[{"source":"N0NET"},{"alias":"WIDE","max_hops":255}]`
+
+    replay = club.replay(each(net_rules, saved.body[..]), club.add_log(evening_log))
+    report = club.report(replay)
+    expect report.int_at("totals.repeats") == 10 and report.int_at("totals.duplicates") == 3
+    expect listed(club.owner.get("{replay}/frames"), ["reach", "repeats"]) == [
+      `2 [{relay:HILL,hops_left:2},{relay:MILL,hops_left:1}]`,
+      `0 []`,
+      `0 []`,
+      `2 [{relay:HILL,hops_left:1},{relay:MILL,hops_left:0}]`,
+      `3 [{relay:HILL,hops_left:4},{relay:MILL,hops_left:3},{relay:TOWN,hops_left:2}]`,
+      `3 [{relay:MILL,hops_left:2},{relay:HILL,hops_left:1},{relay:TOWN,hops_left:1}]`,
+    ]
+  })
+}
+
+test "a station's rule is reported by its source" with scenarios {
+  with_server(() => {
+    club = found_club("ann")
+    replay = club.replay(net_rules, club.add_log(evening_log))
+    expect listed(club.owner.get("{replay}/relays"), ["relay", "rules"]) == [
+      `HILL [{rule:1,alias:WIDE,fired:2},{rule:2,source:N0NET,fired:2}]`,
+      `MILL [{rule:1,source:N0NET,fired:4},{rule:2,alias:WIDE,fired:0}]`,
+      `TOWN [{rule:1,alias:WIDE,fired:2},{rule:2,source:K9WX,fired:0}]`,
+    ]
+
+    expect club.report(replay).json_at("unfired_rules")
+      == `[{"relay":"MILL","rule":2,"alias":"WIDE"},{"relay":"TOWN","rule":2,"source":"K9WX"}]`
+    expect club.owner.get("{replay}/page").body
+      .contains("<ul><li>MILL, rule 2: WIDE</li><li>TOWN, rule 2: from K9WX</li></ul>")
+  })
+}
+
+test "a rule is refused unless it names just an alias or just a station" with scenarios {
+  with_server(() => {
+    club = found_club("ann")
+    for (rule, member) in [
+      (`{"alias": "WIDE", "source": "N0NET"}`, ""),
+      (`{}`, ""),
+      (`{"max_hops": 2}`, ""),
+      (`{"source": "N0NET", "max_hops": 255}`, ""),
+      (`{"source": ""}`, ".source"),
+      (`{"source": "N0 NET"}`, ".source"),
+      (`{"source": "N0NET-0123456789A"}`, ".source"),
+      (`{"source": "N0NET", "alias": null}`, ".alias"),
+      (`{"alias": "WIDE", "max_hops": null}`, ".max_hops"),
+    ] {
+      rule_set = net_rules.replace(`{"source": "n0net"}`, rule)
+      refusal = club.owner.post("{club.path}/rule-sets", rule_set)
+      expect refusal.status() == 400 and refusal.text_at("field") == "relays[0].rules[1]{member}"
+    }
+
+    expect club.owner.get("{club.path}/rule-sets").int_at("items.size") == 0
+  })
+}
+
 test "a member watches a replay's page move on to its end" with scenarios {
   with_server(() => {
     club = found_club("ann")

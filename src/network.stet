@@ -1,6 +1,8 @@
-// A rule set's relays: who hears each one, which aliases it repeats, and its dupe window.
+// A rule set's relays: who hears each one, which aliases and stations it repeats, and its dupe
+// window.
 import error
 import json { Json }
+import server/store
 import ./aliases { Alias, Leg }
 
 pub const max_relays = 200
@@ -15,9 +17,51 @@ pub type CallSign = Text where is_call_sign(it), "must be 1 to 16 letters, digit
 pub type WindowSeconds = Int where 0 <= it <= 86_400
 pub type MaxHops = u8 where it >= 1
 
-// Repeats a frame that asks for this alias, unless it has more than `max_hops` left.
-pub data Rule { alias: Alias, max_hops: MaxHops = 255 }
-pub Rule is Json
+pub type Rule =
+  // Repeats a frame that asks for this alias, unless it has more than `max_hops` left.
+  | alias(name: Alias, max_hops: MaxHops)
+  // Repeats a frame from this station, whichever alias it asks for.
+  | source(CallSign)
+
+// A rule as it's uploaded, read back and saved.
+pub data RuleFields { alias: Alias? = none, max_hops: MaxHops? = none, source: CallSign? = none }
+pub RuleFields is Json { null_is_none = false }
+
+pub Rule is StandIn {
+  rejection = "must have alias, with or without max_hops, or else source alone"
+
+  fn stand_in(self) -> RuleFields {
+    match self {
+      :alias(alias, max_hops) => RuleFields { alias, max_hops }
+      :source(source) => RuleFields { source }
+    }
+  }
+
+  fn from_stand_in(take fields: RuleFields) -> Rule? {
+    match (fields.alias, fields.max_hops, fields.source) {
+      (some(alias), max_hops, none) => :alias(alias, max_hops else 255)
+      (none, none, some(source)) => :source(source)
+      else => none
+    }
+  }
+}
+
+// What a report calls a rule. It has one of these, and JSON leaves out the other.
+pub data Subject { alias: Text? = none, source: Text? = none }
+
+pub fn Rule.subject(self) -> Subject {
+  match self {
+    :alias(alias, _) => Subject { alias }
+    :source(source) => Subject { source }
+  }
+}
+
+fn Rule.in_capitals(self) -> Rule {
+  match self {
+    :alias(name, max_hops) => :alias(name.upper_ascii(), max_hops)
+    :source(station) => :source(station.upper_ascii())
+  }
+}
 
 // A relay as a club uploads it. `heard_by` names the relays that hear it transmit.
 pub data Description {
@@ -33,7 +77,7 @@ pub Description is Json
 // depend on the order in which they were uploaded.
 pub type RelayId = u8
 
-// Names and aliases are in capitals here.
+// Names, aliases and call signs are in capitals here.
 pub data Relay {
   name: Text,
   dupe_window_seconds: WindowSeconds,
@@ -41,17 +85,47 @@ pub data Relay {
   rules: List<Rule>,
 }
 
-pub fn Relay.dupe_window(self) -> Duration { Duration.from_seconds(@dupe_window_seconds) }
+pub Relay is store.Row {
+  version = 2
 
-// Returns the position of the first rule that accepts this leg.
-pub fn Relay.rule_for(self, leg: Leg) -> Size? {
-  claim result == first_rule(self, leg)
-
-  @rules.find_where(rule => rule.alias == leg.alias and leg.hops <= rule.max_hops)
+  fn upgrade(take old: RelayV1) -> Relay {
+    Relay {
+      name: old.name,
+      dupe_window_seconds: old.dupe_window_seconds,
+      heard_by: old.heard_by,
+      rules: old.rules.map(rule => Rule.alias(rule.alias, rule.max_hops)),
+    }
+  }
 }
 
-pub spec fn first_rule(relay: Relay, leg: Leg) -> Int? {
-  relay.rules.find_where(rule => leg.alias == rule.alias and not leg.hops > rule.max_hops)
+// A relay as it was saved before a rule could name a station.
+data RelayV1 {
+  name: Text,
+  dupe_window_seconds: WindowSeconds,
+  heard_by: List<RelayId>,
+  rules: List<RuleV1>,
+}
+
+pub RelayV1 is store.Row
+data RuleV1 { alias: Alias, max_hops: MaxHops = 255 }
+
+pub fn Relay.dupe_window(self) -> Duration { Duration.from_seconds(@dupe_window_seconds) }
+
+// Returns the position of the first rule that accepts a frame from `source` that asks for `leg`.
+pub fn Relay.rule_for(self, source: Str, leg: Leg) -> Size? {
+  claim result == first_rule(self, source, leg)
+
+  @rules.find_where(rule => match rule {
+    :alias(name, max_hops) => name == leg.alias and leg.hops <= max_hops
+    :source(station) => station == source
+  })
+}
+
+pub spec fn first_rule(relay: Relay, source: Str, leg: Leg) -> Int? {
+  relay.rules.find_where(rule => {
+    (rule is :alias(name, max_hops) and leg.alias == name and not leg.hops > max_hops)
+      or (rule is :source(station) and source == station)
+  })
 }
 
 pub fn ids_by_name(relays: [Relay]) -> Map<Text, RelayId> {
@@ -91,8 +165,7 @@ pub fn build(described: [Description]) -> List<Relay> {
     heard_by = listeners(relay, names)
       else fail invalid("relays[{at}].heard_by", "must name other relays of this rule set")
 
-    // allow(slow-guard): an alias is at most 16 bytes.
-    rules = relay.rules.map(rule => Rule { ..rule, alias: rule.alias.upper_ascii() })
+    rules = relay.rules.map(rule => rule.in_capitals())
     relays.push(Relay { name, dupe_window_seconds: relay.dupe_window_seconds, heard_by, rules })
   }
 

@@ -7,9 +7,8 @@ fn relay(
 }
 
 test "relays are put in order of name, whatever their case" {
-  relays = build([relay("b", ["C", "a", "c"], [Rule { alias: "wide" }]), relay("C"), relay("a")])
-  expect describe(relays)
-    == [relay("A"), relay("B", ["A", "C"], [Rule { alias: "WIDE" }]), relay("C")]
+  relays = build([relay("b", ["C", "a", "c"], [:alias("wide", 255)]), relay("C"), relay("a")])
+  expect describe(relays) == [relay("A"), relay("B", ["A", "C"], [:alias("WIDE", 255)]), relay("C")]
 }
 
 test "a rule set that makes no sense is refused" {
@@ -19,19 +18,39 @@ test "a rule set that makes no sense is refused" {
 }
 
 test "a rule set may have 200 relays, each with 32 rules" {
-  rules = List.filled(32, Rule { alias: "WIDE" })
+  rules = List.filled(32, Rule.alias("WIDE", 255))
   expect build(List.filled_by(200, i => relay("R{i}", [], rules))).size == 200
   expect build(List.filled_by(201, i => relay("R{i}"))) fails error.Error { status: 400, .. }
   expect build([relay("A", [], rules + rules[..1])]) fails error.Error { status: 400, .. }
 }
 
 test "the first rule that accepts an alias and its count is the one that fires" {
-  rules: List<Rule> = [Rule { alias: "WIDE", max_hops: 2 }, Rule { alias: "WIDE", max_hops: 3 }]
+  rules: List<Rule> = [:alias("WIDE", 2), :alias("WIDE", 3)]
   hill = build([relay("HILL", [], rules)])[0]
-  expect hill.rule_for(Leg { alias: "WIDE", hops: 2 }) == 0
-  expect hill.rule_for(Leg { alias: "WIDE", hops: 3 }) == 1
-  expect hill.rule_for(Leg { alias: "WIDE", hops: 4 }) is none
-  expect hill.rule_for(Leg { alias: "WIDE2", hops: 1 }) is none
+  expect hill.rule_for("K1", Leg { alias: "WIDE", hops: 2 }) == 0
+  expect hill.rule_for("K1", Leg { alias: "WIDE", hops: 3 }) == 1
+  expect hill.rule_for("K1", Leg { alias: "WIDE", hops: 4 }) is none
+  expect hill.rule_for("K1", Leg { alias: "WIDE2", hops: 1 }) is none
+}
+
+test "a station's rule takes that whole call sign, whichever alias and count it asks for" {
+  hill = build([relay("HILL", [], [:source("n0net")])])[0]
+  leg = Leg { alias: each("WIDE", "N0NET"), hops: each(1, 255) }
+  expect hill.rule_for("N0NET", leg) == 0
+  expect hill.rule_for(each("N0NET-7", "N0NE", "K1"), leg) is none
+}
+
+test "both kinds of rule share one list, and its limit" {
+  rules: List<Rule> = [:alias("WIDE", 2), :source("N0NET"), :alias("WIDE", 255)]
+  hill = build([relay("HILL", [], rules)])[0]
+  expect hill.rule_for("N0NET", Leg { alias: "WIDE", hops: 2 }) == 0
+  expect hill.rule_for("N0NET", Leg { alias: "WIDE", hops: 3 }) == 1
+  expect hill.rule_for("K1", Leg { alias: "WIDE", hops: 3 }) == 2
+  expect hill.rule_for("WIDE", Leg { alias: "AREA", hops: 1 }) is none
+
+  many = rules + List.filled(30, Rule.source("K1"))
+  expect build([relay("A", [], many[..32])])[0].rules == many[..32]
+  expect build([relay("A", [], many)]) fails error.Error { status: 400, .. }
 }
 
 // Uploaded in this order, the names sort differently with and without their case.
@@ -46,7 +65,7 @@ test "each relay keeps its own window, rules and listeners" (drawn: [DrawnRelay;
     name: drawn_names[at],
     dupe_window_seconds: drawn[at].window,
     heard_by: order.filter(to => to != at and drawn[at].heard_by[to]).map(to => drawn_names[to]),
-    rules: drawn[at].max_hops.map(max_hops => Rule { alias: "wide{at}", max_hops }),
+    rules: drawn[at].max_hops.map(max_hops => Rule.alias("wide{at}", max_hops)),
   })
 
   // A, B, B/2, C and C-1, as positions in `drawn_names`.
@@ -56,6 +75,6 @@ test "each relay keeps its own window, rules and listeners" (drawn: [DrawnRelay;
     name: drawn_names[at].upper_ascii(),
     dupe_window_seconds: drawn[at].window,
     heard_by: ids.filter(id => by_name[id] != at and drawn[at].heard_by[by_name[id]]),
-    rules: drawn[at].max_hops.map(max_hops => Rule { alias: "WIDE{at}", max_hops }),
+    rules: drawn[at].max_hops.map(max_hops => Rule.alias("WIDE{at}", max_hops)),
   })
 }

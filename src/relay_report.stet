@@ -1,12 +1,13 @@
 // The routes for a finished replay's figures, relay by relay, in order of name.
 import csv
 import error
+import format { Flat }
 import json { Json }
 import server/http { Request, Response, SignedIn }
 import server/sheets
 import server/verbs { Verbs }
 import ./access { Viewer }
-import ./network { Relay }
+import ./network { Relay, Subject }
 import ./paging { Listing, Wanted }
 import ./results
 import ./shares { Share }
@@ -18,7 +19,7 @@ pub fn add_routes(edit router: http.Router<Text>) {
 }
 
 // `rule` is its position among the relay's rules, from 1.
-pub data RuleRow { rule: Int, alias: Text, fired: Int }
+pub data RuleRow { rule: Int, subject: Flat<Subject>, fired: Int }
 
 pub data RelayRow {
   relay: Text,
@@ -38,7 +39,9 @@ pub spec fn RelayRow.shows(self, relay: Relay, share: Share) -> Bool {
       == (share.heard, share.repeats, share.duplicates, share.suppressed)
     and @rules.size == relay.rules.size
     and every at, it in @rules {
-      it.rule == at + 1 and it.alias == relay.rules[at].alias and share.fired.get(at) == it.fired
+      it.rule == at + 1
+        and it.subject.value == relay.rules[at].subject()
+        and share.fired.get(at) == it.fired
     }
 }
 
@@ -86,7 +89,7 @@ fn view(relay: Relay, share: Share) -> RelayRow {
     duplicates: share.duplicates,
     suppressed: share.suppressed,
     rules: List.filled_by(relay.rules.size, at => {
-      RuleRow { rule: at + 1, alias: relay.rules[at].alias, fired: share.fired[at] }
+      RuleRow { rule: at + 1, subject: Flat(relay.rules[at].subject()), fired: share.fired[at] }
     }),
   }
 }

@@ -6,6 +6,7 @@ import server/page
 import server/updates
 import server/verbs { Verbs }
 import ./access { Viewer }
+import ./network { Subject }
 import ./relay_report { Count, RelayRow }
 import ./replays { ReplayView }
 import ./report { UnfiredRule }
@@ -77,7 +78,7 @@ fn progress(view: ReplayView, ending: Html) -> Html {
 fn findings(relays: List<RelayRow>?, unfired: [UnfiredRule]) -> Html {
   var items = List<Html>()
   for it in unfired {
-    items.push("<li>{it.relay}, rule {it.rule}: {it.alias}</li>")
+    items.push("<li>{it.relay}, rule {it.rule}: {label(it.subject.value)}</li>")
   }
 
   listed: Html = if items.is_empty() { "<p>Every rule fired.</p>" } else { "<ul>{items}</ul>" }
@@ -88,6 +89,11 @@ fn findings(relays: List<RelayRow>?, unfired: [UnfiredRule]) -> Html {
     <h2>Rules that never fired</h2>
     {listed}
     """
+}
+
+fn label(subject: Subject) -> Text {
+  if subject.source is some(station) { return "from {station}" }
+  subject.alias else panic("a rule names a station or an alias")
 }
 
 fn by_relay(relays: List<RelayRow>?) -> Html {

@@ -8,7 +8,7 @@ fn relay(name: Str, window: network.WindowSeconds) -> Relay {
     name,
     dupe_window_seconds: window,
     heard_by: [],
-    rules: [Rule { alias: "WIDE" }, Rule { alias: "AREA" }],
+    rules: [:alias("WIDE", 255), :alias("AREA", 255)],
   }
 }
 
@@ -61,8 +61,8 @@ data DrawnFrame {
 
 fn DrawnRelay.relay(self, id: Int) -> Relay {
   var rules = List<Rule>()
-  if @wide_up_to > 0 { rules.push(Rule { alias: "WIDE", max_hops: @wide_up_to }) }
-  if @area_up_to > 0 { rules.push(Rule { alias: "AREA", max_hops: @area_up_to }) }
+  if @wide_up_to > 0 { rules.push(:alias("WIDE", @wide_up_to)) }
+  if @area_up_to > 0 { rules.push(:alias("AREA", @area_up_to)) }
   everyone: List<RelayId> = [0, 1, 2, 3, 4]
   heard_by = everyone.filter(other => other != id and @heard_by[other])
   Relay { name: "R{id}", dupe_window_seconds: @window * 2, heard_by, rules }

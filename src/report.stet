@@ -1,7 +1,8 @@
 // What a replay has found, added up over the frames that it has done.
+import format { Flat }
 import json { Json }
 import ./flood { Outcome, Repeat }
-import ./network { Relay }
+import ./network { Relay, Subject }
 import ./replayer { Replayed }
 
 pub data Totals {
@@ -98,7 +99,7 @@ spec fn is_marked(now: [List<Bool>], was: [List<Bool>], repeats: [Repeat]) -> Bo
 }
 
 // `rule` is its position among the relay's rules, from 1.
-pub data UnfiredRule { relay: Text, rule: Int, alias: Text }
+pub data UnfiredRule { relay: Text, rule: Int, subject: Flat<Subject> }
 pub UnfiredRule is Json
 
 pub fn Report.unfired_rules(self, relays: [Relay]) -> List<UnfiredRule> {
@@ -114,7 +115,7 @@ pub fn Report.unfired_rules(self, relays: [Relay]) -> List<UnfiredRule> {
   for id, relay in relays {
     for at, rule in relay.rules {
       if not @has_fired[id][at] {
-        unfired.push(UnfiredRule { relay: relay.name, rule: at + 1, alias: rule.alias })
+        unfired.push(UnfiredRule { relay: relay.name, rule: at + 1, subject: Flat(rule.subject()) })
       }
     }
   }
@@ -127,7 +128,7 @@ pub spec fn UnfiredRule.is_for(self, relay: Relay, at: Int) -> Bool {
   relay.rules.get(at) is some(rule)
     and @relay == relay.name
     and @rule == at + 1
-    and @alias == rule.alias
+    and @subject.value == rule.subject()
 }
 
 pub proof fn still_describes(

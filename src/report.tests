@@ -2,7 +2,7 @@ import ./flood { Repeat }
 import ./network { Rule }
 
 test "a report adds up its frames, and lists the rules that caused no repeat" {
-  rules: List<Rule> = [Rule { alias: "WIDE" }, Rule { alias: "AREA" }]
+  rules: List<Rule> = [:alias("WIDE", 255), :alias("AREA", 255)]
   relays = ["A", "B"].map(name => Relay { name, dupe_window_seconds: 30, heard_by: [], rules })
   repeats: List<Repeat> = [
     Repeat { relay: 0, rule: 1, hops_left: 1 },
@@ -23,7 +23,7 @@ test "a report adds up its frames, and lists the rules that caused no repeat" {
   }
 
   expect report.unfired_rules(relays) == [
-    UnfiredRule { relay: "A", rule: 1, alias: "WIDE" },
-    UnfiredRule { relay: "B", rule: 2, alias: "AREA" },
+    UnfiredRule { relay: "A", rule: 1, subject: Flat(Subject { alias: "WIDE" }) },
+    UnfiredRule { relay: "B", rule: 2, subject: Flat(Subject { alias: "AREA" }) },
   ]
 }

@@ -12,7 +12,7 @@ fn ring(windows: [network.WindowSeconds; 3]) -> List<Relay> {
     name: "R{id}",
     dupe_window_seconds: windows[id],
     heard_by: [u8((id + 1) % 3)],
-    rules: [Rule { alias: "WIDE" }],
+    rules: [:alias("WIDE", 255)],
   })
 }
 
