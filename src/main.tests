@@ -763,6 +763,45 @@ test "a station's rule is reported by its source" with scenarios {
   })
 }
 
+// Net without its stations' rules.
+fn plain_rules() -> Text {
+  net_rules
+    .replace(`, {"source": "n0net"}`, "")
+    .replace(`{"source": "N0NET"}, `, "")
+    .replace(`, {"source": "K9WX"}`, "")
+}
+
+test "a comparison shows what stations' rules gain, and names them" with scenarios {
+  with_server(() => {
+    club = found_club("ann")
+    log = club.add_log(evening_log)
+    (plain, net) = (club.replay(plain_rules(), log), club.replay(net_rules, log))
+    expect club.report(plain).int_at("totals.repeats") == 2
+    expect listed(club.owner.get("{plain}/frames"), ["reach"]) == ["0", "0", "0", "2", "0", "0"]
+
+    pair = versus(plain, net)
+    compared = club.owner.get("{pair}/relays")
+    expect relay_changes(compared) == ["HILL 0 1", "MILL 0 2", "TOWN 0 3"]
+    expect compared.json_at("items.0.first.rules") == `[{"rule":1,"alias":"WIDE","fired":1}]`
+    expect compared.json_at("items.0.second.rules")
+      == `[{"rule":1,"alias":"WIDE","fired":2},{"rule":2,"source":"N0NET","fired":2}]`
+    expect frame_changes(club.owner.get("{pair}/heard?relay=TOWN"))
+      == ["1 gained", "5 gained", "6 gained"]
+    expect club.owner.get(pair).json_at("second.unfired_rules.1")
+      == `{"relay":"TOWN","rule":2,"source":"K9WX"}`
+  })
+}
+
+test "a station's rule keeps to the dupe window from one turn to the next" with scenarios {
+  with_server(() => {
+    club = found_club("ann")
+    replay =
+      club.replay(net_rules, club.add_log(beacon_log(520).replace("N0CALL,WIDE", "N0NET,AREA")))
+    expect relay_counts(club.owner.get("{replay}/relays"))
+      == ["HILL 520 17 0 503", "MILL 17 17 0 0", "TOWN 17 0 0 0"]
+  })
+}
+
 test "a rule is refused unless it names just an alias or just a station" with scenarios {
   with_server(() => {
     club = found_club("ann")
@@ -883,7 +922,10 @@ fn set_up_customer(name: Str) -> Customer {
   club = found_club(name)
   (member, _) = club.add_member("{name}_member")
   (spare, spares_seat) = club.add_member("{name}_spare")
-  rules = club.add_rules(line_of_relays("{name}'s rules").replace("TOWN", name))
+  own_station = json.object().put("source", name).finish()
+  rules = club.add_rules(
+    line_of_relays("{name}'s rules").replace("TOWN", name).replace(`3}, `, "3}, {own_station}, ")
+  )
   log = club.add_log(morning_log.replace("Good morning", name), name)
   replay = club.start_replay(rules, log)
   expect club.compare(replay, club.start_replay(rules, log), "?from=1").status() == 200

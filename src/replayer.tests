@@ -48,7 +48,16 @@ test "a relay that isn't in the rule set hears nothing" {
 
 type Five = u8 where it < 5
 type Few = u8 where it < 4
-data DrawnRelay { window: Few, heard_by: [Bool; 5], wide_up_to: Few, area_up_to: Few }
+
+// A relay may have a rule for K1 ahead of those for aliases, and one for K1-7 after them.
+data DrawnRelay {
+  window: Few,
+  heard_by: [Bool; 5],
+  carries_k1: Bool,
+  wide_up_to: Few,
+  area_up_to: Few,
+  carries_k1_7: Bool,
+}
 
 data DrawnFrame {
   gap: Few,
@@ -61,8 +70,10 @@ data DrawnFrame {
 
 fn DrawnRelay.relay(self, id: Int) -> Relay {
   var rules = List<Rule>()
+  if @carries_k1 { rules.push(:source("K1")) }
   if @wide_up_to > 0 { rules.push(:alias("WIDE", @wide_up_to)) }
   if @area_up_to > 0 { rules.push(:alias("AREA", @area_up_to)) }
+  if @carries_k1_7 { rules.push(:source("K1-7")) }
   everyone: List<RelayId> = [0, 1, 2, 3, 4]
   heard_by = everyone.filter(other => other != id and @heard_by[other])
   Relay { name: "R{id}", dupe_window_seconds: @window * 2, heard_by, rules }
@@ -72,7 +83,7 @@ fn DrawnFrame.frame(self, second: Int) -> Frame {
   Frame {
     number: 1,
     at: Moment.from_seconds(second),
-    message: Message { source: if @is_from_k1 { "K1" } else { "K2" }, content: "{@says_hi}" },
+    message: Message { source: if @is_from_k1 { "K1" } else { "K1-7" }, content: "{@says_hi}" },
     path: [Leg { alias: "AREA", hops: @area }, Leg { alias: "WIDE", hops: @wide }],
     heard_by: "R{@heard_by[0]} R{@heard_by[1]}",
   }
@@ -98,8 +109,8 @@ fn model(
     InFlight { to, area, wide } =
       copies.remove(copies.find_min_by(it => (-it.area - it.wide, it.to)) else break)
     relay = relays[to]
-    is_wanted = if area > 0 { area <= relay.area_up_to } else { 0 < wide <= relay.wide_up_to }
-    if not is_wanted { continue }
+    if area + wide == 0 { continue }
+    rule = u8(model_rule(relay, frame.is_from_k1, area, wide) else continue)
     if has_sent_lately(air, relays, to, frame, second) {
       if not repeats.any(it => it.relay == to) { held.add(to) }
       continue
@@ -112,7 +123,6 @@ fn model(
       says_hi: frame.says_hi,
     })
 
-    rule: u8 = if area > 0 and relay.wide_up_to > 0 { 1 } else { 0 }
     repeats.push(flood.Repeat { relay: u8(to), rule, hops_left: u16(area + wide - 1) })
     counts[to].repeats += 1
     counts[to].fired[rule] += 1
@@ -144,6 +154,18 @@ fn model(
   for id in heard { counts[id].heard += 1 }
   for id in held { counts[id].suppressed += 1 }
   Outcome { repeats, heard: heard.size, duplicates, suppressed: held.size }
+}
+
+// The position of the first rule that the relay has, and that accepts this copy.
+fn model_rule(relay: DrawnRelay, is_from_k1: Bool, area: Int, wide: Int) -> Int? {
+  [
+    (relay.carries_k1, is_from_k1),
+    (relay.wide_up_to > 0, area == 0 and wide <= relay.wide_up_to),
+    (relay.area_up_to > 0, 0 < area <= relay.area_up_to),
+    (relay.carries_k1_7, not is_from_k1),
+  ]
+    .filter(((has_rule, _)) => has_rule)
+    .find_where(((_, accepts)) => accepts)
 }
 
 fn has_sent_lately(
@@ -178,5 +200,20 @@ test "every outcome, and each relay's share, matches a plain model" (
     expect found == expected
     expect hearing.hearers(replayed)
       == List.filled_by(5, id => expected[id].heard > heard_before[id])
+  }
+}
+
+test "a station's rule changes nothing for another station's frames" (
+  relays: [DrawnRelay; 5],
+  log: List<DrawnFrame>,
+) {
+  var with_rule = Replayer(List.filled_by(5, id => relays[id].relay(id)))
+  var without =
+    Replayer(List.filled_by(5, id => DrawnRelay { ..relays[id], carries_k1_7: false }.relay(id)))
+  var second = 0
+  for drawn in log {
+    second += drawn.gap
+    (found, expected) = (with_rule.replay(drawn.frame(second)), without.replay(drawn.frame(second)))
+    if drawn.is_from_k1 { expect found == expected }
   }
 }
