@@ -6,6 +6,9 @@
 //   those, and whole_replay.stet that a saved one is right, across all of its turns.
 // - A hop is lost or gained, or a relay ignores its rules. `aliases.rewrite` and `flood.spread`
 //   have claims against those.
+// - A station's rule fires on another station's frame, or the source matters where there's no such
+//   rule. `replayer.carries_only_its_station` and `Relay.rule_for` have claims against those, and
+//   test/upgrade_rules.py has the results from before there were stations' rules.
 // - A report doesn't match its results, or the same log and rules give another. `State.rules` keeps
 //   the tables as consistency.stet says, and `turns.same_report` allows only one report.
 // - A relay is counted for what another did, or the relays' shares don't add up.

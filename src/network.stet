@@ -46,10 +46,22 @@ pub Rule is StandIn {
   }
 }
 
+// A rule comes back from its fields as it was, so neither kind is saved as the other.
+pub proof fn fields_keep_a_rule(rule: Rule) { claim Rule.from_stand_in(rule.stand_in()) == rule }
+
 // What a report calls a rule. It has one of these, and JSON leaves out the other.
 pub data Subject { alias: Text? = none, source: Text? = none }
 
+pub spec fn Subject.is_of(self, rule: Rule) -> Bool {
+  match rule {
+    :alias(name, _) => @alias == name and @source is none
+    :source(station) => @source == station and @alias is none
+  }
+}
+
 pub fn Rule.subject(self) -> Subject {
+  claim result.is_of(self)
+
   match self {
     :alias(alias, _) => Subject { alias }
     :source(source) => Subject { source }
@@ -114,6 +126,13 @@ pub fn Relay.dupe_window(self) -> Duration { Duration.from_seconds(@dupe_window_
 // Returns the position of the first rule that accepts a frame from `source` that asks for `leg`.
 pub fn Relay.rule_for(self, source: Str, leg: Leg) -> Size? {
   claim result == first_rule(self, source, leg)
+
+  // With no station's rule, only the alias and its count matter, whoever sent the frame.
+  claim if @rules.all(rule => rule is :alias(_, _)) {
+    result == @rules.find_where(rule => {
+      rule is :alias(name, max_hops) and name == leg.alias and leg.hops <= max_hops
+    })
+  }
 
   @rules.find_where(rule => match rule {
     :alias(name, max_hops) => name == leg.alias and leg.hops <= max_hops

@@ -40,7 +40,7 @@ pub spec fn RelayRow.shows(self, relay: Relay, share: Share) -> Bool {
     and @rules.size == relay.rules.size
     and every at, it in @rules {
       it.rule == at + 1
-        and it.subject.value == relay.rules[at].subject()
+        and it.subject.value.is_of(relay.rules[at])
         and share.fired.get(at) == it.fired
     }
 }

@@ -218,6 +218,18 @@ pub proof fn keeps_the_rules(relays: [Relay], results: [Replayed]) {
   }
 }
 
+// However long a replay is, a station's rule fires on no other station's frame.
+pub proof fn carries_only_its_station(relays: [Relay], results: [Replayed]) {
+  require is_replay(relays, results)
+  claim every it in results {
+    every sent in it.outcome.repeats {
+      if relays[sent.relay].rules[sent.rule] is :source(station) {
+        it.frame.message.source == station
+      }
+    }
+  }
+}
+
 // The same frames and rules give the same results.
 pub proof fn has_one_result(relays: [Relay], a: [Replayed], b: [Replayed]) {
   require is_replay(relays, a), is_replay(relays, b)

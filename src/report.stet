@@ -128,7 +128,7 @@ pub spec fn UnfiredRule.is_for(self, relay: Relay, at: Int) -> Bool {
   relay.rules.get(at) is some(rule)
     and @relay == relay.name
     and @rule == at + 1
-    and @subject.value == rule.subject()
+    and @subject.value.is_of(rule)
 }
 
 pub proof fn still_describes(
