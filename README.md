@@ -85,6 +85,30 @@ A relay has `lost` the frames that it heard in the first replay and not in the s
 
 A replay that was started before the service had these figures gets 409 `replay_again` for them. Start another with the same rule set and log.
 
+## Carrying one station
+A rule may name a station in place of an alias, as in `{"source": "N0NET"}`. The relay then repeats that station's frames whichever alias they ask for, and however many hops, without opening the alias to anyone else. The call sign matches in any case, and only whole, so N0NET isn't N0NET-7.
+
+Here nobody serves AREA, but both relays carry the net control station:
+
+```sh
+net=$(new_id $club/rule-sets --json '{"name": "Net", "relays": [
+  {"name": "HILL", "dupe_window_seconds": 30, "heard_by": ["MILL"],
+   "rules": [{"alias": "WIDE", "max_hops": 2}, {"source": "N0NET"}]},
+  {"name": "MILL", "dupe_window_seconds": 30, "heard_by": ["HILL"],
+   "rules": [{"source": "N0NET"}, {"source": "K9WX"}]}]}')
+evening=$(new_id "$club/logs?name=Evening" --data-binary 'time,source,path,heard_by,content
+2027-01-07T19:00:00Z,N0NET,AREA-3,HILL,The net is open
+2027-01-07T19:01:00Z,K1ABC,AREA-3,HILL,Checking in')
+carried=$club/replays/$(new_id $club/replays --json "{\"rule_set\": \"$net\", \"log\": \"$evening\"}")
+sleep 1
+api $carried
+api $carried/frames.csv
+```
+
+Both relays repeat N0NET's frame, and neither repeats K1ABC's. `unfired_rules` includes `{"relay":"MILL","rule":2,"source":"K9WX"}`, which the page shows as `MILL, rule 2: from K9WX`.
+
+A station's rule has no `alias` or `max_hops`. Both kinds share a relay's list, and the first that accepts a frame applies. Each repeat still spends a hop, so a frame with none left isn't repeated, and nor is a match within the dupe window.
+
 ## Routes
 | Route | What it does |
 |-|-|
@@ -109,7 +133,8 @@ The proofs start from a rule set and a log as they were read from their uploads,
 
 **A replay,** from its first frame to its last, across all of its turns of 500 frames:
 - A relay never repeats a frame whose source and content match one that it repeated within its dupe window, whatever their paths.
-- A relay repeats only a copy that it heard, by the first of its rules that accepts that copy's alias and count. If it hears a copy that it has a rule for, it does repeat the frame, unless its dupe window stops it.
+- A relay repeats only a copy that it heard, by the first of its rules that accepts that copy's alias and count, or names its source. If it hears a copy that has a hop left and that it has a rule for, it does repeat the frame, unless its dupe window stops it.
+- A station's rule never fires on another station's frame. A relay with no such rule picks its rule by the alias and its count alone.
 - Rewriting a path takes exactly one hop off one alias, and each repeat has exactly one hop less than a copy that its relay heard. A frame whose count is zero is never repeated.
 - A frame's reach is at most the number of relays in the rule set, and counts no relay twice. Its `duplicates`, `heard` and `suppressed` are as the table above says.
 - Two finished replays of one log with the same relays have the same results and the same report.
@@ -123,6 +148,7 @@ The proofs start from a rule set and a log as they were read from their uploads,
 
 **What's reported:**
 - A replay's totals, progress and unfired rules are those of its saved results.
+- An unfired rule, or a rule in the rows by relay, has its own alias or its own source, and never both.
 - Each row that's made for the JSON or the sheet has its saved result's counts and repeats, and so a reach of at most the number of relays. The sheet's `reach` and `duplicates` cells are that row's.
 - The rows by relay are only made for a finished replay, and have every relay's saved figures.
 - In a comparison by relay, `lost` and `gained` count just the frames that the relay heard on one side alone. Its first `heard`, less `lost`, plus `gained`, is its second.
@@ -140,7 +166,9 @@ The proofs start from a rule set and a log as they were read from their uploads,
 - Reading uploads is tested with examples and generated inputs. That a log's count is its upload's, and that a replay is of the rule set and log that were asked for, are tested by examples. Replaying is also tested against a separate plain model, and so are the relays' figures.
 - Which rows go on which page, writing the sheets, comparing two replays by frame, the quotas, and sweeping away what was removed are tested by examples. So is accepting a valid request.
 - Which relays a comparison lists, their order and the rest of their two sides, the list of one relay's lost and gained frames, and the page's table are tested by examples.
+- That a call sign matches in any case, and that a rule with both kinds of field or neither is refused, are tested by examples. So is the page's list of unfired rules.
 - A replay from before there were figures by relay is tested on data that the earlier build wrote.
+- Rule sets and replays from before there were stations' rules are tested on that build's data too, with a replay that was under way. That a rule set with no station's rule still gives that build's results is tested on two rule sets and logs.
 - A club at every one of its quotas is tested to fit on a server with 96 MB of memory.
 - That a replay finishes after a crash, a power cut or a full disk, with the same report and figures by relay, is tested in simulation.
 - That one club's backlog doesn't hold up another's check is tested in simulation, and on the built server with the largest log and rule set and with windows of 30 seconds and a day. It's tested there beside many large uploads too, where a check may wait while one of them is saved. A turn is tested to reread no more results than its windows reach. A club's turn is tested to start at once beside the long turns of up to 99 other clubs, though it shares the processor and the disk with them.
