@@ -172,6 +172,6 @@ The proofs start from a rule set and a log as they were read from their uploads,
 - A club at every one of its quotas is tested to fit on a server with 96 MB of memory.
 - That a replay finishes after a crash, a power cut or a full disk, with the same report and figures by relay, is tested in simulation.
 - That one club's backlog doesn't hold up another's check is tested in simulation, and on the built server with the largest log and rule set and with windows of 30 seconds and a day. It's tested there beside many large uploads too, where a check may wait while one of them is saved. A turn is tested to reread no more results than its windows reach. A club's turn is tested to start at once beside the long turns of up to 99 other clubs, though it shares the processor and the disk with them.
-- slow/by_relay.py, which is run by hand, tests another club's check beside eight of the largest comparisons by relay. One of those takes about 4 seconds alone, for each page that's asked for.
+- slow/by_relay.py, which is run by hand, tests another club's check beside eight of the largest comparisons by relay. One of those takes about 4 seconds alone, for each page that's asked for. The script often fails, because under that load the store may end a comparison's long read with a 503.
 - Every route is tested for leaks between clubs, though the events route only by an example. Routes are also tested to answer another club the same whether or not a club has an upload or a replay. How long a reply takes isn't compared.
 - The page's markup and events are tested. Its short script hasn't been run in a browser.
