@@ -129,15 +129,16 @@ A station's rule has no `alias` or `max_hops`. Both kinds share a relay's list, 
 A list has `items` and `next`. Pass `next` as `?from=` for the following page, and `?limit=` for up to 500 items. NOTES.md has the limits on uploads.
 
 ## What's proved
-The proofs start from a rule set and a log as they were read from their uploads, and cover code that returns rather than panics.
+The proofs start once a rule set and a log have been read. Reading them is only tested. A proof says what an answer is, and doesn't rule out an error or a panic in its place.
 
-**A replay,** from its first frame to its last, across all of its turns of 500 frames:
+**A replay,** from its first frame to its last:
 - A relay never repeats a frame whose source and content match one that it repeated within its dupe window, whatever their paths.
-- A relay repeats only a copy that it heard, by the first of its rules that accepts that copy's alias and count, or names its source. If it hears a copy that has a hop left and that it has a rule for, it does repeat the frame, unless its dupe window stops it.
+- A relay repeats only a copy that it heard, and uses the first of its rules that accepts that copy.
+- If a relay hears a copy with a hop left, and one of its rules accepts it, it repeats the frame unless its dupe window stops it.
 - A station's rule never fires on another station's frame. A relay with no such rule picks its rule by the alias and its count alone.
 - Rewriting a path takes exactly one hop off one alias, and each repeat has exactly one hop less than a copy that its relay heard. A frame whose count is zero is never repeated.
 - A frame's reach is at most the number of relays in the rule set, and counts no relay twice. Its `duplicates`, `heard` and `suppressed` are as the table above says.
-- Two finished replays of one log with the same relays have the same results and the same report.
+- Two finished replays of one log with the same rule set have the same results and the same report.
 - Each relay's `heard`, `repeats`, `duplicates`, `suppressed` and `fired` count just what that relay did, in all of the frames so far. The relays' four counts add up to the frames'. A relay's `fired` counts add up to its `repeats`, and are 0 for just the rules that never fired.
 
 **What's saved,** after every route and background job:
@@ -147,18 +148,18 @@ The proofs start from a rule set and a log as they were read from their uploads,
 - Only a club's members add or remove its uploads and replays. Only its owner lets someone in, or puts someone else out.
 
 **What's reported:**
-- A replay's totals, progress and unfired rules are those of its saved results.
-- An unfired rule, or a rule in the rows by relay, has its own alias or its own source, and never both.
-- Each row that's made for the JSON or the sheet has its saved result's counts and repeats, and so a reach of at most the number of relays. The sheet's `reach` and `duplicates` cells are that row's.
-- The rows by relay are only made for a finished replay, and have every relay's saved figures.
+- A replay's totals, `frames_done` and unfired rules are those of its saved results. It's called finished just when every frame has a result.
+- An unfired rule, or a rule in the figures by relay, is named by its own alias or its own source, and never both.
+- A frame's row has the counts and repeats that were saved for it. Its time, source, path and content are only tested. In the spreadsheet, just the `reach` and `duplicates` columns are proved.
+- Figures by relay are only given for a finished replay, and are the ones saved for each of its relays.
 - In a comparison by relay, `lost` and `gained` count just the frames that the relay heard on one side alone. Its first `heard`, less `lost`, plus `gained`, is its second.
 
-**Who can look:** a club's uploads and results are only opened for one of its members, by the code that runs replays, or to index a replay. The compiler checks that there's no other way in.
+**Who can look:** a request can read a club's uploads and results only if it's from one of the club's members. The compiler checks that the only other code to read them is what runs and indexes replays. That outsiders can't list a club's members is only tested.
 
 ### Where the proofs stop
-- A turn is read, played and saved in three steps, while other requests go on. It's proved that those steps keep a replay right, that no other kind of change spoils it, and that a replay which still exists has what the turn read. The compiler checks that only the runner calls the step that saves. That the runner makes those steps, that no other code writes results or figures by itself, and that a removed replay's id never comes back, aren't proved.
-- They take the store's word that it returns what was saved, and the sign-in library's for who is calling. Rows that are already on the disk at startup aren't checked against the rules.
-- They end at the values that are handed to the JSON, CSV and HTML writers. For figures by relay, they end at the rows from which the lists, the sheets and the page are made.
+- A replay runs in turns of 500 frames, and each turn is read, played and saved while other requests go on. The proof is of a copy of those three steps, which calls the same code for each. It isn't proved that the background job matches that copy, that no other code writes results or figures, or that a removed replay's id never comes back. The compiler does check that only that job calls the step that saves.
+- The proofs trust the store to return what was saved, and the sign-in library to say who is calling. Data that's on the disk at startup isn't checked, and converting an older build's rule sets is only tested.
+- They end at a replay's report and its rows. Making the lists, the spreadsheets and the page from those is only tested, apart from the two columns above. So nothing proves that a list has every row, or that the page puts a figure under the right heading.
 - They don't say that a replay ever finishes, or how soon.
 
 ## What's only tested, or checked as it runs
