@@ -1,8 +1,5 @@
 # Notes
 
-## Open questions
-1. Should a station's rule repeat a frame that has no hops left, or that's within the relay's dupe window? Its ticket says "every frame that it hears from that station, whatever the frame's path", but SPEC.md forbids both repeats (rules 1 and 3 below). SPEC.md wins for now. So a station that sends with an empty path or `WIDE-0` isn't carried, and its frames stop when their hops run out.
-
 ## Rules that must always hold
 1. A relay never repeats a frame whose source and content match one that it repeated within its dupe window, however their paths differ.
 2. Rewriting an alias lowers its hop count by exactly one.
