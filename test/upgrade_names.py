@@ -1,0 +1,54 @@
+#!/usr/bin/env python3
+"""Starts on data from when an account's name could have an @, and a report had no unknown relays.
+
+support/before_unknown_relays.tar.gz has that build's data folder, less the files that only reserve
+room. bob@example.org had founded a club, @k1abc had signed up, and Ann had replayed `misspelled_log`
+with `pair_rules` from src/main.tests. answers.json has what it said of that replay, by route.
+"""
+import json
+import os
+import sys
+import tarfile
+
+sys.dont_write_bytecode = True
+from support.service import Club, log, rule_set, start_server
+
+
+def check_accounts(ann):
+    bob = Club("bob@example.org", is_new=False)
+    replay = bob.start(bob.add("/rule-sets", rule_set(3)), bob.add("/logs?name=day", log(3)))
+    assert bob.wait_for(replay, 3)["totals"]["repeats"] == 3
+
+    def add(name, status):
+        return json.load(ann.send("POST", ann.path + "/members", json.dumps({"name": name}), status))
+
+    assert add("@k1abc", 201)["name"] == "@k1abc"
+    assert Club("@k1abc", is_new=False).path == ann.path
+    for name in "bob@example.org", "nobody@example.org":
+        assert add(name, 422)["error"] == "no_such_user"
+
+
+def check_replay(ann, answers):
+    [replay] = ann.get("/replays")["items"]
+    assert len(answers) == 6
+    for route, answer in answers.items():
+        assert ann.text(f"/replays/{replay['id']}{route}") == answer, route
+
+
+def main():
+    with tarfile.open(os.path.join(os.path.dirname(__file__), "support/before_unknown_relays.tar.gz")) as old:
+        old.extractall()
+    with open("answers.json") as file:
+        answers = json.load(file)
+
+    server = start_server(DATA="data")
+    try:
+        ann = Club("ann", is_new=False)
+        check_accounts(ann)
+        check_replay(ann, answers)
+    finally:
+        server.kill()
+        server.wait()
+
+
+main()
