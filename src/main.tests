@@ -66,6 +66,49 @@ test "a club's owner says who its members are, and a member may leave" with scen
   })
 }
 
+fn send_login(route: Str, name: Str) -> Reply {
+  anonymous()
+    .post(route, json.object().put("name", name).put("password", "a long password").finish())
+}
+
+fn TestClub.ask_to_add(self, name: Str) -> Reply {
+  @owner.post("{@path}/members", json.object().put("name", name).finish())
+}
+
+test "nobody signs up with an @ in their name" with scenarios {
+  with_server(() => {
+    for name in ["bob@example.org", "K1ABC@HILL", "k1abc@", "@k1abc"] {
+      refusal = send_login("/join", name)
+      expect refusal.status() == 400 and refusal.text_at("error") == "bad_name"
+      expect refusal.text_at("message") == "a name can't have an @"
+      expect send_login("/login", name).status() == 401
+    }
+
+    by_form = anonymous().post("/join", "name=bob%40example.org&password=a+long+password", :form)
+    expect by_form.text_at("error") == "bad_name"
+
+    club = found_club("ann")
+    for name in ["bob.smith", "bob smith", "José"] {
+      expect send_login("/join", name).status() == 200
+      expect club.ask_to_add(name).status() == 201
+    }
+  })
+}
+
+test "an owner is told why an email address can't be added" with scenarios {
+  with_server(() => {
+    club = found_club("ann")
+    for name in ["nobody@example.org", "@nobody"] {
+      refusal = club.ask_to_add(name)
+      expect refusal.status() == 422 and refusal.text_at("error") == "no_such_user"
+      expect refusal.text_at("message")
+        == "an account named by an email address can't be added, so they should sign up under another name"
+    }
+
+    expect club.ask_to_add("nobody").text_at("message") == "nobody has that name"
+  })
+}
+
 // HILL, MILL and TOWN are in a line, and each hears only the next.
 fn line_of_relays(name: Str = "line", window: Int = 30) -> Text {
   """

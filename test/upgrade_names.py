@@ -25,7 +25,8 @@ def check_accounts(ann):
     assert add("@k1abc", 201)["name"] == "@k1abc"
     assert Club("@k1abc", is_new=False).path == ann.path
     for name in "bob@example.org", "nobody@example.org":
-        assert add(name, 422)["error"] == "no_such_user"
+        refusal = add(name, 422)
+        assert refusal["error"] == "no_such_user" and "sign up under another name" in refusal["message"]
 
 
 def check_replay(ann, answers):
