@@ -95,6 +95,40 @@ test "nobody signs up with an @ in their name" with scenarios {
   })
 }
 
+// Any text seldom looks like something that a library treats specially, so these do.
+const name_parts: List<Text> = [
+  "bob",
+  "K1",
+  "@",
+  ".",
+  "example.org",
+  " ",
+  "+",
+  "/",
+  ":",
+  "%40",
+  "é",
+  "e\u{301}",
+  "İ",
+  "ß",
+  "＠",
+]
+
+test "whoever signs up can be added to a club by that name" (drawn: [Text; 8]) with scenarios {
+  with_server(() => {
+    club = found_club("ann")
+    parts = name_parts + drawn[..2]
+    for name in parts.flat_map(first => parts.map(second => first + second)) + drawn[..] {
+      joined = send_login("/join", name)
+      if joined.status() == 200 {
+        expect club.ask_to_add(name).text_at("id") == joined.text_at("id")
+      } else {
+        expect joined.text_at("error") is "bad_name" | "taken"
+      }
+    }
+  })
+}
+
 test "an owner is told why an email address can't be added" with scenarios {
   with_server(() => {
     club = found_club("ann")
