@@ -14,6 +14,7 @@
 11. Figures by relay are of the whole log, or aren't given.
 12. A station's rule never fires on another station's frame.
 13. A rule set with no station's rule gives the same results as it did before there were such rules.
+14. Everyone who signs up can be added to a club by that name.
 
 ## Other rules
 Relays and frames
@@ -46,6 +47,7 @@ By relay
 Clubs and replays
 - Anyone who can reach the service may sign up. Quotas are by club, so one account can ask for 200 GB of disk and about 250 MB of memory.
 - An owner adds a member by name, without their agreement. The member can leave.
+- Adding a name with an `@` that isn't found gets the same 422 whether or not an older account has it.
 - Every member may add or remove any of the club's rule sets, logs and replays. None of those can be edited.
 - A rule set or a log can't be removed while a replay uses it. Removing a running replay stops it.
 - A replay's per-frame results, figures by relay and comparisons get 409 until it has finished, and its `unfired_rules` is null. Only replays of the same uploaded log can be compared.

@@ -20,6 +20,8 @@ api /join --json '{"name": "ann", "password": "a long password"}'
 club=/clubs/$(new_id /clubs --json '{"name": "Hilltop"}')
 ```
 
+A person's name can't have an `@`, since the service can't check whose email address it is. Signing up with one gets 400 `bad_name`. An older account with such a name keeps its login and its clubs. But unless the name starts with the `@`, no owner can add it to a club, and its holder has to sign up under another name.
+
 Upload a rule set. A relay's `heard_by` is the relays that hear it transmit. A rule repeats a frame that asks for its `alias`, unless that has more than `max_hops` left.
 
 ```sh
@@ -168,6 +170,7 @@ The proofs start once a rule set and a log have been read. Reading them is only 
 - Which rows go on which page, writing the sheets, comparing two replays by frame, the quotas, and sweeping away what was removed are tested by examples. So is accepting a valid request.
 - Which relays a comparison lists, their order and the rest of their two sides, the list of one relay's lost and gained frames, and the page's table are tested by examples.
 - That a call sign matches in any case, and that a rule with both kinds of field or neither is refused, are tested by examples. So is the page's list of unfired rules.
+- That whoever signs up can be added to a club is tested on odd and generated names. Older accounts with an `@` are tested on data that the earlier build wrote.
 - A replay from before there were figures by relay is tested on data that the earlier build wrote.
 - Rule sets and replays from before there were stations' rules are tested on that build's data too, with a replay that was under way. That a rule set with no station's rule still gives that build's results is tested on two rule sets and logs.
 - A club at every one of its quotas is tested to fit on a server with 96 MB of memory.

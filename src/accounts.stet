@@ -1,4 +1,6 @@
 // Signing up, logging in and logging out.
+import error
+import server/account
 import server/http { Anyone, NoLimit, Request, Response, SignedIn }
 import server/members
 import server/verbs { Verbs }
@@ -16,6 +18,12 @@ pub fn add_routes(edit router: http.Router<Text>) {
 
 // server/members limits the rate of these two itself.
 fn join(_: Anyone<NoLimit>, request: Request) -> Response {
+  // server/members can't find someone by an email address that nobody has confirmed, so no owner
+  // could add them to a club.
+  if account.text_in(request, "name").has('@') {
+    fail error.bad_request("a name can't have an @", code: "bad_name")
+  }
+
   members.sign_up_by_name(request, database)
 }
 

@@ -49,8 +49,7 @@ fn list(caller: SignedIn<Text>, request: Request, wanted: Wanted) -> Listing<Clu
 fn add_member(caller: SignedIn<Text>, request: Request, club: Str, new: Named) -> Response {
   database.write(request, caller, (state, tx) => {
     access.require_owner(state, tx, club)
-    member = tx.members.by_name(new.name)
-      else fail error.new(422, "nobody has that name", code: "no_such_user")
+    member = tx.members.by_name(new.name) else fail no_such_user(new.name)
     if state.roles.has((member.id, club)) {
       fail error.conflict("they're already a member", code: "already_member")
     }
@@ -58,6 +57,19 @@ fn add_member(caller: SignedIn<Text>, request: Request, club: Str, new: Named) -
     state.roles.insert((member.id, club), :member)
     Created(MemberView { id: member.id, name: member.name, role: :member }).respond()
   })
+}
+
+// An account from before such names were refused may have an @. This doesn't say whether one does.
+fn no_such_user(name: Str) -> error.Error {
+  if not name.has('@') {
+    return error.new(422, "nobody has that name", code: "no_such_user")
+  }
+
+  error.new(
+    422,
+    "an account named by an email address can't be added, so they should sign up under another name",
+    code: "no_such_user",
+  )
 }
 
 fn list_members(

@@ -18,6 +18,8 @@
 //   against that.
 // - One club's work holds up another's. runner.stet gives clubs turns and keeps a worker for each,
 //   and logs.stet spaces out the saving of uploads.
+// - Someone signs up with a name that no owner can add. accounts.stet refuses an @, and a test in
+//   main.tests adds whoever gets in.
 // - An outsider reads or changes a club's data. The claims below and `State.rules` refuse that.
 
 import cores
