@@ -190,6 +190,25 @@ test "a bad rule set is refused, with the field at fault" with scenarios {
   })
 }
 
+fn TestClub.send_max_hops(self, number: Str) -> Reply {
+  @owner.post(
+    "{@path}/rule-sets",
+    line_of_relays().replace(`"max_hops": 3`, `"max_hops": ` + number),
+  )
+}
+
+test "max_hops is 1 to 255, and a refusal says so" with scenarios {
+  with_server(() => {
+    club = found_club("ann")
+    for number in ["1", "255"] { expect club.send_max_hops(number).status() == 201 }
+    for number in ["-1", "0", "256", "9".repeat(30), "-" + "9".repeat(30)] {
+      refusal = club.send_max_hops(number)
+      expect refusal.status() == 400
+      expect refusal.text_at("message") == "relays[0].rules[0].max_hops: must be 1 to 255"
+    }
+  })
+}
+
 const morning_log = """
   time,source,path,heard_by,content
   2027-01-07T09:00:00Z,N0CALL,WIDE-3,HILL,Good morning
