@@ -209,6 +209,37 @@ test "max_hops is 1 to 255, and a refusal says so" with scenarios {
   })
 }
 
+// The numbers that a caller gives by name.
+type NumberField = max_hops | dupe_window_seconds | limit
+
+fn TestClub.send_number(self, field: NumberField, number: Int) -> Reply {
+  match field {
+    :max_hops => @send_max_hops("{number}")
+    :dupe_window_seconds => @owner.post("{@path}/rule-sets", line_of_relays(window: number))
+    :limit => @owner.get("{@path}/rule-sets?limit={number}")
+  }
+}
+
+test "a number's refusal gives just the range that's accepted" (drawn: [Int; 8]) with scenarios {
+  with_server(() => {
+    club = found_club("ann")
+    for field in NumberField.all {
+      for number in [Int.min_value(), 0, Int.max_value()][..] + drawn[..] {
+        refusal = club.send_number(field, number)
+        if refusal.status() < 300 { continue }
+
+        message = refusal.text_at("message")
+        ends = message.words().filter_map(word => word.to_int())
+        expect ends.size == 2 and message.ends_with("must be {ends[0]} to {ends[1]}")
+        for end in ends { expect club.send_number(field, end).status() < 300 }
+        for outside in [ends[0] - 1, ends[1] + 1] {
+          expect club.send_number(field, outside).text_at("message") == message
+        }
+      }
+    }
+  })
+}
+
 const morning_log = """
   time,source,path,heard_by,content
   2027-01-07T09:00:00Z,N0CALL,WIDE-3,HILL,Good morning
