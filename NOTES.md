@@ -58,7 +58,7 @@ Clubs and replays
 - A club's founder is its owner, and can't leave. Clubs and accounts can't be deleted.
 
 Limits
-- A rule set has 1 to 200 relays, each with up to 32 rules of either kind and a dupe window of 0 to 86,400 seconds. Its upload may be 4 MiB.
+- A rule set has 1 to 200 relays, each with up to 32 rules of either kind and a dupe window of 0 to 86,400 seconds. A rule's `max_hops` is 1 to 255. Its upload may be 4 MiB.
 - A log has 1 to 250,000 frames, in up to 32 MiB of UTF-8. A frame has up to 8 aliases with counts of 0 to 255, 1 to 200 relays that heard it, and up to 2,000 bytes of content.
 - A call sign or a relay's name is 1 to 16 letters, digits, `-` or `/`. An alias is 1 to 16 letters or digits.
 - A person owns up to 20 clubs. A club keeps up to 200 rule sets, 1,000 logs and 1,000 replays.

@@ -1,6 +1,7 @@
 // A rule set's relays: who hears each one, which aliases and stations it repeats, and its dupe
 // window.
 import error
+import format
 import json { Json }
 import server/store
 import ./aliases { Alias, Leg }
@@ -24,22 +25,38 @@ pub type Rule =
   | source(CallSign)
 
 // A rule as it's uploaded, read back and saved.
-pub data RuleFields { alias: Alias? = none, max_hops: MaxHops? = none, source: CallSign? = none }
+pub data RuleFields { alias: Alias? = none, max_hops: HopsField? = none, source: CallSign? = none }
 pub RuleFields is Json { null_is_none = false }
+
+// It's saved as a byte, but JSON's reader for those would give their range of 0 to 255.
+pub data HopsField { hops: MaxHops }
+
+pub HopsField is StandIn {
+  fn stand_in(self) -> u8 { @hops }
+  fn from_stand_in(take hops: u8) -> HopsField? { HopsField { hops: try MaxHops.of(hops) } }
+}
+
+pub HopsField is Json {
+  fn put_to(self, edit out: json.Out, _: format.Levels) { out.put_int(@hops) }
+
+  fn get_from<I: format.Reader of json.In>(edit input: I, _: format.Levels) -> HopsField? {
+    HopsField { hops: MaxHops(try input.within(1, 255)) }
+  }
+}
 
 pub Rule is StandIn {
   rejection = "must have alias, with or without max_hops, or else source alone"
 
   fn stand_in(self) -> RuleFields {
     match self {
-      :alias(alias, max_hops) => RuleFields { alias, max_hops }
+      :alias(alias, max_hops) => RuleFields { alias, max_hops: HopsField { hops: max_hops } }
       :source(source) => RuleFields { source }
     }
   }
 
   fn from_stand_in(take fields: RuleFields) -> Rule? {
     match (fields.alias, fields.max_hops, fields.source) {
-      (some(alias), max_hops, none) => :alias(alias, max_hops else 255)
+      (some(alias), max_hops, none) => :alias(alias, max_hops?.hops else 255)
       (none, none, some(source)) => :source(source)
       else => none
     }
