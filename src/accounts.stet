@@ -19,8 +19,9 @@ pub fn add_routes(edit router: http.Router<Text>) {
 // server/members limits the rate of these two itself.
 fn join(_: Anyone<NoLimit>, request: Request) -> Response {
   // server/members can't find someone by an email address that nobody has confirmed, so no owner
-  // could add them to a club.
-  if account.text_in(request, "name").has('@') {
+  // could add them to a club. A name that can't be read is left for it to refuse.
+  name = account.text_in(request, "name") catch _ { "" }
+  if name.has('@') {
     fail error.bad_request("a name can't have an @", code: "bad_name")
   }
 

@@ -95,6 +95,19 @@ test "nobody signs up with an @ in their name" with scenarios {
   })
 }
 
+test "a sign-up whose name can't be read gets bad_name" with scenarios {
+  with_server(() => {
+    for body in [
+      "[",
+      "\{}",
+      `{"name":3}`,
+      `{"name":"a@b","name":"a","password":"a long password"}`,
+    ] {
+      expect anonymous().post("/join", body).text_at("error") == "bad_name"
+    }
+  })
+}
+
 // Any text seldom looks like something that a library treats specially, so these do.
 const name_parts: List<Text> = [
   "bob",
