@@ -7,7 +7,15 @@ An amateur radio club uploads its relays' alias rules and a log of the frames th
     stet build
     tmp/main
 
-It listens on http://127.0.0.1:8080, and keeps its data in data/. The variables `HOST`, `PORT` and `DATA` change those. Give it 2 GB of memory if clubs upload the largest logs. On a public address, put it behind HTTPS and set `HOSTS` to its names.
+It listens on http://127.0.0.1:8080, and keeps its data in data/. The variables `HOST`, `PORT` and `DATA` change those. Give it 2 GB of memory if clubs upload the largest logs.
+
+For a public address such as `radio.example`, start it like this:
+
+    HOSTS=radio.example STET_BEHIND_PROXY=https tmp/main
+
+Then run a proxy on the same machine, which serves https://radio.example and passes each request to http://127.0.0.1:8080. It has to keep the `Host` header and add the caller's address to `X-Forwarded-For`. Let it take uploads of 32 MiB, wait minutes for a reply, and pass events on as they come.
+
+`STET_BEHIND_PROXY=https` tells the server that the proxy encrypts, and marks its session cookies as for HTTPS only. With `HOSTS` alone it refuses to start, so as not to send them unencrypted.
 
 ## An example
 Sign up, which sets a session cookie, and found a club:
@@ -178,4 +186,5 @@ The proofs start once a rule set and a log have been read. Reading them is only 
 - That one club's backlog doesn't hold up another's check is tested in simulation, and on the built server with the largest log and rule set and with windows of 30 seconds and a day. It's tested there beside many large uploads too, where a check may wait while one of them is saved. A turn is tested to reread no more results than its windows reach. A club's turn is tested to start at once beside the long turns of up to 99 other clubs, though it shares the processor and the disk with them.
 - slow/by_relay.py, which is run by hand, tests another club's check beside eight of the largest comparisons by relay. One of those takes about 4 seconds alone, for each page that's asked for. The script often fails, because under that load the store may end a comparison's long read with a 503.
 - Every route is tested for leaks between clubs, though the events route only by an example. Routes are also tested to answer another club the same whether or not a club has an upload or a replay. How long a reply takes isn't compared.
+- The command for a public address is tested as it's written above, with the headers that a proxy would send but no real proxy.
 - The page's markup and events are tested. Its short script hasn't been run in a browser.
