@@ -5,8 +5,8 @@ import tasks
 import server/access_test { Customer }
 import server/request_search
 import server/scenarios {
-  Reply, TestClient, anonymous, as_user, becomes_true, checkpoint, kill, power_loss, set_disk_fault,
-  send_sigterm, start, wait,
+  Reply, TestClient, anonymous, as_user, becomes_true, checkpoint, kill, main_host, power_loss,
+  set_disk_fault, send_sigterm, start, wait,
 }
 import server/two_worlds
 
@@ -836,6 +836,48 @@ test "the routes by relay are for members, and compare only finished replays of 
     expect relay_changes(club.owner.get("{versus(done, running)}/relays"))[0] == "FARM 39 0"
     expect frame_changes(club.owner.get("{versus(done, running)}/heard?relay=FARM"))
       == List.filled_by(39, n => "{1 + 31 * n} lost")
+  })
+}
+
+const comparison_routes: List<Text> = ["", "/relays", "/relays.csv", "/heard?relay=FARM"]
+
+// Two finished replays of six turns, each of which has frames that differ. After a day they're in
+// the store's files, so reading them takes simulated time.
+fn TestClub.long_pair(self) -> (Text, Text) {
+  log = @add_log(beacon_log(3_000))
+  pair = (@replay(usual_rules, log), @replay(quiet_rules(), log))
+  wait(25h)
+  pair
+}
+
+// Gets a path twice, and the second time, calls `interrupt` halfway through. Returns both replies.
+fn TestClub.get_with_and_without(self, path: Str, interrupt: concurrent fn()) -> (Reply, Reply) {
+  began = Clock.now()
+  alone = @owner.get(path)
+  half = (Clock.now() - began) / 2
+  (interrupted, _) = tasks.all(
+    () => @owner.get(path),
+    () => {
+      _ = tasks.sleep(half)
+      interrupt()
+    },
+  )
+
+  (interrupted, alone)
+}
+
+// Work takes no simulated time, so a pause stands in for the wait that other clubs' turns cause.
+test "a comparison that's kept waiting gives the answer that it gives alone" with scenarios {
+  with_server(() => {
+    club = found_club("ann")
+    (first, second) = club.long_pair()
+    for route in comparison_routes {
+      began = Clock.now()
+      (delayed, alone) =
+        club.get_with_and_without(versus(first, second) + route, () => main_host().pause(1m))
+      expect Clock.now() - began > 1m
+      expect delayed.status() == 200 and delayed.body == alone.body
+    }
   })
 }
 
