@@ -9,6 +9,7 @@ import ./flood { Outcome }
 import ./frames { Frame }
 import ./network { Relay }
 import ./paging { Listing, Wanted }
+import ./replayer { Replayed }
 import ./replays { ReplayView }
 import ./results
 import ./state { Replay, State, batch_size, database }
@@ -64,6 +65,23 @@ fn compare(
       second: replays.view(state, viewer, other),
       differences,
     }
+  })
+}
+
+// Returns one batch of each replay's results, in a read of its own. A finished replay's results
+// never change, so the batches fit together. If either has been removed, this fails with 404.
+pub fn read_batch(
+  caller: SignedIn<Text>,
+  request: Request,
+  club: Str,
+  id: Str,
+  other: Str,
+  batch: Int,
+) -> (List<Replayed>, List<Replayed>) {
+  database.read(request, state => {
+    viewer = access.viewer_for(state, caller, club)
+    _ = finished_pair(state, viewer, id, other)
+    (viewer.results(state, id, batch), viewer.results(state, other, batch))
   })
 }
 

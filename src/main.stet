@@ -61,6 +61,10 @@ claim never uses private_rows.Private.read_for_index except [state.ReplayIndexes
 // `State.rules` would take any results that add up. So only the runner's own turns are saved.
 claim never uses turns.save except [runner.take_turn]
 
+// The store ends a long read when it has to make room for others' writes. So a route gets results
+// only from functions that read a batch or a page of them at a time.
+claim never uses access.Viewer.results except [comparison.read_batch, results.batch_rows, turns.next]
+
 fn add_routes(edit router: http.Router<Text>) {
   accounts.add_routes(edit router)
   clubs.add_routes(edit router)
