@@ -15,6 +15,7 @@
 12. A station's rule never fires on another station's frame.
 13. A rule set with no station's rule gives the same results as it did before there were such rules.
 14. Everyone who signs up can be added to a club by that name.
+15. A comparison is of the whole of both replays, and doesn't fail because another club is replaying.
 
 ## Other rules
 Relays and frames
@@ -51,6 +52,7 @@ Clubs and replays
 - Every member may add or remove any of the club's rule sets, logs and replays. None of those can be edited.
 - A rule set or a log can't be removed while a replay uses it. Removing a running replay stops it.
 - A replay's per-frame results, figures by relay and comparisons get 409 until it has finished, and its `unfired_rules` is null. Only replays of the same uploaded log can be compared.
+- A comparison has no time limit, so beside other work it takes longer, and doesn't fail. If one of its replays is removed meanwhile, or its caller leaves the club, it gives its whole answer or 404.
 - Each of up to 100 clubs can have a turn running at once. They share 12 more, and one club runs 4 at most.
 - Long dupe windows are allowed, and slow only their own club. A day's log of 250,000 frames takes about 20 times as long with a day's window as with 30 seconds.
 - Logs are saved one at a time. An upload gets 503, and isn't kept, if it has waited 4 minutes for its turn or the server is shutting down.

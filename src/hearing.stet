@@ -3,6 +3,9 @@ import ./flood
 import ./network { Relay, RelayId, id_of }
 import ./replayer { Replayed, first_hearers, hears }
 
+// A mark for each possible `RelayId`. With a fixed size, two merge in a few instructions.
+type Marked = [Bool; 256]
+
 // Follows some relays, given by name, through one replay's results.
 pub type Hearing {
   pub readonly relays: ProofOnly<List<Relay>>,
@@ -12,13 +15,13 @@ pub type Hearing {
 
   // By sender, and then by listener. Merging whole rows is many times faster than following each
   // link, and a frame may cross 39,800 links.
-  audiences: List<List<Bool>>,
+  audiences: List<Marked>,
 }
   claim every name: Text { @ids.get(name) == id_of(@relays, name) }
   claim @followed.size == @names.size
     and every at, name in @names { @followed[at] == id_of(@relays, name) }
   claim @audiences.size == @relays.size and every sender, audience in @audiences {
-    audience.size == @relays.size and every id, is_listener in audience {
+    every id, is_listener in audience {
       is_listener == @relays[sender].heard_by.any(it => it == id)
     }
   }
@@ -36,7 +39,7 @@ pub fn Hearing.new(relays: [Relay], names: [Text]) -> Hearing {
     relays: proof_only(relays),
     names: proof_only(names),
     followed: names.map(name => ids.get(name)),
-    audiences: relays.map(relay => flood.marked(relays.size, relay.heard_by)),
+    audiences: relays.map(relay => marked(relay.heard_by)),
     ids,
   }
 }
@@ -48,9 +51,9 @@ pub fn Hearing.hearers(self, replayed: Replayed) -> List<Bool> {
 
   first = replayed.frame.heard_by.words().filter_map(name => @ids.get(name))
   prove first == first_hearers(@relays, replayed.frame)
-  var heard = flood.marked(@audiences.size, first)
+  var heard = marked(first)
   for done, sent in replayed.outcome.repeats {
-    invariant heard.size == @relays.size and every id in 0..@relays.size {
+    invariant every id in 0..256 {
       heard[id] == flood.has_heard(@relays, first, replayed.outcome.repeats[..done], id)
     }
 
@@ -60,8 +63,15 @@ pub fn Hearing.hearers(self, replayed: Replayed) -> List<Bool> {
   @followed.map(found => found is some(id) and heard[id])
 }
 
-fn merge(edit marks: [Bool], more: [Bool]) {
-  require marks.size == more.size
+fn marked(ids: [RelayId]) -> Marked {
+  claim every id, is_marked in result { is_marked == ids.any(it => it == id) }
+
+  var marks = [false; 256]
+  for id in ids { marks[id] = true }
+  marks
+}
+
+fn merge(edit marks: Marked, more: Marked) {
   claim every id, is_marked in more { marks[id] == (is_marked or (old marks)[id]) }
 
   for id, is_marked in more { marks[id] = is_marked or marks[id] }

@@ -881,6 +881,19 @@ test "a comparison that's kept waiting gives the answer that it gives alone" wit
   })
 }
 
+test "a comparison whose replay is removed meanwhile gives its whole answer or 404" with scenarios {
+  (route, is_first) = (each(comparison_routes), each(true, false))
+  with_server(() => {
+    club = found_club("ann")
+    (first, second) = club.long_pair()
+    (overtaken, alone) = club.get_with_and_without(versus(first, second) + route, () => {
+      expect club.owner.delete(if is_first { first } else { second }).status() == 204
+    })
+
+    expect overtaken.status() == 404 or (overtaken.status() == 200 and overtaken.body == alone.body)
+  })
+}
+
 // The tests of stations' rules use these two.
 const net_rules = """
   \{"name": "Net", "relays": [

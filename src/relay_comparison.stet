@@ -3,7 +3,7 @@ part proofs/relay_comparison
 
 import error
 import json { Json }
-import server/http { Request, Response, SignedIn }
+import server/http { Response, SignedIn }
 import server/sheets
 import server/verbs { Verbs }
 import ./access { Viewer }
@@ -13,15 +13,13 @@ import ./frames { Frame }
 import ./hearing { Hearing, name_hears, only_in_first }
 import ./network { Relay, id_of }
 import ./paging { Listing, Wanted }
-import ./relay_report { Count, RelayRow }
+import ./relay_report { Count, RelayRow, are_rows_of }
 import ./replayer { Replayed, hears }
 import ./state { Replay, State, batch_size, batches_of, database }
 import ./turns { has_right_shares }
 
 pub fn add_routes(edit router: http.Router<Text>) {
-  // Each of these may look through both replays from end to end. That takes seconds for the
-  // largest, and several at once may have to share one core.
-  router.with(http.Options { cpu: 20s, time_limit: 5m }, group => {
+  router.with(comparison.limits, group => {
     group.read("GET /clubs/:club/replays/:id/compare/:other/relays", list)
     group.read("GET /clubs/:club/replays/:id/compare/:other/relays.csv", download)
     group.read("GET /clubs/:club/replays/:id/compare/:other/heard", list_frames)
@@ -52,59 +50,108 @@ spec fn relays_of(state: State, club: Str, id: Str) -> [Relay] {
   state.relays_at(club, replay.rule_set) else []
 }
 
+// What a comparison by relay reads first. `state` is the store as it was then.
+type Sides {
+  state: ProofOnly<State>,
+  club: Text,
+  id: Text,
+  other: Text,
+  first: Replay,
+  second: Replay,
+  firsts: List<RelayRow>,
+  seconds: List<RelayRow>,
+  first_relays: List<Relay>,
+  second_relays: List<Relay>,
+}
+  claim @state.replay_at(@club, @id) == @first and @state.replay_at(@club, @other) == @second
+  claim @first.is_finished() and @second.is_finished() and @first.log == @second.log
+  claim are_rows_of(@firsts, @state, @club, @id) and are_rows_of(@seconds, @state, @club, @other)
+  claim @state.relays_at(@club, @first.rule_set) == @first_relays
+  claim @state.relays_at(@club, @second.rule_set) == @second_relays
+
+fn Sides.new(state: State, viewer: Viewer, id: Str, other: Str) -> Sides {
+  claim if succeeds {
+    identical(result.state, state)
+      and (result.club, result.id, result.other) == (viewer.club(), id, other)
+  }
+
+  (first, second) = comparison.finished_pair(state, viewer, id, other)
+  Sides {
+    state: proof_only(state),
+    club: viewer.club(),
+    id,
+    other,
+    first,
+    second,
+    firsts: relay_report.rows(state, viewer, id),
+    seconds: relay_report.rows(state, viewer, other),
+    first_relays: viewer.rule_set(state, first.rule_set).relays,
+    second_relays: viewer.rule_set(state, second.rule_set).relays,
+  }
+}
+
+fn read_sides(caller: SignedIn<Text>, club: Str, id: Str, other: Str) -> Sides {
+  comparison.read_as_member(caller, club, (state, viewer) => Sides(state, viewer, id, other))
+}
+
+// Whether each batch that has been read since was as it is in `state`. No change to the store makes
+// it otherwise, by `State.follows`.
+spec fn has_read_from(state: State) -> Bool {
+  every comparison.read_batch(_, club, id, other, batch) returned found {
+    found.0 == state.results_at(club, id, batch) and found.1 == state.results_at(club, other, batch)
+  }
+}
+
 // Every relay of either rule set, in order of name.
-fn changes(state: State, viewer: Viewer, id: Str, other: Str) -> List<RelayChange> {
-  spec club = viewer.club()
-  claim if succeeds and state.is_valid() {
-    state.replay_at(club, id) is some(replay) and every it in result {
-      it.lost == lost_by(state, club, id, other, it.relay, batches_of(replay.frames))
-        and it.gained == lost_by(state, club, other, id, it.relay, batches_of(replay.frames))
+fn changes(caller: SignedIn<Text>, sides: Sides) -> List<RelayChange> {
+  spec state = sides.state
+  spec batches = batches_of(sides.first.frames)
+  claim if succeeds and state.is_valid() and has_read_from(state) {
+    every it in result {
+      it.lost == lost_by(state, sides.club, sides.id, sides.other, it.relay, batches)
+        and it.gained == lost_by(state, sides.club, sides.other, sides.id, it.relay, batches)
     }
   }
 
   // No frame goes missing between the two sides.
   claim if succeeds
       and state.is_valid()
-      and has_right_shares(state, club, id)
-      and has_right_shares(state, club, other) {
+      and has_read_from(state)
+      and has_right_shares(state, sides.club, sides.id)
+      and has_right_shares(state, sides.club, sides.other) {
     every it in result {
       (it.first?.heard else 0) - it.lost + it.gained == (it.second?.heard else 0)
     }
   }
 
-  (first, second) = comparison.finished_pair(state, viewer, id, other)
-  firsts = relay_report.rows(state, viewer, id)
-  seconds = relay_report.rows(state, viewer, other)
+  Sides { club, id, other, first, second, firsts, seconds, .. } = sides
   names = Set.of((firsts + seconds).map(row => row.relay)).keys().sorted()
-  before = Hearing(viewer.rule_set(state, first.rule_set).relays, names)
-  after = Hearing(viewer.rule_set(state, second.rule_set).relays, names)
+  (before, after) = (Hearing(sides.first_relays, names), Hearing(sides.second_relays, names))
 
   var lost = List.filled(names.size, 0), gained = List.filled(names.size, 0)
   for batch in 0..first.batches_done() {
     invariant lost.size == gained.size == names.size
-    invariant if state.is_valid() {
+    invariant if state.is_valid() and has_read_from(state) {
       every at, name in names {
         lost[at] == lost_by(state, club, id, other, name, batch)
           and gained[at] == lost_by(state, club, other, id, name, batch)
       }
     }
 
-    (olds, news) = (viewer.results(state, id, batch), viewer.results(state, other, batch))
+    (olds, news) = comparison.read_batch(caller, club, id, other, batch)
     proof if state.is_valid() { line_up(state, club, id, other, first, second) }
     hearing.count_changes(edit lost, edit gained, before, olds, after, news)
   }
 
   proof if state.is_valid() { line_up(state, club, id, other, first, second) }
   prove every name in names {
-    if state.is_valid() {
-      is_balanced(state, club, id, other, name, batches_of(first.frames))
-    }
+    if state.is_valid() { is_balanced(state, club, id, other, name, batches) }
   } by {
-    if state.is_valid() {
-      balancing(state, club, id, other, name, batches_of(first.frames))
-    }
+    if state.is_valid() { balancing(state, club, id, other, name, batches) }
   }
 
+  proof rows_count_hearing(state, club, id, first, firsts)
+  proof rows_count_hearing(state, club, other, second, seconds)
   List.filled_by(names.size, at => RelayChange {
     relay: names[at],
     first: before.followed[at].map(found => firsts[found]),
@@ -116,22 +163,16 @@ fn changes(state: State, viewer: Viewer, id: Str, other: Str) -> List<RelayChang
 
 fn list(
   caller: SignedIn<Text>,
-  request: Request,
   club: Str,
   id: Str,
   other: Str,
   wanted: Wanted,
 ) -> Listing<RelayChange> {
-  database.read(request, state => {
-    wanted.page_of(changes(state, access.viewer_for(state, caller, club), id, other))
-  })
+  wanted.page_of(changes(caller, read_sides(caller, club, id, other)))
 }
 
-fn download(caller: SignedIn<Text>, request: Request, club: Str, id: Str, other: Str) -> Response {
-  found = database.read(request, state => {
-    changes(state, access.viewer_for(state, caller, club), id, other)
-  })
-
+fn download(caller: SignedIn<Text>, club: Str, id: Str, other: Str) -> Response {
+  found = changes(caller, read_sides(caller, club, id, other))
   var columns: List<Text> = ["lost", "gained"]
   for side in ["first", "second"] {
     for count in Count.all { columns.push("{side}_{count.name}") }
@@ -170,27 +211,21 @@ data FrameChange is Json {
 
 fn list_frames(
   caller: SignedIn<Text>,
-  request: Request,
   club: Str,
   id: Str,
   other: Str,
   which: http.Later<WhichRelay>,  // So that an outsider gets 404 with or without it.
   wanted: Wanted,
 ) -> Listing<FrameChange> {
-  database.read(request, state => {
-    viewer = access.viewer_for(state, caller, club)
-    (first, second) = comparison.finished_pair(state, viewer, id, other)
-    rows = relay_report.rows(state, viewer, id) + relay_report.rows(state, viewer, other)
-    name = which.read().relay.upper_ascii()
-    if not rows.any(row => row.relay == name) { fail error.not_found() }
+  sides = read_sides(caller, club, id, other)
+  name = which.read().relay.upper_ascii()
+  if not (sides.firsts + sides.seconds).any(row => row.relay == name) { fail error.not_found() }
 
-    before = Hearing(viewer.rule_set(state, first.rule_set).relays, [name])
-    after = Hearing(viewer.rule_set(state, second.rule_set).relays, [name])
-    wanted.page_of_batches(first.frames, batch_size, batch => {
-      (olds, news) = (viewer.results(state, id, batch), viewer.results(state, other, batch))
-      List.filled_by(olds.size, at => {
-        frame_change(olds[at].frame, before.hearers(olds[at])[0], after.hearers(news[at])[0])
-      })
+  (before, after) = (Hearing(sides.first_relays, [name]), Hearing(sides.second_relays, [name]))
+  wanted.page_of_batches(sides.first.frames, batch_size, batch => {
+    (olds, news) = comparison.read_batch(caller, club, id, other, batch)
+    List.filled_by(olds.size, at => {
+      frame_change(olds[at].frame, before.hearers(olds[at])[0], after.hearers(news[at])[0])
     })
   })
 }

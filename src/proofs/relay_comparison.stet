@@ -21,6 +21,17 @@ spec fn heard_by(relays: [Relay], results: [Replayed], name: Str) -> Int {
   results.count(it => hears(relays, it, id))
 }
 
+// A relay's row says how many of the saved results it heard.
+proof fn rows_count_hearing(state: State, club: Str, id: Str, replay: Replay, rows: [RelayRow]) {
+  require state.replay_at(club, id) == replay, are_rows_of(rows, state, club, id)
+  claim if has_right_shares(state, club, id) {
+    every at, row in rows {
+      row.heard == state.results_before(club, id, batches_of(replay.frames))
+        .count(it => hears(relays_of(state, club, id), it, at))
+    }
+  }
+}
+
 spec fn is_balanced(state: State, club: Str, id: Str, other: Str, name: Str, batches: Int) -> Bool {
   heard_by(relays_of(state, club, id), state.results_before(club, id, batches), name)
       - lost_by(state, club, id, other, name, batches)
