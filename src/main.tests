@@ -1,6 +1,7 @@
 // These tests run the real server on a simulated network, disk and clock.
 import csv
 import json
+import random
 import tasks
 import server/access_test { Customer }
 import server/request_search
@@ -1085,6 +1086,33 @@ test "the first 20 unknown relays wait for the end, and are the same after a cra
     if ending != "none" { start([]) }
     expect club.report(replay).json_at("unknown_relays")
       == json.encode(List.filled_by(20, at => "X{(at + 1).zero_pad(4)}"))
+  })
+}
+
+// In their order of name, "-", "/" and digits come before letters, and a name before a longer one.
+const odd_relays: List<Text> = [
+  "hill", "Mill", "HIL", "HILLS", "hill-1", "HILL/2", "9", "10", "-", "z",
+]
+
+test "a report names just the first 20 unknown relays, wherever they are in the log" (seed: Int)
+    with scenarios {
+  with_server(() => {
+    club = found_club("ann")
+    var rng = random.new(seed)
+    for extra in [0, 11, 12, 13, 60] {
+      names = odd_relays + List.filled_by(extra, n => "{if n % 2 == 0 { "a" } else { "X" }}{n}")
+
+      // Each name comes twice in the three turns, in either case.
+      var hearers: List<Text> = List.filled(1_001, "HILL")
+      for name in names + names.map(it => it.upper_ascii()) {
+        hearers[rng.below(hearers.size)].add(" {name}")
+      }
+
+      unknown = names.map(it => it.upper_ascii()).filter(it => it != "HILL" and it != "MILL")
+      replay = club.replay(pair_rules, club.add_log(log_heard_by(hearers)))
+      expect club.report(replay).json_at("unknown_relays")
+        == json.encode(unknown.sorted().first_items(20))
+    }
   })
 }
 
