@@ -16,6 +16,7 @@
 13. A rule set with no station's rule gives the same results as it did before there were such rules.
 14. Everyone who signs up can be added to a club by that name.
 15. A comparison is of the whole of both replays, and doesn't fail because another club is replaying.
+16. A report that has `unknown_relays` names just the log's relays that its rule set lacks, up to the first 20, even after a crash.
 
 ## Other rules
 Relays and frames
@@ -34,7 +35,8 @@ Relays and frames
 - Copies that have come fewer hops go first, and then relays act in order of name. So of two relays that bring a frame to the same place, the later name makes the duplicate.
 - A relay already has a frame if it has heard this one, or repeated a match within its window.
 - A log's rows may be in any order. They're replayed by time, with ties in the order uploaded.
-- A relay that a log names and the rule set doesn't is ignored. `unheard_frames` counts the frames that this leaves with no listener.
+- A relay that a log names and the rule set doesn't is ignored, and listed in `unknown_relays`. `unheard_frames` counts the frames that this leaves with no listener.
+- Names are in the order of their bytes, so `-` and `/` come first, and R10 before R2.
 - A log's columns may be in any order, and others are ignored. It may have 64, and no two with the same name. One bad row refuses the whole log.
 
 By relay

@@ -65,6 +65,13 @@ Both relays repeat the first frame, and their dupe windows stop the second. MILL
 | `heard` | How many relays heard it, from its source or from each other |
 | `suppressed` | How many relays would have repeated it, but for their dupe window |
 
+## Spotting a misspelled relay
+A replay ignores a relay that the log names and the rule set lacks, since a club may leave one out on purpose. But if the log says `MIL` for `MILL`, MILL's rules may look unused. So check the report's `unknown_relays` before you delete a rule.
+
+It has those names in capitals, each once and in order of name, as in `["BARN", "MIL", "TOWN"]`, or is `[]` if there are none. It has only the first 20, so a list that long may leave some out. A finished replay's page shows it above the rules that never fired.
+
+It's null until the replay finishes. It stays null for a replay that was started before the service had this list, so start another to get one.
+
 ## Finding the noisiest relay, and what quieting it costs
 A finished replay's page lists the relays with the most duplicates first. The same figures are in order of name at `/relays`, which also says how often each rule `fired`, and in a sheet:
 

@@ -53,7 +53,8 @@ fn show(caller: SignedIn<Text>, request: Request, club: Str, id: Str) -> Respons
 fn content(state: State, viewer: Viewer, id: Str) -> Html {
   view = replays.view(state, viewer, id)
   unfired = view.unfired_rules else return progress(view, "")
-  progress(view, findings(relay_report.rows_if_kept(state, viewer, id), unfired))
+  relays = relay_report.rows_if_kept(state, viewer, id)
+  progress(view, findings(relays, view.unknown_relays else [], unfired))
 }
 
 fn progress(view: ReplayView, ending: Html) -> Html {
@@ -75,7 +76,7 @@ fn progress(view: ReplayView, ending: Html) -> Html {
     """
 }
 
-fn findings(relays: List<RelayRow>?, unfired: [UnfiredRule]) -> Html {
+fn findings(relays: List<RelayRow>?, unknown: [Text], unfired: [UnfiredRule]) -> Html {
   var items = List<Html>()
   for it in unfired {
     items.push("<li>{it.relay}, rule {it.rule}: {label(it.subject.value)}</li>")
@@ -85,10 +86,18 @@ fn findings(relays: List<RelayRow>?, unfired: [UnfiredRule]) -> Html {
   """
     <p><a href="frames.csv">Download each frame's results</a></p>
     <h2>By relay</h2>
-    {by_relay(relays)}
+    {by_relay(relays)}{unknown_relays(unknown)}
     <h2>Rules that never fired</h2>
     {listed}
     """
+}
+
+fn unknown_relays(names: [Text]) -> Html {
+  if names.is_empty() { return "" }
+
+  var items = List<Html>()
+  for name in names { items.push("<li>{name}</li>") }
+  "<h2>Relays in the log that the rule set lacks</h2><ul>{items}</ul>"
 }
 
 fn label(subject: Subject) -> Text {

@@ -45,13 +45,15 @@ fn summary(id: Str, replay: Replay) -> ReplaySummary {
   }
 }
 
-// `unfired_rules` is null until the replay has finished, since any rule may yet fire.
+// Both lists are null until the replay has finished, since any frame may yet change them.
+// `unknown_relays` stays so for a replay that was started before it was kept.
 pub data ReplayView {
   summary: format.Flat<ReplaySummary>,
   rule_set_name: Text,
   log_name: Text,
   totals: Totals,
   unfired_rules: List<UnfiredRule>?,
+  unknown_relays: List<Text>?,
 }
 
 pub ReplayView is Json { writes_null = true }
@@ -93,6 +95,7 @@ pub fn view(state: State, viewer: Viewer, id: Str) -> ReplayView {
     } else {
       none
     },
+    unknown_relays: if replay.is_finished() { replay.unknown_relays } else { none },
   }
 }
 
@@ -111,6 +114,7 @@ fn create(caller: SignedIn<Text>, request: Request, club: Str, new: NewReplay) -
       frames: log.frames,
       bytes,
       report: Report(relays),
+      unknown_relays: some([]),
     }
 
     state.replays.insert(viewer.key(id), Private(viewer.club(), replay))

@@ -40,7 +40,16 @@ pub fn FrameLog.batches(self) -> Int { @frames.ceil_div(batch_size) }
 
 // `rule_set` and `log` are ids in the same club, and `frames` is how many the log has. `bytes`
 // is what it counts for in the club's quota.
-pub data Replay { rule_set: Text, log: Text, frames: Int, bytes: Int, report: Report }
+pub data Replay {
+  rule_set: Text,
+  log: Text,
+  frames: Int,
+  bytes: Int,
+  report: Report,
+
+  // For the frames that it has done. One that was started before these were kept has none.
+  unknown_relays: List<Text>? = none,
+}
 
 pub type Status = queued | running | finished
 

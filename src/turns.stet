@@ -14,6 +14,7 @@ import ./shares { Share, are_shares_of }
 import ./state {
   BatchKey, Key, Replay, State, batch_size, batches_of, is_turn, same_results_before,
 }
+import ./unknowns
 
 // All that a turn needs, so that it can be played away from the store.
 pub type Turn { id: Text, batch: Int, frames: List<Frame>, replayer: Replayer }
@@ -181,7 +182,8 @@ pub fn save(edit state: State, viewer: Viewer, played: Played) {
   // Said here, before any table has changed, this takes no long search.
   prove state.replays.count_by(it => it.unfinished, id) > 0
 
-  now = advanced(was, viewer.frames(state, was.log, batch), results)
+  rule_set = state.rule_sets.get(viewer.key(was.rule_set)) else panic("a replay keeps its rule set")
+  now = advanced(was, viewer.open(rule_set).relays, viewer.frames(state, was.log, batch), results)
   spec before = state
   spec saved = now
   state.results.insert(viewer.batch_key(id, batch), Private<List<Replayed>>(viewer.club(), results))
@@ -202,7 +204,7 @@ fn add_shares(edit state: State, viewer: Viewer, id: Str, more: [Share]) {
 }
 
 // Returns the replay with a turn's results added. `frames` is the log's batch for that turn.
-fn advanced(replay: Replay, frames: [Frame], results: [Replayed]) -> Replay {
+fn advanced(replay: Replay, relays: [Relay], frames: [Frame], results: [Replayed]) -> Replay {
   proved require every it in results { is_each_relay_once(it.outcome.repeats) }
   claim result == Replay { ..replay, report: result.report } and result != replay
   claim replay.is_finished() or is_turn(replay, result, frames, results)
@@ -220,7 +222,10 @@ fn advanced(replay: Replay, frames: [Frame], results: [Replayed]) -> Replay {
     pigeonhole_in_range(it.outcome.repeats, sent => Int(sent.relay), 0, report.has_fired.size)
   }
 
-  Replay { ..replay, report }
+  // A replay that began without this list stays so, since it would leave out the earlier turns.
+  var unknown_relays = copy replay.unknown_relays
+  if edit unknown_relays is some(listed) { unknowns.add_all(edit listed, relays, results) }
+  Replay { ..replay, report, unknown_relays }
 }
 
 // Whether a turn was saved if it was the replay's next, and otherwise nothing was.

@@ -30,12 +30,13 @@ def main():
         fresh = club.start(replays[0]["rule_set"], replays[0]["log"])
         report = club.wait_for(fresh, 1_200)
         assert [report["totals"][count] for count in ("repeats", "duplicates", "suppressed")] == [117, 39, 1_161]
+        assert report["unknown_relays"] == []
         assert club.text(fresh + "/relays.csv").splitlines()[1:] == [
             "FARM,39,0,0,0", "HILL,1200,39,0,1161", "MILL,39,39,39,0", "TOWN,39,39,0,0"]
 
         for replay in replays:
             old = "/replays/" + replay["id"]
-            assert club.wait_for(old, 1_200) == report | {"id": replay["id"]}
+            assert club.wait_for(old, 1_200) == report | {"id": replay["id"], "unknown_relays": None}
             assert club.text(old + "/frames.csv") == club.text(fresh + "/frames.csv")
             assert club.get(versus(old, fresh))["differences"]["items"] == []
 

@@ -11,7 +11,7 @@ import sys
 import tarfile
 
 sys.dont_write_bytecode = True
-from support.service import Club, log, rule_set, start_server
+from support.service import Club, log, rule_set, start_server, with_unknown_relays
 
 
 def check_accounts(ann):
@@ -33,7 +33,11 @@ def check_replay(ann, answers):
     [replay] = ann.get("/replays")["items"]
     assert len(answers) == 6
     for route, answer in answers.items():
-        assert ann.text(f"/replays/{replay['id']}{route}") == answer, route
+        expected = answer if route else with_unknown_relays(answer, None)
+        assert ann.text(f"/replays/{replay['id']}{route}") == expected, route
+
+    again = ann.wait_for(ann.start(replay["rule_set"], replay["log"]), 3)
+    assert again == json.loads(answers[""]) | {"id": again["id"], "unknown_relays": ["BARN", "MIL", "TOWN"]}
 
 
 def main():

@@ -12,18 +12,18 @@ import sys
 import tarfile
 
 sys.dont_write_bytecode = True
-from support.service import Club, start_server
+from support.service import Club, start_server, with_unknown_relays
 
 RESULTS = "", "/frames", "/frames.csv", "/relays", "/relays.csv", "/page"
 
 
-def check_same_results(club, replay, earlier, answers):
-    """`replay` gives what the old build gave for `earlier`, apart from its id."""
+def check_same_results(club, replay, earlier, answers, unknown_relays):
+    """`replay` gives what the old build gave for `earlier`, apart from its id and its unknown relays."""
     earlier_path = "/replays/" + earlier["id"]
     replay_id = club.wait_for(replay, earlier["frames"])["id"]
     for route in RESULTS:
         expected = answers[earlier_path + route].replace(earlier["id"], replay_id)
-        assert club.text(replay + route) == expected, route
+        assert club.text(replay + route) == (expected if route else with_unknown_relays(expected, unknown_relays)), route
 
 
 def main():
@@ -37,12 +37,13 @@ def main():
         club = Club("ann", is_new=False)
         assert len(answers) == 2 + 2 * len(RESULTS)
         for path, answer in answers.items():
-            assert club.text(path) == answer, path
+            is_report = path.startswith("/replays/") and path.count("/") == 2
+            assert club.text(path) == (with_unknown_relays(answer, None) if is_report else answer), path
 
         plain, mixed, cut_off = club.get("/replays")["items"]
-        check_same_results(club, "/replays/" + cut_off["id"], mixed, answers)
+        check_same_results(club, "/replays/" + cut_off["id"], mixed, answers, None)
         for earlier in plain, mixed:
-            check_same_results(club, club.start(earlier["rule_set"], earlier["log"]), earlier, answers)
+            check_same_results(club, club.start(earlier["rule_set"], earlier["log"]), earlier, answers, [])
     finally:
         server.kill()
         server.wait()

@@ -50,6 +50,11 @@ def versus(first, second):
     return f"{first}/compare/{second.split('/')[-1]}"
 
 
+def with_unknown_relays(report, names):
+    """An older build's report, as text, with the field that it didn't have."""
+    return report[:-1] + ',"unknown_relays":' + json.dumps(names, separators=(",", ":")) + "}"
+
+
 def start_server(**settings):
     server = subprocess.Popen([os.environ["PROGRAM"]], stdout=subprocess.PIPE, env=os.environ | settings)
     assert server.stdout.readline(), "the server didn't start"
