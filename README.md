@@ -155,17 +155,18 @@ The proofs start once a rule set and a log have been read. Reading them is only 
 - A station's rule never fires on another station's frame. A relay with no such rule picks its rule by the alias and its count alone.
 - Rewriting a path takes exactly one hop off one alias, and each repeat has exactly one hop less than a copy that its relay heard. A frame whose count is zero is never repeated.
 - A frame's reach is at most the number of relays in the rule set, and counts no relay twice. Its `duplicates`, `heard` and `suppressed` are as the table above says.
-- Two finished replays of one log with the same rule set have the same results and the same report.
+- Two finished replays of one log with the same rule set have the same results and the same report, except that an older one has no `unknown_relays`.
 - Each relay's `heard`, `repeats`, `duplicates`, `suppressed` and `fired` count just what that relay did, in all of the frames so far. The relays' four counts add up to the frames'. A relay's `fired` counts add up to its `repeats`, and are 0 for just the rules that never fired.
 
 **What's saved,** after every route and background job:
 - A log has as many frames as it says, in order of time. Uploads and saved results don't change until they're removed, and a replay keeps its rule set and its log.
 - A replay has one result for each frame that it has done. Its totals add up just those results, and a rule counts as fired just when one of them used it.
-- A new replay has figures by relay, which go when it's removed. An older one that has none never gets any.
+- A new replay has figures by relay, which go when it's removed, and a list of unknown relays. An older one that lacks either never gets it.
 - Only a club's members add or remove its uploads and replays. Only its owner lets someone in, or puts someone else out.
 
 **What's reported:**
 - A replay's totals, `frames_done` and unfired rules are those of its saved results. It's called finished just when every frame has a result.
+- `unknown_relays` is given just when a replay has finished and has that list. It names just the relays that heard the log's frames and aren't in the rule set, each once and in order, up to the first 20. That they're in capitals is only tested.
 - An unfired rule, or a rule in the figures by relay, is named by its own alias or its own source, and never both.
 - A frame's row has the counts and repeats that were saved for it. Its time, source, path and content are only tested. In the spreadsheet, just the `reach` and `duplicates` columns are proved.
 - Figures by relay are only given for a finished replay, and are the ones saved for each of its relays.
@@ -185,12 +186,12 @@ The proofs start once a rule set and a log have been read. Reading them is only 
 - Reading uploads is tested with examples and generated inputs. That a log's count is its upload's, and that a replay is of the rule set and log that were asked for, are tested by examples. Replaying is also tested against a separate plain model, and so are the relays' figures.
 - Which rows go on which page, writing the sheets, comparing two replays by frame, the quotas, and sweeping away what was removed are tested by examples. So is accepting a valid request.
 - Which relays a comparison lists, their order and the rest of their two sides, the list of one relay's lost and gained frames, and the page's table are tested by examples.
-- That a call sign matches in any case, and that a rule with both kinds of field or neither is refused, are tested by examples. So is the page's list of unfired rules.
+- That a call sign matches in any case, and that a rule with both kinds of field or neither is refused, are tested by examples. So are the page's lists of unfired rules and unknown relays.
 - That whoever signs up can be added to a club is tested on odd and generated names. Older accounts with an `@` are tested on data that the earlier build wrote.
-- A replay from before there were figures by relay is tested on data that the earlier build wrote.
+- Replays from before there were figures by relay, or unknown relays, are tested on data that the earlier builds wrote.
 - Rule sets and replays from before there were stations' rules are tested on that build's data too, with a replay that was under way. That a rule set with no station's rule still gives that build's results is tested on two rule sets and logs.
 - A club at every one of its quotas is tested to fit on a server with 96 MB of memory.
-- That a replay finishes after a crash, a power cut or a full disk, with the same report and figures by relay, is tested in simulation.
+- That a replay finishes after a crash, a power cut or a full disk, with the same report and figures by relay, is tested in simulation. Its unknown relays are tested across a kill and a power cut.
 - That one club's backlog doesn't hold up another's check is tested in simulation, and on the built server with the largest log and rule set and with windows of 30 seconds and a day. It's tested there beside many large uploads too, where a check may wait while one of them is saved. A turn is tested to reread no more results than its windows reach. A club's turn is tested to start at once beside the long turns of up to 99 other clubs, though it shares the processor and the disk with them.
 - That a comparison gives the same answer after a minute's delay, and its whole answer or 404 if a replay is removed meanwhile, is tested in simulation.
 - The scripts in slow/ are run by hand. comparisons.py tests the largest comparisons, singly and eight at once, while another club runs 31 of the largest replays. It and by_relay.py also test another club's check beside them. One takes 1 to 3 seconds alone, for each page that's asked for, and can take ten times as long under that load.

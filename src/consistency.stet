@@ -68,7 +68,7 @@ pub spec fn State.replay_follows(self, before: State, club: Str, id: Str) -> Boo
   replay = @replay_at(club, id) else return true
   was = before.replay_at(club, id) else return @is_blank_replay(club, id, replay)
   batch = batches_of(was.report.totals.frames)
-  replay == Replay { ..was, report: replay.report }
+  replay == Replay { ..was, report: replay.report, unknown_relays: replay.unknown_relays }
     and (if before.relays_at(club, was.rule_set) is some(relays) {
       @relays_at(club, was.rule_set) == relays
     })
@@ -79,7 +79,14 @@ pub spec fn State.replay_follows(self, before: State, club: Str, id: Str) -> Boo
     and (@shares_at(club, id) is none) == (before.shares_at(club, id) is none)
     and (if replay == was { @shares_at(club, id) == before.shares_at(club, id) })
     and (replay == was
-      or is_turn(was, replay, @frames_at(club, was.log, batch), @results_at(club, id, batch)))
+      or (@relays_at(club, was.rule_set) is some(relays)
+        and is_turn(
+          was,
+          replay,
+          relays,
+          @frames_at(club, was.log, batch),
+          @results_at(club, id, batch),
+        )))
 }
 
 // Whether a log has all of its frames, in full batches and in order of time.
@@ -99,16 +106,28 @@ spec fn State.is_blank_replay(self, club: Str, id: Str, replay: Replay) -> Bool 
   @log_at(club, replay.log)?.frames == replay.frames
     and @relays_at(club, replay.rule_set) is some(relays)
     and replay.report.describes(relays, [])
+    and replay.unknown_relays?.size == 0
     and @shares_at(club, id) is some(counted)
     and are_blank(counted, relays)
 }
 
 // Whether `now` is an unfinished replay with these frames' results added. Whether those are the
 // right results is for whole_replay.stet.
-pub spec fn is_turn(was: Replay, now: Replay, frames: [Frame], results: [Replayed]) -> Bool {
+pub spec fn is_turn(
+  was: Replay,
+  now: Replay,
+  relays: [Relay],
+  frames: [Frame],
+  results: [Replayed],
+) -> Bool {
   was.report.totals.frames != was.frames
     and now.report.is_sum(was.report, results)
     and are_results_for(frames, was.report.has_fired.size, results)
+    and match (was.unknown_relays, now.unknown_relays) {
+      (some(old_names), some(names)) => unknowns.is_sum(names, old_names, relays, results)
+      (none, none) => true
+      else => false
+    }
 }
 
 // Whether there's a result for each frame, with a reach of at most `relay_count`.
@@ -138,13 +157,16 @@ pub spec fn State.is_valid(self) -> Bool {
 }
 
 // Whether a replay has its rule set and its log, a result for each frame that it has done, and the
-// report of just those results.
+// report and the unknown relays of just those results.
 pub spec fn State.is_valid_replay(self, club: Str, id: Str, replay: Replay) -> Bool {
   relays = @relays_at(club, replay.rule_set) else return false
   done = replay.report.totals.frames
   @log_at(club, replay.log)?.frames == replay.frames
     and 0 <= done == min(batches_of(done) * batch_size, replay.frames)
     and replay.report.describes(relays, @results_of(club, id, replay))
+    and (if replay.unknown_relays is some(listed) {
+      unknowns.are_first(listed, relays, @results_of(club, id, replay))
+    })
     and every batch in 0..batches_of(done) {
       are_results_for(
         @frames_at(club, replay.log, batch),

@@ -11,6 +11,8 @@
 //   test/upgrade_rules.py has the results from before there were stations' rules.
 // - A report doesn't match its results, or the same log and rules give another. `State.rules` keeps
 //   the tables as consistency.stet says, and `turns.same_report` allows only one report.
+// - A misspelled relay goes unreported, or a report names one that isn't unknown. `State.rules`
+//   keeps each replay's list as `unknowns.are_first` says.
 // - A relay is counted for what another did, or the relays' shares don't add up.
 //   `turns.has_right_shares` holds across all of a replay's turns, and `shares.add_up` follows.
 // - A relay's figures leave out some turns. Only a new replay is given shares, by `State.follows`.

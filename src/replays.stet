@@ -13,6 +13,7 @@ import ./replayer { Replayed }
 import ./report { Report, Totals, UnfiredRule, is_fired_in }
 import ./shares
 import ./state { Leftovers, Replay, State, Status, database }
+import ./unknowns
 
 pub fn add_routes(edit router: http.Router<Text>) {
   router.write("POST /clubs/:club/replays", create)
@@ -59,12 +60,15 @@ pub data ReplayView {
 pub ReplayView is Json { writes_null = true }
 
 // Whether this adds up just these results, and once all of the log's frames have one, lists just
-// the rules that none of them fired.
+// the rules that none of them fired and the relays that only the log has.
 spec fn ReplayView.reports(self, relays: [Relay], frames: Int, results: [Replayed]) -> Bool {
   @totals.is_sum(Totals {}, results)
     and @summary.value.frames_done == results.size
     and (@summary.value.status is :finished) == (results.size == frames)
     and (@unfired_rules is not none) == (results.size == frames)
+    and (if @unknown_relays is some(names) {
+      results.size == frames and unknowns.are_first(names, relays, results)
+    })
     and if @unfired_rules is some(listed) {
       every it: UnfiredRule {
         listed.has(it) == any id, relay in relays {
@@ -81,6 +85,7 @@ pub fn view(state: State, viewer: Viewer, id: Str) -> ReplayView {
     state.replay_at(viewer.club(), id) is some(replay)
       and state.relays_at(viewer.club(), replay.rule_set) is some(relays)
       and result.reports(relays, replay.frames, state.results_of(viewer.club(), id, replay))
+      and if replay.is_finished() { result.unknown_relays == replay.unknown_relays }
   }
 
   replay = viewer.replay(state, id)

@@ -9,6 +9,7 @@ import ./network { Relay }
 import ./replayer { Replayed }
 import ./report { Report }
 import ./shares { Share, are_blank }
+import ./unknowns
 
 // What a club calls itself, or something that it uploads.
 pub type Name = Text where not it.is_blank() and it.size <= 200, "must be 1 to 200 bytes of text"

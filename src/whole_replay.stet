@@ -95,11 +95,17 @@ pub proof fn same_report(
   require state.relays_at(club, first.rule_set) == state.relays_at(club, second.rule_set)
   claim state.results_of(club, a, first) == state.results_of(club, b, second)
   claim first.report == second.report
+  claim if first.unknown_relays is some(names) and second.unknown_relays is some(others) {
+    names == others
+  }
 
   prove state.is_valid_replay(club, a, first) and state.is_valid_replay(club, b, second)
 
   if state.relays_at(club, first.rule_set) is some(relays) {
     same_frames(state, club, a, b, batches_of(first.frames))
     has_one_result(relays, state.results_of(club, a, first), state.results_of(club, b, second))
+    if first.unknown_relays is some(names) and second.unknown_relays is some(others) {
+      unknowns.has_one_list(names, others, relays, state.results_of(club, a, first))
+    }
   }
 }

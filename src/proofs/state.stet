@@ -39,6 +39,9 @@ proof fn replay_stays_valid(before: State, after: State, club: Text, id: Text, r
       earlier = after.results_before(club, id, batch)
       results = after.results_at(club, id, batch)
       report.still_describes(was.report, replay.report, relays, earlier, results)
+      if was.unknown_relays is some(old_names) and replay.unknown_relays is some(names) {
+        unknowns.are_still_first(old_names, names, relays, earlier, results)
+      }
     }
   }
 }

@@ -188,12 +188,14 @@ proof fn turn_follows(
   }
 
   require before.replay_at(club, id) == was, after.replay_at(club, id) == now
-  require now == Replay { ..was, report: now.report }
-  require is_turn(
-    was,
-    now,
-    before.frames_at(club, was.log, batch),
-    after.results_at(club, id, batch),
-  )
+  require now == Replay { ..was, report: now.report, unknown_relays: now.unknown_relays }
+  require before.relays_at(club, was.rule_set) is some(relays)
+    and is_turn(
+      was,
+      now,
+      relays,
+      before.frames_at(club, was.log, batch),
+      after.results_at(club, id, batch),
+    )
   claim after.follows(before)
 }
