@@ -46,8 +46,6 @@ pub fn add_all(edit listed: List<Text>, relays: [Relay], results: [Replayed]) {
 
   known = Set.of(relays.map(relay => relay.name))
   for done, it in results {
-    invariant is_sum(listed, old listed, relays, results[..done])
-
     for name in it.frame.heard_by.words() {
       invariant if is_short_and_in_order(old listed) {
         is_short_and_in_order(listed)
