@@ -177,7 +177,7 @@ The proofs start once a rule set and a log have been read. Reading them is only 
 ### Where the proofs stop
 - A replay runs in turns of 500 frames, and each turn is read, played and saved while other requests go on. The proof is of a copy of those three steps, which calls the same code for each. It isn't proved that the background job matches that copy, that no other code writes results or figures, or that a removed replay's id never comes back. The compiler does check that only that job calls the step that saves.
 - The proofs trust the store to return what was saved, and the sign-in library to say who is calling. Data that's on the disk at startup isn't checked, and converting an older build's rule sets is only tested.
-- A comparison reads the two replays 500 frames at a time, while other requests go on. Its proof takes it that each read returns the batch that was asked for, as it was when the comparison began. Saved results are proved not to change, but the reading is only tested. The compiler checks that a comparison has no other way to read them.
+- A comparison reads the two replays 500 frames at a time, while other requests go on. Its proof takes it that each read returns the batch that was asked for, as it was when the comparison began. Saved results are proved not to change, but the reading is only tested.
 - They end at a replay's report and its rows. Making the lists, the spreadsheets and the page from those is only tested, apart from the two columns above. So nothing proves that a list has every row, or that the page puts a figure under the right heading.
 - They don't say that a replay ever finishes, or how soon.
 
@@ -194,7 +194,7 @@ The proofs start once a rule set and a log have been read. Reading them is only 
 - That a replay finishes after a crash, a power cut or a full disk, with the same report and figures by relay, is tested in simulation. Its unknown relays are tested across a kill and a power cut.
 - That one club's backlog doesn't hold up another's check is tested in simulation, and on the built server with the largest log and rule set and with windows of 30 seconds and a day. It's tested there beside many large uploads too, where a check may wait while one of them is saved. A turn is tested to reread no more results than its windows reach. A club's turn is tested to start at once beside the long turns of up to 99 other clubs, though it shares the processor and the disk with them.
 - That a comparison gives the same answer after a minute's delay, and its whole answer or 404 if a replay is removed meanwhile, is tested in simulation.
-- The scripts in slow/ are run by hand. comparisons.py tests the largest comparisons, singly and eight at once, while another club runs 31 of the largest replays. It and by_relay.py also test another club's check beside them. One takes 1 to 3 seconds alone, for each page that's asked for, and can take ten times as long under that load.
+- The scripts in slow/ are run by hand. comparisons.py tests the largest comparisons, singly and eight at once, while another club runs 31 of the largest replays. It and by_relay.py also test another club's check beside them. One takes 1 to 3 seconds alone, for each page that's asked for, and up to a minute under the heavier of those loads.
 - Every route is tested for leaks between clubs, though the events route only by an example. Routes are also tested to answer another club the same whether or not a club has an upload or a replay. How long a reply takes isn't compared.
 - The command for a public address is tested as it's written above, with the headers that a proxy would send but no real proxy.
 - The page's markup and events are tested. Its short script hasn't been run in a browser.
