@@ -13,8 +13,20 @@ import server/two_worlds
 
 fn with_server(scenario: fn()) { scenarios.run(main, scenario) }
 
+fn credentials(name: Str, password: Str) -> Text {
+  json.object().put("name", name).put("password", password).finish()
+}
+
+fn ask_to_join(name: Str, password: Str = "a long password") -> Reply {
+  anonymous().post("/join", credentials(name, password))
+}
+
+fn ask_to_log_in(name: Str, password: Str = "a long password") -> Reply {
+  anonymous().post("/login", credentials(name, password))
+}
+
 fn sign_up(name: Str) -> TestClient {
-  as_user(name).with_login(anonymous().post("/join", "name={name}&password={name}+password", :form))
+  as_user(name).with_login(ask_to_join(name, "{name} password"))
 }
 
 // A club's owner, and the path that its routes begin with.
@@ -26,11 +38,14 @@ fn found_club(name: Str) -> TestClub {
   TestClub { owner, path: "/clubs/{id}" }
 }
 
+fn TestClub.ask_to_add(self, name: Str) -> Reply {
+  @owner.post("{@path}/members", json.object().put("name", name).finish())
+}
+
 // Returns the new member, and the path of their membership.
 fn TestClub.add_member(self, name: Str) -> (TestClient, Text) {
   member = sign_up(name)
-  added = @owner.post("{@path}/members", json.object().put("name", name).finish())
-  (member, "{@path}/members/{added.text_at("id")}")
+  (member, "{@path}/members/{@ask_to_add(name).text_at("id")}")
 }
 
 test "someone who is signed in can found a club" with scenarios {
@@ -67,22 +82,20 @@ test "a club's owner says who its members are, and a member may leave" with scen
   })
 }
 
-fn send_login(route: Str, name: Str) -> Reply {
-  anonymous()
-    .post(route, json.object().put("name", name).put("password", "a long password").finish())
-}
-
-fn TestClub.ask_to_add(self, name: Str) -> Reply {
-  @owner.post("{@path}/members", json.object().put("name", name).finish())
+test "someone can sign up with a form" with scenarios {
+  with_server(() => {
+    joined = anonymous().post("/join", "name=ann&password=a+long+password", :form)
+    expect as_user("ann").with_login(joined).post("/clubs", `{"name":"Hilltop"}`).status() == 201
+  })
 }
 
 test "nobody signs up with an @ in their name" with scenarios {
   with_server(() => {
     for name in ["bob@example.org", "K1ABC@HILL", "k1abc@", "@k1abc"] {
-      refusal = send_login("/join", name)
+      refusal = ask_to_join(name)
       expect refusal.status() == 400 and refusal.text_at("error") == "bad_name"
       expect refusal.text_at("message") == "a name can't have an @"
-      expect send_login("/login", name).status() == 401
+      expect ask_to_log_in(name).status() == 401
     }
 
     by_form = anonymous().post("/join", "name=bob%40example.org&password=a+long+password", :form)
@@ -90,7 +103,7 @@ test "nobody signs up with an @ in their name" with scenarios {
 
     club = found_club("ann")
     for name in ["bob.smith", "bob smith", "José"] {
-      expect send_login("/join", name).status() == 200
+      expect ask_to_join(name).status() == 200
       expect club.ask_to_add(name).status() == 201
     }
   })
@@ -133,7 +146,7 @@ test "whoever signs up can be added to a club by that name" (drawn: [Text; 8]) w
     club = found_club("ann")
     parts = name_parts + drawn[..2]
     for name in parts.flat_map(first => parts.map(second => first + second)) + drawn[..] {
-      joined = send_login("/join", name)
+      joined = ask_to_join(name)
       if joined.status() == 200 {
         expect club.ask_to_add(name).text_at("id") == joined.text_at("id")
       } else {
@@ -351,6 +364,28 @@ fn TestClub.report(self, replay: Str) -> Reply {
   @owner.get(replay)
 }
 
+// Starts a replay on a slow disk, and returns its path once it has done just its first turn.
+fn TestClub.replay_one_turn(self, rule_set: Str, log: Str) -> Text {
+  set_disk_fault(:slow(1s))
+  replay = @start_replay(rule_set, log)
+  expect becomes_true(1m, () => @owner.get(replay).int_at("frames_done") == 500)
+  replay
+}
+
+type Crash = no_crash | killed | power_cut
+
+// Leaves the server running, on a disk that's quick again.
+fn go_on_after(crash: Crash) {
+  match crash {
+    :no_crash => return set_disk_fault(:ok)
+    :killed => kill()
+    :power_cut => power_loss()
+  }
+
+  set_disk_fault(:ok)
+  start([])
+}
+
 test "a replay reports its totals, and the rules that never fired" with scenarios {
   with_server(() => {
     club = found_club("ann")
@@ -493,16 +528,13 @@ test "results wait for the end, and are the same after a power cut" with scenari
     unbroken = club.start_replay(rules, log)
     _ = club.report(unbroken)
 
-    set_disk_fault(:slow(1s))
-    broken = club.start_replay(rules, log)
-    expect becomes_true(1m, () => club.owner.get(broken).text_at("status") == "running")
+    broken = club.replay_one_turn(rules, log)
+    expect club.owner.get(broken).text_at("status") == "running"
     for route in ["frames", "frames.csv"] {
       expect club.owner.get("{broken}/{route}").text_at("error") == "not_finished"
     }
 
-    power_loss()
-    set_disk_fault(:ok)
-    start([])
+    go_on_after(:power_cut)
     _ = club.report(broken)
     rows = sheet_rows(club.owner.get("{broken}/frames.csv"))
     expect rows.size == 2_002 and rows == sheet_rows(club.owner.get("{unbroken}/frames.csv"))
@@ -655,17 +687,12 @@ test "the relays' shares wait for the end, and are the same after a crash" with 
   with_server(() => {
     club = found_club("ann")
     (rules, log) = (club.add_rules(usual_rules), club.add_log(steady_log()))
-    set_disk_fault(:slow(1s))
-    replay = club.start_replay(rules, log)
-    expect becomes_true(1m, () => club.owner.get(replay).int_at("frames_done") == 500)
+    replay = club.replay_one_turn(rules, log)
     for route in ["relays", "relays.csv"] {
       expect club.owner.get("{replay}/{route}").text_at("error") == "not_finished"
     }
 
-    ending = each("none", "kill", "power")
-    if ending == "kill" { kill() } else if ending == "power" { power_loss() }
-    set_disk_fault(:ok)
-    if ending != "none" { start([]) }
+    go_on_after(each(Crash.all))
     _ = club.report(replay)
     expect relay_counts(club.owner.get("{replay}/relays"))
       == ["FARM 39 0 0 0", "HILL 1200 39 0 1161", "MILL 39 39 39 0", "TOWN 39 39 0 0"]
@@ -805,7 +832,7 @@ test "the frames that a relay lost are in the replay's order, and not the upload
   })
 }
 
-const comparisons_by_relay: List<Text> = ["relays", "relays.csv", "heard?relay=FARM", "heard"]
+const comparison_routes: List<Text> = ["", "/relays", "/relays.csv", "/heard?relay=FARM"]
 
 test "the routes by relay are for members, and compare only finished replays of one log"
     with scenarios {
@@ -820,14 +847,15 @@ test "the routes by relay are for members, and compare only finished replays of 
       expect other.owner.get("{done}/{route}").status() == 404
     }
 
-    for route in comparisons_by_relay {
-      expect other.owner.get("{versus(done, done)}/{route}").status() == 404
+    // These refusals come before the one for leaving out `relay`.
+    for route in comparison_routes + ["/heard"] {
+      expect other.owner.get(versus(done, done) + route).status() == 404
       for (pair, code) in [
         (versus(done, running), "not_finished"),
         (versus(running, done), "not_finished"),
         (versus(elsewhere, done), "different_logs"),
       ] {
-        refusal = club.owner.get("{pair}/{route}")
+        refusal = club.owner.get(pair + route)
         expect refusal.status() == 409 and refusal.text_at("error") == code
       }
     }
@@ -839,8 +867,6 @@ test "the routes by relay are for members, and compare only finished replays of 
       == List.filled_by(39, n => "{1 + 31 * n} lost")
   })
 }
-
-const comparison_routes: List<Text> = ["", "/relays", "/relays.csv", "/heard?relay=FARM"]
 
 // Two finished replays of six turns, each of which has frames that differ. After a day they're in
 // the store's files, so reading them takes simulated time.
@@ -1074,16 +1100,11 @@ test "the first 20 unknown relays wait for the end, and are the same after a cra
       log_heard_by(List.filled_by(1_200, at => "HILL X{(1_200 - at).zero_pad(4)}"))
     )
     rules = club.add_rules(pair_rules)
-    set_disk_fault(:slow(1s))
-    replay = club.start_replay(rules, log)
-    expect becomes_true(1m, () => club.owner.get(replay).int_at("frames_done") == 500)
+    replay = club.replay_one_turn(rules, log)
     expect club.owner.get(replay).json_at("unknown_relays") == "null"
     expect not club.owner.get("{replay}/page").contains("rule set lacks")
 
-    ending = each("none", "kill", "power")
-    if ending == "kill" { kill() } else if ending == "power" { power_loss() }
-    set_disk_fault(:ok)
-    if ending != "none" { start([]) }
+    go_on_after(each(Crash.all))
     expect club.report(replay).json_at("unknown_relays")
       == json.encode(List.filled_by(20, at => "X{(at + 1).zero_pad(4)}"))
   })
