@@ -170,17 +170,38 @@ test "an owner is told why an email address can't be added" with scenarios {
   })
 }
 
-// HILL, MILL and TOWN are in a line, and each hears only the next.
-fn line_of_relays(name: Str = "line", window: Int = 30) -> Text {
+const wide = `{"alias": "WIDE"}`
+
+fn relay_json(name: Str, heard_by: [Text], rules: [Text], window: Int = 30) -> Text {
   """
-    \{"name": "{name}", "relays": [
-      \{"name": "hill", "dupe_window_seconds": {window}, "heard_by": ["MILL"],
-        "rules": [\{"alias": "WIDE", "max_hops": 3}, \{"alias": "SPARE"}]},
-      \{"name": "MILL", "dupe_window_seconds": {window}, "heard_by": ["HILL", "TOWN"],
-        "rules": [\{"alias": "WIDE"}]},
-      \{"name": "TOWN", "dupe_window_seconds": {window}, "heard_by": ["MILL"],
-        "rules": [\{"alias": "WIDE"}]}]}
+    \{"name": "{name}", "dupe_window_seconds": {window}, "heard_by": {json.encode(heard_by)},
+      "rules": [{rules.join(", ")}]}
     """
+}
+
+fn rule_set_json(name: Str, relays: [Text]) -> Text {
+  """
+    \{"name": "{name}", "relays": [{relays.join(", ")}]}
+    """
+}
+
+const wide_and_spare: List<Text> = [`{"alias": "WIDE", "max_hops": 3}`, `{"alias": "SPARE"}`]
+
+// HILL, MILL and TOWN are in a line, and each hears only the next.
+fn line_of_relays(
+  name: Str = "line",
+  window: Int = 30,
+  hill_rules: [Text] = wide_and_spare,
+  more_relays: [Text] = [],
+) -> Text {
+  rule_set_json(
+    name,
+    more_relays + [
+      relay_json("hill", ["MILL"], hill_rules, window),
+      relay_json("MILL", ["HILL", "TOWN"], [wide], window),
+      relay_json("TOWN", ["MILL"], [wide], window),
+    ],
+  )
 }
 
 fn TestClub.add_rules(self, rule_set: Str = line_of_relays()) -> Text {
@@ -208,7 +229,7 @@ test "a bad rule set is refused, with the field at fault" with scenarios {
     club = found_club("ann")
     for (rule_set, field) in [
       (line_of_relays(window: -1), "relays[0].dupe_window_seconds"),
-      (line_of_relays().replace(`"HILL", "TOWN"`, `"HULL"`), "relays[1].heard_by"),
+      (line_of_relays().replace("HILL", "HULL"), "relays[1].heard_by"),
       (line_of_relays().replace("SPARE", "WIDE-2"), "relays[0].rules[1].alias"),
     ] {
       refusal = club.owner.post("{club.path}/rule-sets", rule_set)
@@ -218,10 +239,8 @@ test "a bad rule set is refused, with the field at fault" with scenarios {
 }
 
 fn TestClub.send_max_hops(self, number: Str) -> Reply {
-  @owner.post(
-    "{@path}/rule-sets",
-    line_of_relays().replace(`"max_hops": 3`, `"max_hops": ` + number),
-  )
+  rule = `{"alias": "WIDE", "max_hops": ` + number + "}"
+  @owner.post("{@path}/rule-sets", line_of_relays(hill_rules: [rule]))
 }
 
 test "max_hops is 1 to 255, and a refusal says so" with scenarios {
@@ -576,8 +595,8 @@ test "a comparison matches relays by name" with scenarios {
     usual = club.start_replay(club.add_rules(), log)
 
     // This relay hears nothing, but its name comes before all the others.
-    idle = `"relays": [{"name": "A", "dupe_window_seconds": 0, "rules": []},`
-    extended = club.start_replay(club.add_rules(line_of_relays().replace(`"relays": [`, idle)), log)
+    idle = relay_json("A", [], [], window: 0)
+    extended = club.start_replay(club.add_rules(line_of_relays(more_relays: [idle])), log)
     expect club.compare(usual, extended).int_at("differences.items.size") == 0
 
     // Here the reach is the same, but it's another relay's.
@@ -590,17 +609,15 @@ test "a comparison matches relays by name" with scenarios {
   })
 }
 
-// The tests of figures by relay use these two.
-const usual_rules = """
-  \{"name": "Usual", "relays": [
-    \{"name": "HILL", "dupe_window_seconds": 30, "heard_by": ["MILL", "TOWN"],
-      "rules": [\{"alias": "WIDE"}, \{"alias": "LOCAL"}]},
-    \{"name": "MILL", "dupe_window_seconds": 30, "heard_by": ["HILL", "TOWN"],
-      "rules": [\{"alias": "WIDE", "max_hops": 1}, \{"alias": "WIDE"}]},
-    \{"name": "TOWN", "dupe_window_seconds": 30, "heard_by": ["HILL", "MILL", "FARM"],
-      "rules": [\{"alias": "WIDE"}]},
-    \{"name": "FARM", "dupe_window_seconds": 30, "heard_by": ["TOWN"], "rules": []}]}
-  """
+// HILL, MILL and TOWN hear one another, and FARM hears only TOWN.
+fn usual_rules(town_rules: [Text] = [wide]) -> Text {
+  rule_set_json("Usual", [
+    relay_json("HILL", ["MILL", "TOWN"], [wide, `{"alias": "LOCAL"}`]),
+    relay_json("MILL", ["HILL", "TOWN"], [`{"alias": "WIDE", "max_hops": 1}`, wide]),
+    relay_json("TOWN", ["HILL", "MILL", "FARM"], town_rules),
+    relay_json("FARM", ["TOWN"], []),
+  ])
+}
 
 const five_frames = """
   time,source,path,heard_by,content
@@ -632,7 +649,7 @@ fn relay_counts(page: Reply) -> List<Text> {
 test "each relay's share can be read, or downloaded as a spreadsheet" with scenarios {
   with_server(() => {
     club = found_club("ann")
-    replay = club.replay(usual_rules, club.add_log(five_frames))
+    replay = club.replay(usual_rules(), club.add_log(five_frames))
     all = club.owner.get("{replay}/relays")
     expect relay_counts(all) == ["FARM 3 0 0 0", "HILL 4 3 1 1", "MILL 4 2 1 1", "TOWN 3 2 0 0"]
     expect listed(all, ["rules"]) == [
@@ -686,7 +703,7 @@ fn steady_log() -> Text {
 test "the relays' shares wait for the end, and are the same after a crash" with scenarios {
   with_server(() => {
     club = found_club("ann")
-    (rules, log) = (club.add_rules(usual_rules), club.add_log(steady_log()))
+    (rules, log) = (club.add_rules(usual_rules()), club.add_log(steady_log()))
     replay = club.replay_one_turn(rules, log)
     for route in ["relays", "relays.csv"] {
       expect club.owner.get("{replay}/{route}").text_at("error") == "not_finished"
@@ -699,24 +716,16 @@ test "the relays' shares wait for the end, and are the same after a crash" with 
   })
 }
 
-// Usual with no rules at TOWN.
-fn quiet_rules() -> Text {
-  usual_rules.replace(`"rules": [{"alias": "WIDE"}]`, `"rules": []`)
-}
+fn quiet_rules() -> Text { usual_rules(town_rules: []) }
 
 // Usual with FARM renamed.
-fn moved_rules() -> Text { usual_rules.replace("FARM", "PIER") }
+fn moved_rules() -> Text { usual_rules().replace("FARM", "PIER") }
 
 // A and B repeat WIDE, and C hears only `sender`.
 fn rules_where_c_hears(sender: Str) -> Text {
-  senders = ["A", "B"].map(name => """
-    \{"name": "{name}", "dupe_window_seconds": 30, "rules": [\{"alias": "WIDE"}],
-      "heard_by": [{if name == sender { `"C"` } else { "" }}]},
-    """)
-  """
-    \{"name": "{sender}", "relays": [{senders.join("")}
-      \{"name": "C", "dupe_window_seconds": 30, "rules": []}]}
-    """
+  senders =
+    ["A", "B"].map(name => relay_json(name, if name == sender { ["C"] } else { [] }, [wide]))
+  rule_set_json(sender, senders + [relay_json("C", [], [])])
 }
 
 const heard_by_a_then_b = """
@@ -735,7 +744,7 @@ test "a comparison by relay gives both of each relay's items, and what it lost a
   with_server(() => {
     club = found_club("ann")
     log = club.add_log(five_frames)
-    (usual, quiet) = (club.replay(usual_rules, log), club.replay(quiet_rules(), log))
+    (usual, quiet) = (club.replay(usual_rules(), log), club.replay(quiet_rules(), log))
     compared = club.owner.get("{versus(usual, quiet)}/relays")
     expect relay_changes(compared) == ["FARM 2 0", "HILL 0 0", "MILL 0 0", "TOWN 0 0"]
     expect relay_changes(club.owner.get("{versus(quiet, usual)}/relays"))
@@ -754,7 +763,7 @@ test "a relay that a rule set lacks heard nothing there" with scenarios {
   with_server(() => {
     club = found_club("ann")
     log = club.add_log(five_frames)
-    pair = versus(club.replay(usual_rules, log), club.replay(moved_rules(), log))
+    pair = versus(club.replay(usual_rules(), log), club.replay(moved_rules(), log))
     first = club.owner.get("{pair}/relays?limit=3")
     rest = club.owner.get("{pair}/relays?from={first.text_at("next")}")
     expect relay_changes(first) == ["FARM 3 0", "HILL 0 0", "MILL 0 0"]
@@ -798,7 +807,7 @@ test "the frames that a relay lost or gained can be listed" with scenarios {
   with_server(() => {
     club = found_club("ann")
     log = club.add_log(five_frames)
-    (usual, quiet) = (club.replay(usual_rules, log), club.replay(quiet_rules(), log))
+    (usual, quiet) = (club.replay(usual_rules(), log), club.replay(quiet_rules(), log))
     heard = "{versus(usual, quiet)}/heard"
     lost = club.owner.get("{heard}?relay=farm")
     expect frame_changes(lost) == ["1 lost", "3 lost"]
@@ -826,7 +835,7 @@ test "the frames that a relay lost are in the replay's order, and not the upload
   with_server(() => {
     club = found_club("ann")
     log = club.add_log(five_frames.replace("09:01:10", "08:00:00"))
-    pair = versus(club.replay(usual_rules, log), club.replay(moved_rules(), log))
+    pair = versus(club.replay(usual_rules(), log), club.replay(moved_rules(), log))
     expect frame_changes(club.owner.get("{pair}/heard?relay=FARM"))
       == ["4 lost", "1 lost", "3 lost"]
   })
@@ -840,7 +849,7 @@ test "the routes by relay are for members, and compare only finished replays of 
     (club, other) = (found_club("ann"), found_club("bo"))
     log = club.add_log(steady_log())
     (done, elsewhere) =
-      (club.replay(usual_rules, log), club.replay(usual_rules, club.add_log(five_frames)))
+      (club.replay(usual_rules(), log), club.replay(usual_rules(), club.add_log(five_frames)))
     set_disk_fault(:slow(1s))
     running = club.start_replay(club.add_rules(quiet_rules()), log)
     for route in ["relays", "relays.csv"] {
@@ -872,7 +881,7 @@ test "the routes by relay are for members, and compare only finished replays of 
 // the store's files, so reading them takes simulated time.
 fn TestClub.long_pair(self) -> (Text, Text) {
   log = @add_log(beacon_log(3_000))
-  pair = (@replay(usual_rules, log), @replay(quiet_rules(), log))
+  pair = (@replay(usual_rules(), log), @replay(quiet_rules(), log))
   wait(25h)
   pair
 }
@@ -921,7 +930,6 @@ test "a comparison whose replay is removed meanwhile gives its whole answer or 4
   })
 }
 
-// The tests of stations' rules use these two.
 const net_rules = """
   \{"name": "Net", "relays": [
     \{"name": "HILL", "dupe_window_seconds": 30, "heard_by": ["MILL"],
@@ -986,18 +994,21 @@ test "a station's rule is reported by its source" with scenarios {
 }
 
 // Net without its stations' rules.
-fn plain_rules() -> Text {
-  net_rules
-    .replace(`, {"source": "n0net"}`, "")
-    .replace(`{"source": "N0NET"}, `, "")
-    .replace(`, {"source": "K9WX"}`, "")
-}
+const plain_rules = """
+  \{"name": "Plain", "relays": [
+    \{"name": "HILL", "dupe_window_seconds": 30, "heard_by": ["MILL"],
+      "rules": [\{"alias": "WIDE", "max_hops": 2}]},
+    \{"name": "MILL", "dupe_window_seconds": 30, "heard_by": ["HILL", "TOWN"],
+      "rules": [\{"alias": "WIDE"}]},
+    \{"name": "TOWN", "dupe_window_seconds": 30, "heard_by": ["MILL"],
+      "rules": [\{"alias": "WIDE"}]}]}
+  """
 
 test "a comparison shows what stations' rules gain, and names them" with scenarios {
   with_server(() => {
     club = found_club("ann")
     log = club.add_log(evening_log)
-    (plain, net) = (club.replay(plain_rules(), log), club.replay(net_rules, log))
+    (plain, net) = (club.replay(plain_rules, log), club.replay(net_rules, log))
     expect club.report(plain).int_at("totals.repeats") == 2
     expect listed(club.owner.get("{plain}/frames"), ["reach"]) == ["0", "0", "0", "2", "0", "0"]
 
@@ -1038,8 +1049,7 @@ test "a rule is refused unless it names just an alias or just a station" with sc
       (`{"source": "N0NET", "alias": null}`, ".alias"),
       (`{"alias": "WIDE", "max_hops": null}`, ".max_hops"),
     ] {
-      rule_set = net_rules.replace(`{"source": "n0net"}`, rule)
-      refusal = club.owner.post("{club.path}/rule-sets", rule_set)
+      refusal = club.owner.post("{club.path}/rule-sets", line_of_relays(hill_rules: [wide, rule]))
       expect refusal.status() == 400 and refusal.text_at("field") == "relays[0].rules[1]{member}"
     }
 
@@ -1169,7 +1179,7 @@ test "a finished replay's page has the relays, with the most duplicates first an
     with scenarios {
   with_server(() => {
     club = found_club("ann")
-    shown = club.owner.get("{club.replay(usual_rules, club.add_log(five_frames))}/page").body
+    shown = club.owner.get("{club.replay(usual_rules(), club.add_log(five_frames))}/page").body
     expect shown.contains("<th>Heard</th><th>Repeats</th><th>Duplicates</th><th>Suppressed</th>")
     expect shown.contains(
       [
@@ -1234,10 +1244,9 @@ fn set_up_customer(name: Str) -> Customer {
   club = found_club(name)
   (member, _) = club.add_member("{name}_member")
   (spare, spares_seat) = club.add_member("{name}_spare")
-  own_station = json.object().put("source", name).finish()
-  rules = club.add_rules(
-    line_of_relays("{name}'s rules").replace("TOWN", name).replace(`3}, `, "3}, {own_station}, ")
-  )
+  hill_rules = wide_and_spare + [json.object().put("source", name).finish()]
+  rules =
+    club.add_rules(line_of_relays("{name}'s rules", hill_rules: hill_rules).replace("TOWN", name))
   log = club.add_log(morning_log.replace("Good morning", name), name)
   replay = club.start_replay(rules, log)
   expect club.compare(replay, club.start_replay(rules, log), "?from=1").status() == 200
