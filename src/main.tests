@@ -6,46 +6,17 @@ import tasks
 import server/access_test { Customer }
 import server/request_search
 import server/scenarios {
-  Reply, TestClient, anonymous, as_user, becomes_true, checkpoint, kill, main_host, power_loss,
-  set_disk_fault, send_sigterm, start, wait,
+  Reply, anonymous, as_user, becomes_true, checkpoint, kill, main_host, send_sigterm,
+  set_disk_fault, start, wait,
 }
 import server/two_worlds
-
-fn with_server(scenario: fn()) { scenarios.run(main, scenario) }
-
-fn credentials(name: Str, password: Str) -> Text {
-  json.object().put("name", name).put("password", password).finish()
+import ./scenes/helpers {
+  Crash, TestClub, ask_to_join, ask_to_log_in, found_club, frame_changes, go_on_after, listed,
+  relay_changes, relay_counts, sheet_rows, sign_up, versus, with_server,
 }
-
-fn ask_to_join(name: Str, password: Str = "a long password") -> Reply {
-  anonymous().post("/join", credentials(name, password))
-}
-
-fn ask_to_log_in(name: Str, password: Str = "a long password") -> Reply {
-  anonymous().post("/login", credentials(name, password))
-}
-
-fn sign_up(name: Str) -> TestClient {
-  as_user(name).with_login(ask_to_join(name, "{name} password"))
-}
-
-// A club's owner, and the path that its routes begin with.
-data TestClub { owner: TestClient, path: Text }
-
-fn found_club(name: Str) -> TestClub {
-  owner = sign_up(name)
-  id = owner.post("/clubs", json.object().put("name", "{name}'s club").finish()).text_at("id")
-  TestClub { owner, path: "/clubs/{id}" }
-}
-
-fn TestClub.ask_to_add(self, name: Str) -> Reply {
-  @owner.post("{@path}/members", json.object().put("name", name).finish())
-}
-
-// Returns the new member, and the path of their membership.
-fn TestClub.add_member(self, name: Str) -> (TestClient, Text) {
-  member = sign_up(name)
-  (member, "{@path}/members/{@ask_to_add(name).text_at("id")}")
+import ./scenes/samples {
+  beacon_log, five_frames, line_of_relays, morning_log, quiet_rules, relay_json, rule_set_json,
+  steady_log, usual_rules, wide, wide_and_spare,
 }
 
 test "someone who is signed in can found a club" with scenarios {
@@ -170,44 +141,6 @@ test "an owner is told why an email address can't be added" with scenarios {
   })
 }
 
-const wide = `{"alias": "WIDE"}`
-
-fn relay_json(name: Str, heard_by: [Text], rules: [Text], window: Int = 30) -> Text {
-  """
-    \{"name": "{name}", "dupe_window_seconds": {window}, "heard_by": {json.encode(heard_by)},
-      "rules": [{rules.join(", ")}]}
-    """
-}
-
-fn rule_set_json(name: Str, relays: [Text]) -> Text {
-  """
-    \{"name": "{name}", "relays": [{relays.join(", ")}]}
-    """
-}
-
-const wide_and_spare: List<Text> = [`{"alias": "WIDE", "max_hops": 3}`, `{"alias": "SPARE"}`]
-
-// HILL, MILL and TOWN are in a line, and each hears only the next.
-fn line_of_relays(
-  name: Str = "line",
-  window: Int = 30,
-  hill_rules: [Text] = wide_and_spare,
-  more_relays: [Text] = [],
-) -> Text {
-  rule_set_json(
-    name,
-    more_relays + [
-      relay_json("hill", ["MILL"], hill_rules, window),
-      relay_json("MILL", ["HILL", "TOWN"], [wide], window),
-      relay_json("TOWN", ["MILL"], [wide], window),
-    ],
-  )
-}
-
-fn TestClub.add_rules(self, rule_set: Str = line_of_relays()) -> Text {
-  @owner.post("{@path}/rule-sets", rule_set).text_at("id")
-}
-
 test "a rule set is kept until it's removed" with scenarios {
   with_server(() => {
     club = found_club("ann")
@@ -286,19 +219,6 @@ test "a number's refusal gives just the range that's accepted" (drawn: [Int; 8])
   })
 }
 
-const morning_log = """
-  time,source,path,heard_by,content
-  2027-01-07T09:00:00Z,N0CALL,WIDE-3,HILL,Good morning
-  2027-01-07T09:00:20Z,N0CALL,WIDE-1,TOWN,Good morning
-  2027-01-07T09:05:00Z,N0CALL,WIDE-0,HILL,Spent
-  2027-01-07T09:01:00Z,K1ABC,WIDE-2,HILL,=1+1
-  2027-01-07T09:06:00Z,K1ABC,WIDE-2,FARM,Out of range
-  """
-
-fn TestClub.add_log(self, log: Str = morning_log, name: Str = "morning") -> Text {
-  @owner.post("{@path}/logs?name={name}", log, :text).text_at("id")
-}
-
 test "a log is kept until it's removed" with scenarios {
   with_server(() => {
     club = found_club("ann")
@@ -346,15 +266,6 @@ test "at a shutdown, a log that's waiting its turn is refused, and isn't kept" w
   })
 }
 
-fn TestClub.ask_for_replay(self, rule_set: Str, log: Str) -> Reply {
-  @owner.post("{@path}/replays", json.object().put("rule_set", rule_set).put("log", log).finish())
-}
-
-// Returns the replay's path.
-fn TestClub.start_replay(self, rule_set: Str, log: Str) -> Text {
-  "{@path}/replays/{@ask_for_replay(rule_set, log).text_at("id")}"
-}
-
 test "a replay needs the club's own rule set and log, and keeps them while it exists"
     with scenarios {
   with_server(() => {
@@ -373,38 +284,6 @@ test "a replay needs the club's own rule set and log, and keeps them while it ex
   })
 }
 
-fn TestClub.has_finished(self, replay: Str) -> Bool {
-  @owner.get(replay).text_at("status") == "finished"
-}
-
-// Waits for the replay, and returns its report.
-fn TestClub.report(self, replay: Str) -> Reply {
-  expect becomes_true(10m, () => @has_finished(replay))
-  @owner.get(replay)
-}
-
-// Starts a replay on a slow disk, and returns its path once it has done just its first turn.
-fn TestClub.replay_one_turn(self, rule_set: Str, log: Str) -> Text {
-  set_disk_fault(:slow(1s))
-  replay = @start_replay(rule_set, log)
-  expect becomes_true(1m, () => @owner.get(replay).int_at("frames_done") == 500)
-  replay
-}
-
-type Crash = no_crash | killed | power_cut
-
-// Leaves the server running, on a disk that's quick again.
-fn go_on_after(crash: Crash) {
-  match crash {
-    :no_crash => return set_disk_fault(:ok)
-    :killed => kill()
-    :power_cut => power_loss()
-  }
-
-  set_disk_fault(:ok)
-  start([])
-}
-
 test "a replay reports its totals, and the rules that never fired" with scenarios {
   with_server(() => {
     club = found_club("ann")
@@ -414,12 +293,6 @@ test "a replay reports its totals, and the rules that never fired" with scenario
       == `{"frames":5,"unheard_frames":1,"unrepeated_frames":3,"repeats":5,"duplicates":1,"suppressed":1}`
     expect report.json_at("unfired_rules") == `[{"relay":"HILL","rule":2,"alias":"SPARE"}]`
   })
-}
-
-// The same beacon once a second. With a window of 30 s, every 31st is repeated.
-fn beacon_log(frames: Int) -> Text {
-  rows = List.filled_by(frames, second => "{Moment.from_seconds(second)},N0CALL,WIDE-3,HILL,beacon")
-  "time,source,path,heard_by,content\n" + rows.join("\n")
 }
 
 test "a relay remembers a repeat from one turn to the next, however many come between"
@@ -510,8 +383,6 @@ test "a removed log's frames and a removed replay's results are swept away" with
   })
 }
 
-fn sheet_rows(sheet: Reply) -> List<Text> { csv.rows(sheet.body, ',').map(row => row.join("|")) }
-
 test "each frame's results can be read, or downloaded as a spreadsheet" with scenarios {
   with_server(() => {
     club = found_club("ann")
@@ -560,12 +431,6 @@ test "results wait for the end, and are the same after a power cut" with scenari
   })
 }
 
-// Waits for both replays, and compares them.
-fn TestClub.compare(self, first: Str, second: Str, query: Str = "") -> Reply {
-  _ = @report(first)
-  @owner.get("{first}/compare/{@report(second).text_at("id")}{query}")
-}
-
 test "a comparison gives both reports, and the frames that fared differently" with scenarios {
   with_server(() => {
     club = found_club("ann")
@@ -607,43 +472,6 @@ test "a comparison matches relays by name" with scenarios {
     expect rest.int_at("differences.items.0.frame") == 4
       and rest.json_at("differences.next") == "null"
   })
-}
-
-// HILL, MILL and TOWN hear one another, and FARM hears only TOWN.
-fn usual_rules(town_rules: [Text] = [wide]) -> Text {
-  rule_set_json("Usual", [
-    relay_json("HILL", ["MILL", "TOWN"], [wide, `{"alias": "LOCAL"}`]),
-    relay_json("MILL", ["HILL", "TOWN"], [`{"alias": "WIDE", "max_hops": 1}`, wide]),
-    relay_json("TOWN", ["HILL", "MILL", "FARM"], town_rules),
-    relay_json("FARM", ["TOWN"], []),
-  ])
-}
-
-const five_frames = """
-  time,source,path,heard_by,content
-  2027-01-07T09:00:00Z,K1,WIDE-2,HILL,a
-  2027-01-07T09:00:10Z,K1,WIDE-1,HILL MILL,a
-  2027-01-07T09:01:00Z,K2,WIDE-2,MILL MILL PIER,b
-  2027-01-07T09:01:10Z,K3,WIDE-0,FARM,c
-  2027-01-07T09:01:20Z,K4,WIDE-1,HILL,d
-  """
-
-// Uploads the rules, replays the log with them to its end, and returns the replay's path.
-fn TestClub.replay(self, rule_set: Str, log: Str) -> Text {
-  replay = @start_replay(@add_rules(rule_set), log)
-  _ = @report(replay)
-  replay
-}
-
-// Each item of a list, as these of its fields.
-fn listed(page: Reply, fields: [Str]) -> List<Text> {
-  List.filled_by(page.int_at("items.size"), at => {
-    fields.map(field => page.json_at("items.{at}.{field}").replace(`"`, "")).join(" ")
-  })
-}
-
-fn relay_counts(page: Reply) -> List<Text> {
-  listed(page, ["relay", "heard", "repeats", "duplicates", "suppressed"])
 }
 
 test "each relay's share can be read, or downloaded as a spreadsheet" with scenarios {
@@ -696,10 +524,6 @@ test "a relay's name opens in a spreadsheet as it's written" with scenarios {
   })
 }
 
-fn steady_log() -> Text {
-  beacon_log(1_200).replace("N0CALL,WIDE-3,HILL,beacon", "K1,WIDE-2,HILL,a")
-}
-
 test "the relays' shares wait for the end, and are the same after a crash" with scenarios {
   with_server(() => {
     club = found_club("ann")
@@ -716,8 +540,6 @@ test "the relays' shares wait for the end, and are the same after a crash" with 
   })
 }
 
-fn quiet_rules() -> Text { usual_rules(town_rules: []) }
-
 // Usual with FARM renamed.
 fn moved_rules() -> Text { usual_rules().replace("FARM", "PIER") }
 
@@ -733,11 +555,6 @@ const heard_by_a_then_b = """
   2027-01-07T09:00:00Z,K1,WIDE-1,A,a
   2027-01-07T09:00:01Z,K1,WIDE-1,B,b
   """
-
-// The path that the comparison of two replays begins with.
-fn versus(first: Str, second: Str) -> Text { "{first}/compare/{second.cut_last('/').1 else ""}" }
-
-fn relay_changes(page: Reply) -> List<Text> { listed(page, ["relay", "lost", "gained"]) }
 
 test "a comparison by relay gives both of each relay's items, and what it lost and gained"
     with scenarios {
@@ -800,8 +617,6 @@ test "a relay that hears as many frames may still lose one and gain another" wit
     expect rest.json_at("next") == "null"
   })
 }
-
-fn frame_changes(page: Reply) -> List<Text> { listed(page, ["frame", "change"]) }
 
 test "the frames that a relay lost or gained can be listed" with scenarios {
   with_server(() => {
