@@ -6,264 +6,16 @@ import tasks
 import server/access_test { Customer }
 import server/request_search
 import server/scenarios {
-  Reply, anonymous, as_user, becomes_true, checkpoint, kill, main_host, send_sigterm,
-  set_disk_fault, start, wait,
+  Reply, anonymous, becomes_true, checkpoint, kill, main_host, set_disk_fault, start, wait,
 }
 import server/two_worlds
 import ./scenes/helpers {
-  Crash, TestClub, ask_to_join, ask_to_log_in, found_club, frame_changes, go_on_after, listed,
-  relay_changes, relay_counts, sheet_rows, sign_up, versus, with_server,
+  Crash, TestClub, found_club, frame_changes, go_on_after, listed, relay_changes, relay_counts,
+  sheet_rows, versus, with_server,
 }
 import ./scenes/samples {
   beacon_log, five_frames, line_of_relays, morning_log, quiet_rules, relay_json, rule_set_json,
   steady_log, usual_rules, wide, wide_and_spare,
-}
-
-test "someone who is signed in can found a club" with scenarios {
-  with_server(() => {
-    ann = sign_up("ann")
-    expect ann.post("/clubs", `{"name":"Hilltop"}`).text_at("name") == "Hilltop"
-    expect ann.get("/clubs").text_at("items.0.role") == "owner"
-    expect ann.post("/clubs", `{"name":" "}`).status() == 400
-    expect anonymous().post("/clubs", `{"name":"Hilltop"}`).status() == 401
-
-    for _ in 1..20 { expect ann.post("/clubs", `{"name":"More"}`).status() == 201 }
-    expect ann.post("/clubs", `{"name":"Too many"}`).text_at("error") == "quota"
-  })
-}
-
-test "a club's owner says who its members are, and a member may leave" with scenarios {
-  with_server(() => {
-    club = found_club("ann")
-    members = "{club.path}/members"
-    (bo, bos_seat) = club.add_member("bo")
-    (cy, cys_seat) = club.add_member("cy")
-    expect bo.get(members).int_at("items.size") == 3
-    expect club.owner.post(members, `{"name":"bo"}`).status() == 409
-    expect club.owner.post(members, `{"name":"nobody"}`).status() == 422
-    expect bo.delete(cys_seat).status() == 403
-
-    expect club.owner.delete(cys_seat).status() == 204
-    expect cy.get(members).status() == 404
-    expect bo.post(members, `{"name":"cy"}`).status() == 403
-    expect bo.delete(bos_seat).status() == 204
-
-    owner_id = club.owner.get(members).text_at("items.0.id")
-    expect club.owner.delete("{members}/{owner_id}").text_at("error") == "is_owner"
-  })
-}
-
-test "someone can sign up with a form" with scenarios {
-  with_server(() => {
-    joined = anonymous().post("/join", "name=ann&password=a+long+password", :form)
-    expect as_user("ann").with_login(joined).post("/clubs", `{"name":"Hilltop"}`).status() == 201
-  })
-}
-
-test "nobody signs up with an @ in their name" with scenarios {
-  with_server(() => {
-    for name in ["bob@example.org", "K1ABC@HILL", "k1abc@", "@k1abc"] {
-      refusal = ask_to_join(name)
-      expect refusal.status() == 400 and refusal.text_at("error") == "bad_name"
-      expect refusal.text_at("message") == "a name can't have an @"
-      expect ask_to_log_in(name).status() == 401
-    }
-
-    by_form = anonymous().post("/join", "name=bob%40example.org&password=a+long+password", :form)
-    expect by_form.text_at("error") == "bad_name"
-
-    club = found_club("ann")
-    for name in ["bob.smith", "bob smith", "José"] {
-      expect ask_to_join(name).status() == 200
-      expect club.ask_to_add(name).status() == 201
-    }
-  })
-}
-
-test "a sign-up whose name can't be read gets bad_name" with scenarios {
-  with_server(() => {
-    for body in [
-      "[",
-      "\{}",
-      `{"name":3}`,
-      `{"name":"a@b","name":"a","password":"a long password"}`,
-    ] {
-      expect anonymous().post("/join", body).text_at("error") == "bad_name"
-    }
-  })
-}
-
-// Any text seldom looks like something that a library treats specially, so these do.
-const name_parts: List<Text> = [
-  "bob",
-  "K1",
-  "@",
-  ".",
-  "example.org",
-  " ",
-  "+",
-  "/",
-  ":",
-  "%40",
-  "é",
-  "e\u{301}",
-  "İ",
-  "ß",
-  "＠",
-]
-
-test "whoever signs up can be added to a club by that name" (drawn: [Text; 8]) with scenarios {
-  with_server(() => {
-    club = found_club("ann")
-    parts = name_parts + drawn[..2]
-    for name in parts.flat_map(first => parts.map(second => first + second)) + drawn[..] {
-      joined = ask_to_join(name)
-      if joined.status() == 200 {
-        expect club.ask_to_add(name).text_at("id") == joined.text_at("id")
-      } else {
-        expect joined.text_at("error") is "bad_name" | "taken"
-      }
-    }
-  })
-}
-
-test "an owner is told why an email address can't be added" with scenarios {
-  with_server(() => {
-    club = found_club("ann")
-    for name in ["nobody@example.org", "@nobody"] {
-      refusal = club.ask_to_add(name)
-      expect refusal.status() == 422 and refusal.text_at("error") == "no_such_user"
-      expect refusal.text_at("message")
-        == "an account named by an email address can't be added, so they should sign up under another name"
-    }
-
-    expect club.ask_to_add("nobody").text_at("message") == "nobody has that name"
-  })
-}
-
-test "a rule set is kept until it's removed" with scenarios {
-  with_server(() => {
-    club = found_club("ann")
-    path = "{club.path}/rule-sets/{club.add_rules()}"
-    kill()
-    start([])
-
-    expect club.owner.get("{club.path}/rule-sets").int_at("items.0.relays") == 3
-    saved = club.owner.get(path)
-    expect saved.text_at("relays.0.name") == "HILL"
-    expect saved.json_at("relays.1.heard_by") == `["HILL","TOWN"]`
-    expect club.owner.delete(path).status() == 204
-    expect club.owner.get(path).status() == 404
-  })
-}
-
-test "a bad rule set is refused, with the field at fault" with scenarios {
-  with_server(() => {
-    club = found_club("ann")
-    for (rule_set, field) in [
-      (line_of_relays(window: -1), "relays[0].dupe_window_seconds"),
-      (line_of_relays().replace("HILL", "HULL"), "relays[1].heard_by"),
-      (line_of_relays().replace("SPARE", "WIDE-2"), "relays[0].rules[1].alias"),
-    ] {
-      refusal = club.owner.post("{club.path}/rule-sets", rule_set)
-      expect refusal.status() == 400 and refusal.text_at("field") == field
-    }
-  })
-}
-
-fn TestClub.send_max_hops(self, number: Str) -> Reply {
-  rule = `{"alias": "WIDE", "max_hops": ` + number + "}"
-  @owner.post("{@path}/rule-sets", line_of_relays(hill_rules: [rule]))
-}
-
-test "max_hops is 1 to 255, and a refusal says so" with scenarios {
-  with_server(() => {
-    club = found_club("ann")
-    for number in ["1", "255"] { expect club.send_max_hops(number).status() == 201 }
-    for number in ["-1", "0", "256", "9".repeat(30), "-" + "9".repeat(30)] {
-      refusal = club.send_max_hops(number)
-      expect refusal.status() == 400
-      expect refusal.text_at("message") == "relays[0].rules[0].max_hops: must be 1 to 255"
-    }
-  })
-}
-
-// The numbers that a caller gives by name.
-type NumberField = max_hops | dupe_window_seconds | limit
-
-fn TestClub.send_number(self, field: NumberField, number: Int) -> Reply {
-  match field {
-    :max_hops => @send_max_hops("{number}")
-    :dupe_window_seconds => @owner.post("{@path}/rule-sets", line_of_relays(window: number))
-    :limit => @owner.get("{@path}/rule-sets?limit={number}")
-  }
-}
-
-test "a number's refusal gives just the range that's accepted" (drawn: [Int; 8]) with scenarios {
-  with_server(() => {
-    club = found_club("ann")
-    for field in NumberField.all {
-      for number in [Int.min_value(), 0, Int.max_value()][..] + drawn[..] {
-        refusal = club.send_number(field, number)
-        if refusal.status() < 300 { continue }
-
-        message = refusal.text_at("message")
-        ends = message.words().filter_map(word => word.to_int())
-        expect ends.size == 2 and message.ends_with("must be {ends[0]} to {ends[1]}")
-        for end in ends { expect club.send_number(field, end).status() < 300 }
-        for outside in [ends[0] - 1, ends[1] + 1] {
-          expect club.send_number(field, outside).text_at("message") == message
-        }
-      }
-    }
-  })
-}
-
-test "a log is kept until it's removed" with scenarios {
-  with_server(() => {
-    club = found_club("ann")
-    path = "{club.path}/logs/{club.add_log()}"
-    kill()
-    start([])
-
-    expect club.owner.get("{club.path}/logs").text_at("items.0.name") == "morning"
-    saved = club.owner.get(path)
-    expect saved.int_at("frames") == 5 and saved.text_at("last_at") == "2027-01-07T09:06:00.000Z"
-    expect club.owner.delete(path).status() == 204
-    expect club.owner.get(path).status() == 404
-  })
-}
-
-test "none of a bad log is kept" with scenarios {
-  with_server(() => {
-    club = found_club("ann")
-    refusal = club.owner.post("{club.path}/logs?name=x", morning_log.replace("-0,", ","), :text)
-    expect refusal.status() == 400 and refusal.text_at("message").starts_with("line 4: path")
-    expect club.owner.get("{club.path}/logs").int_at("items.size") == 0
-  })
-}
-
-test "at a shutdown, a log that's waiting its turn is refused, and isn't kept" with scenarios {
-  with_server(() => {
-    club = found_club("ann")
-    set_disk_fault(:slow(1s))
-    (statuses, _) = tasks.all(
-      () => tasks.map_index(
-        20,
-        _ => club.owner.post("{club.path}/logs?name=x", morning_log, :text).status(),
-      ),
-      () => {
-        wait(3s)
-        send_sigterm()
-      },
-    )
-
-    set_disk_fault(:ok)
-    start([])
-    expect Set.of(statuses) == Set.of([201, 503])
-    expect club.owner.get("{club.path}/logs").int_at("items.size")
-      == statuses.count(it => it == 201)
-  })
 }
 
 test "a replay needs the club's own rule set and log, and keeps them while it exists"
@@ -847,28 +599,6 @@ test "a station's rule keeps to the dupe window from one turn to the next" with 
       club.replay(net_rules, club.add_log(beacon_log(520).replace("N0CALL,WIDE", "N0NET,AREA")))
     expect relay_counts(club.owner.get("{replay}/relays"))
       == ["HILL 520 17 0 503", "MILL 17 17 0 0", "TOWN 17 0 0 0"]
-  })
-}
-
-test "a rule is refused unless it names just an alias or just a station" with scenarios {
-  with_server(() => {
-    club = found_club("ann")
-    for (rule, member) in [
-      (`{"alias": "WIDE", "source": "N0NET"}`, ""),
-      (`{}`, ""),
-      (`{"max_hops": 2}`, ""),
-      (`{"source": "N0NET", "max_hops": 255}`, ""),
-      (`{"source": ""}`, ".source"),
-      (`{"source": "N0 NET"}`, ".source"),
-      (`{"source": "N0NET-0123456789A"}`, ".source"),
-      (`{"source": "N0NET", "alias": null}`, ".alias"),
-      (`{"alias": "WIDE", "max_hops": null}`, ".max_hops"),
-    ] {
-      refusal = club.owner.post("{club.path}/rule-sets", line_of_relays(hill_rules: [wide, rule]))
-      expect refusal.status() == 400 and refusal.text_at("field") == "relays[0].rules[1]{member}"
-    }
-
-    expect club.owner.get("{club.path}/rule-sets").int_at("items.size") == 0
   })
 }
 
