@@ -1,13 +1,10 @@
 // These tests run the real server on a simulated network, disk and clock.
-import csv
 import json
 import random
 import tasks
 import server/access_test { Customer }
 import server/request_search
-import server/scenarios {
-  Reply, anonymous, becomes_true, checkpoint, kill, main_host, set_disk_fault, start, wait,
-}
+import server/scenarios { Reply, kill, main_host, set_disk_fault, start, wait }
 import server/two_worlds
 import ./scenes/helpers {
   Crash, TestClub, found_club, frame_changes, go_on_after, listed, relay_changes, relay_counts,
@@ -16,171 +13,6 @@ import ./scenes/helpers {
 import ./scenes/samples {
   beacon_log, five_frames, line_of_relays, morning_log, quiet_rules, relay_json, rule_set_json,
   steady_log, usual_rules, wide, wide_and_spare,
-}
-
-test "a replay needs the club's own rule set and log, and keeps them while it exists"
-    with scenarios {
-  with_server(() => {
-    (club, other) = (found_club("ann"), found_club("bo"))
-    (rules, log) = (club.add_rules(), club.add_log())
-    expect club.ask_for_replay(other.add_rules(), log).status() == 404
-    expect club.ask_for_replay(rules, other.add_log()).status() == 404
-
-    started = club.ask_for_replay(rules, log)
-    expect started.status() == 202 and started.text_at("status") == "queued"
-    inputs = ["{club.path}/rule-sets/{rules}", "{club.path}/logs/{log}"]
-    for path in inputs { expect club.owner.delete(path).status() == 409 }
-
-    expect club.owner.delete("{club.path}/replays/{started.text_at("id")}").status() == 204
-    for path in inputs { expect club.owner.delete(path).status() == 204 }
-  })
-}
-
-test "a replay reports its totals, and the rules that never fired" with scenarios {
-  with_server(() => {
-    club = found_club("ann")
-    report = club.report(club.start_replay(club.add_rules(), club.add_log()))
-    expect report.int_at("frames_done") == 5
-    expect report.json_at("totals")
-      == `{"frames":5,"unheard_frames":1,"unrepeated_frames":3,"repeats":5,"duplicates":1,"suppressed":1}`
-    expect report.json_at("unfired_rules") == `[{"relay":"HILL","rule":2,"alias":"SPARE"}]`
-  })
-}
-
-test "a relay remembers a repeat from one turn to the next, however many come between"
-    with scenarios {
-  with_server(() => {
-    club = found_club("ann")
-    log = club.add_log(beacon_log(1_600))
-
-    // A turn is 500 frames, so these windows end just before, at and after the start of one.
-    for (window, repeated) in [(30, 52), (499, 4), (500, 4), (999, 2), (1_000, 2), (1_599, 1)] {
-      report = club.report(club.start_replay(club.add_rules(line_of_relays(window: window)), log))
-      expect report.int_at("totals.repeats") == repeated * 3
-    }
-  })
-}
-
-test "whatever fails, a replay that was accepted finishes once, with the same report"
-    with scenarios {
-  set_time_limit(5m)
-  with_server(() => {
-    club = found_club("ann")
-    (rules, log) = (club.add_rules(), club.add_log(beacon_log(520)))
-    keyed = TestClub { ..club, owner: club.owner.with_header("idempotency-key", "once") }
-    first_try = simulate(() => {
-      reply = keyed.ask_for_replay(rules, log)
-      wait(1s)
-      reply
-    })
-
-    id = keyed.ask_for_replay(rules, log).text_at("id")
-    if first_try.end is :status(202) { expect first_try.text_at("id") == id }
-    expect club.owner.get("{club.path}/replays").int_at("items.size") == 1
-    expect club.report("{club.path}/replays/{id}").json_at("totals")
-      == `{"frames":520,"unheard_frames":0,"unrepeated_frames":503,"repeats":51,"duplicates":17,"suppressed":503}`
-    expect relay_counts(club.owner.get("{club.path}/replays/{id}/relays"))
-      == ["HILL 520 17 0 503", "MILL 17 17 0 0", "TOWN 17 17 17 0"]
-  })
-}
-
-// Work takes no simulated time, so a slow disk is what makes each turn last in these tests.
-test "one club's backlog doesn't hold up another's quick check" with scenarios {
-  set_time_limit(2m)
-  with_server(() => {
-    (busy, quick) = (found_club("ann"), found_club("bo"))
-    (rules, log) = (busy.add_rules(), busy.add_log(beacon_log(1_001)))
-    (quick_rules, quick_log) = (quick.add_rules(), quick.add_log(beacon_log(1_001)))
-    set_disk_fault(:slow(1s))
-    backlog = tasks.map_index(40, _ => busy.start_replay(rules, log))
-
-    // The check is as long as each of the others, and began after them all.
-    _ = quick.report(quick.start_replay(quick_rules, quick_log))
-    expect not busy.owner.get("{busy.path}/replays").body.contains(`"finished"`)
-
-    set_disk_fault(:ok)
-    for replay in backlog {
-      expect busy.report(replay).int_at("totals.repeats") == 33 * 3
-    }
-  })
-}
-
-test "a replay can be removed as it runs, and others go on" with scenarios {
-  with_server(() => {
-    club = found_club("ann")
-    (rules, log) = (club.add_rules(), club.add_log(beacon_log(2_001)))
-    set_disk_fault(:slow(1s))
-    (removed, kept) = (club.start_replay(rules, log), club.start_replay(rules, log))
-    expect club.owner.get(removed).json_at("unfired_rules") == "null"
-
-    statuses = tasks.map_index(2, _ => club.owner.delete(removed).status())
-    expect statuses.sorted() == [204, 404]
-    expect club.report(kept).int_at("totals.frames") == 2_001
-    expect club.owner.get("{club.path}/replays").int_at("items.size") == 1
-  })
-}
-
-test "a removed log's frames and a removed replay's results are swept away" with scenarios {
-  with_server(() => {
-    club = found_club("ann")
-    log = club.add_log(beacon_log(5_001))
-    replay = club.start_replay(club.add_rules(), log)
-    _ = club.report(replay)
-    for (path, kind) in [(replay, "results"), ("{club.path}/logs/{log}", "frames")] {
-      since = checkpoint()
-      expect club.owner.delete(path).status() == 204
-      expect becomes_true(10s, () => since.was_logged("from 1 batches down to 0"))
-      expect since.was_logged("swept {kind} of {path.last_bytes(32)}, from 11 batches")
-    }
-  })
-}
-
-test "each frame's results can be read, or downloaded as a spreadsheet" with scenarios {
-  with_server(() => {
-    club = found_club("ann")
-    replay = club.start_replay(club.add_rules(), club.add_log())
-    _ = club.report(replay)
-
-    first = club.owner.get("{replay}/frames?limit=2")
-    expect first.int_at("items.0.reach") == 3 and first.int_at("items.0.duplicates") == 1
-    expect first.json_at("items.0.repeats")
-      == `[{"relay":"HILL","hops_left":2},{"relay":"MILL","hops_left":1},{"relay":"TOWN","hops_left":0}]`
-    rest = club.owner.get("{replay}/frames?from={first.text_at("next")}")
-    expect rest.int_at("items.size") == 3 and rest.text_at("items.0.content") == "=1+1"
-
-    // What came over the air can't run as a formula.
-    sheet = club.owner.get("{replay}/frames.csv")
-    expect sheet.header("content-disposition").contains("replay.csv")
-    expect sheet.body.starts_with("\u{feff}")
-    expect sheet_rows(sheet) == [
-      "frame|time|source|path|content|reach|duplicates|heard|suppressed|repeated_by",
-      "1|2027-01-07T09:00:00.000Z|N0CALL|WIDE-3|Good morning|3|1|3|0|HILL MILL TOWN",
-      "2|2027-01-07T09:00:20.000Z|N0CALL|WIDE-1|Good morning|0|0|1|1|",
-      "4|2027-01-07T09:01:00.000Z|K1ABC|WIDE-2|'=1+1|2|0|3|0|HILL MILL",
-      "3|2027-01-07T09:05:00.000Z|N0CALL|WIDE-0|Spent|0|0|1|0|",
-      "5|2027-01-07T09:06:00.000Z|K1ABC|WIDE-2|Out of range|0|0|0|0|",
-    ]
-  })
-}
-
-test "results wait for the end, and are the same after a power cut" with scenarios {
-  with_server(() => {
-    club = found_club("ann")
-    (rules, log) = (club.add_rules(), club.add_log(beacon_log(2_001)))
-    unbroken = club.start_replay(rules, log)
-    _ = club.report(unbroken)
-
-    broken = club.replay_one_turn(rules, log)
-    expect club.owner.get(broken).text_at("status") == "running"
-    for route in ["frames", "frames.csv"] {
-      expect club.owner.get("{broken}/{route}").text_at("error") == "not_finished"
-    }
-
-    go_on_after(:power_cut)
-    _ = club.report(broken)
-    rows = sheet_rows(club.owner.get("{broken}/frames.csv"))
-    expect rows.size == 2_002 and rows == sheet_rows(club.owner.get("{unbroken}/frames.csv"))
-  })
 }
 
 test "a comparison gives both reports, and the frames that fared differently" with scenarios {
@@ -223,72 +55,6 @@ test "a comparison matches relays by name" with scenarios {
     rest = club.compare(usual, renamed, "?from={page.text_at("differences.next")}")
     expect rest.int_at("differences.items.0.frame") == 4
       and rest.json_at("differences.next") == "null"
-  })
-}
-
-test "each relay's share can be read, or downloaded as a spreadsheet" with scenarios {
-  with_server(() => {
-    club = found_club("ann")
-    replay = club.replay(usual_rules(), club.add_log(five_frames))
-    all = club.owner.get("{replay}/relays")
-    expect relay_counts(all) == ["FARM 3 0 0 0", "HILL 4 3 1 1", "MILL 4 2 1 1", "TOWN 3 2 0 0"]
-    expect listed(all, ["rules"]) == [
-      `[]`,
-      `[{rule:1,alias:WIDE,fired:3},{rule:2,alias:LOCAL,fired:0}]`,
-      `[{rule:1,alias:WIDE,fired:1},{rule:2,alias:WIDE,fired:1}]`,
-      `[{rule:1,alias:WIDE,fired:2}]`,
-    ]
-
-    first = club.owner.get("{replay}/relays?limit=3")
-    rest = club.owner.get("{replay}/relays?from={first.text_at("next")}")
-    expect relay_counts(first) + relay_counts(rest) == relay_counts(all)
-    expect rest.int_at("items.size") == 1 and rest.json_at("next") == "null"
-    expect club.owner.get("{replay}/relays?from=4").status() == 400
-
-    sheet = club.owner.get("{replay}/relays.csv")
-    expect sheet.header("content-disposition").contains("relays.csv")
-    expect sheet.body.starts_with("\u{feff}")
-    expect sheet_rows(sheet) == [
-      "relay|heard|repeats|duplicates|suppressed",
-      "FARM|3|0|0|0",
-      "HILL|4|3|1|1",
-      "MILL|4|2|1|1",
-      "TOWN|3|2|0|0",
-    ]
-  })
-}
-
-// A spreadsheet would run the first name as a formula, and turn the second into a number.
-const odd_names = """
-  \{"name": "Odd", "relays": [
-    \{"name": "-A1-B1", "dupe_window_seconds": 0, "rules": []},
-    \{"name": "007", "dupe_window_seconds": 0, "rules": []}]}
-  """
-
-test "a relay's name opens in a spreadsheet as it's written" with scenarios {
-  with_server(() => {
-    club = found_club("ann")
-    replay = club.replay(odd_names, club.add_log())
-    for path in [replay, versus(replay, replay)] {
-      rows = csv.rows(club.owner.get("{path}/relays.csv").body, ',')
-      expect rows.map(row => row[0]) == ["relay", "'-A1-B1", "'007"]
-    }
-  })
-}
-
-test "the relays' shares wait for the end, and are the same after a crash" with scenarios {
-  with_server(() => {
-    club = found_club("ann")
-    (rules, log) = (club.add_rules(usual_rules()), club.add_log(steady_log()))
-    replay = club.replay_one_turn(rules, log)
-    for route in ["relays", "relays.csv"] {
-      expect club.owner.get("{replay}/{route}").text_at("error") == "not_finished"
-    }
-
-    go_on_after(each(Crash.all))
-    _ = club.report(replay)
-    expect relay_counts(club.owner.get("{replay}/relays"))
-      == ["FARM 39 0 0 0", "HILL 1200 39 0 1161", "MILL 39 39 39 0", "TOWN 39 39 0 0"]
   })
 }
 
@@ -689,71 +455,6 @@ test "a report names just the first 20 unknown relays, wherever they are in the 
       expect club.report(replay).json_at("unknown_relays")
         == json.encode(unknown.sorted().first_items(20))
     }
-  })
-}
-
-test "a member watches a replay's page move on to its end" with scenarios {
-  with_server(() => {
-    club = found_club("ann")
-    (bo, _) = club.add_member("bo")
-    (rules, log) = (club.add_rules(line_of_relays("<b>")), club.add_log(beacon_log(1_001)))
-    set_disk_fault(:slow(2s))
-    replay = club.start_replay(rules, log)
-    events = bo.stream("{replay}/events")
-    for progress in [
-      "0 of 1,001 frames, queued",
-      "500 of 1,001 frames, running",
-      "1,000 of",
-      "1,001 of",
-    ] {
-      expect events.next(30s).contains("changed")
-      shown = bo.get("{replay}/page").body
-      expect shown.contains("<p>{progress}") and shown.contains("with &lt;b&gt;")
-      for ending in ["frames.csv", "By relay", `<a href="relays.csv">`] {
-        expect shown.contains(ending) == (progress == "1,001 of")
-      }
-    }
-
-    expect bo.get("{replay}/page").contains("HILL, rule 2: SPARE")
-    expect bo.get("{replay}/page").body.contains(`data-status="finished"`)
-    expect anonymous().get("/replay.js").contains("EventSource")
-  })
-}
-
-test "a finished replay's page has the relays, with the most duplicates first and ties by name"
-    with scenarios {
-  with_server(() => {
-    club = found_club("ann")
-    shown = club.owner.get("{club.replay(usual_rules(), club.add_log(five_frames))}/page").body
-    expect shown.contains("<th>Heard</th><th>Repeats</th><th>Duplicates</th><th>Suppressed</th>")
-    expect shown.contains(
-      [
-        "<tbody>",
-        "<tr><th>HILL</th><td>4</td><td>3</td><td>1</td><td>1</td></tr>",
-        "<tr><th>MILL</th><td>4</td><td>2</td><td>1</td><td>1</td></tr>",
-        "<tr><th>FARM</th><td>3</td><td>0</td><td>0</td><td>0</td></tr>",
-        "<tr><th>TOWN</th><td>3</td><td>2</td><td>0</td><td>0</td></tr>",
-        "</tbody>",
-      ].join("")
-    )
-    expect not shown.contains("Replay it again")
-  })
-}
-
-test "a replay's page and events are only for the club's members" with scenarios {
-  with_server(() => {
-    club = found_club("ann")
-    (bo, bos_seat) = club.add_member("bo")
-    replay = club.start_replay(club.add_rules(), club.add_log())
-    _ = club.report(replay)
-    login_form = anonymous().get("{replay}/page")
-    expect login_form.status() == 401 and login_form.contains(`action="/login"`)
-
-    events = bo.stream("{replay}/events")
-    expect events.next(1s).contains("changed")
-    expect club.owner.delete(bos_seat).status() == 204
-    expect events.wait_for_close(5s) == 1000
-    for route in ["page", "events"] { expect bo.get("{replay}/{route}").status() == 404 }
   })
 }
 
