@@ -2,7 +2,7 @@
 """Starts on data that was written before there were figures by relay.
 
 support/before_shares.tar.gz is that build's data folder, less the files that only reserve room.
-Ann's club has two replays of `usual_rules` and `steady_log` from src/main.tests. The first had
+Ann's club has two replays of `usual_rules` and `steady_log` from src/scenes. The first had
 finished, and the second had done 500 of its 1,200 frames when the server was killed.
 """
 import json

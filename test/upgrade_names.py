@@ -3,7 +3,7 @@
 
 support/before_unknown_relays.tar.gz has that build's data folder, less the files that only reserve
 room. bob@example.org had founded a club, @k1abc had signed up, and Ann had replayed `misspelled_log`
-with `pair_rules` from src/main.tests. answers.json has what it said of that replay, by route.
+with `pair_rules` from src/scenes. answers.json has what it said of that replay, by route.
 """
 import json
 import os
