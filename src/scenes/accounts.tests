@@ -1,6 +1,23 @@
 // Signing up, logging in and logging out.
 import server/scenarios { anonymous, as_user }
-import ./helpers { ask_to_join, ask_to_log_in, found_club, with_server }
+import ./helpers { ask_to_join, ask_to_log_in, found_club, listed, with_server }
+
+test "someone who logs out gets back in by their password, and their name in any case"
+    with scenarios {
+  with_server(() => {
+    club = found_club("ann")
+    expect club.owner.post("/logout", "").status() < 300
+    expect club.owner.get("/clubs").status() == 401
+
+    taken = ask_to_join("ANN")
+    expect taken.status() == 409 and taken.text_at("error") == "taken"
+    refusal = ask_to_log_in("ann", "the wrong password")
+    expect refusal.status() == 401 and refusal.text_at("error") == "bad_password"
+
+    ann = as_user("ann").with_login(ask_to_log_in("ANN", "ann password"))
+    expect listed(ann.get("/clubs"), ["name", "role"]) == ["ann's club owner"]
+  })
+}
 
 test "someone can sign up with a form" with scenarios {
   with_server(() => {

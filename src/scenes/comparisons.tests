@@ -6,9 +6,11 @@ import ./helpers {
   with_server,
 }
 import ./samples {
-  beacon_log, five_frames, line_of_relays, quiet_rules, relay_json, rule_set_json, steady_log,
-  usual_rules, wide,
+  beacon_log, five_frames, forward_rules, line_of_relays, log_csv, quiet_rules, relay_json,
+  rule_set_json, steady_log, usual_rules, wide,
 }
+
+fn mute_rules() -> Text { forward_rules(a_rules: []) }
 
 // ## By frame
 
@@ -52,6 +54,31 @@ test "a comparison matches relays by name" with scenarios {
     rest = club.compare(usual, renamed, "?from={page.text_at("differences.next")}")
     expect rest.int_at("differences.items.0.frame") == 4
       and rest.json_at("differences.next") == "null"
+  })
+}
+
+// A is heard by C, and C by B.
+fn backward_rules() -> Text {
+  rule_set_json("Backward", [
+    relay_json("A", ["C"], [wide]),
+    relay_json("B", [], [wide]),
+    relay_json("C", ["B"], [wide]),
+  ])
+}
+
+test "a frame that the same relays repeat in another order is no difference" with scenarios {
+  with_server(() => {
+    club = found_club("ann")
+    log = club.add_log(log_csv(["2027-01-07T09:00:00Z,K1,WIDE-3,A,a"]))
+    (forward, backward) = (club.replay(forward_rules(), log), club.replay(backward_rules(), log))
+    for (replay, repeated_by) in [(forward, "A B C"), (backward, "A C B")] {
+      expect sheet_rows(club.owner.get("{replay}/frames.csv"))[1..]
+        == ["1|2027-01-07T09:00:00.000Z|K1|WIDE-3|a|3|0|3|0|{repeated_by}"]
+    }
+
+    expect club.compare(forward, backward).json_at("differences") == `{"items":[],"next":null}`
+    expect club.report(forward).json_at("unfired_rules") == "[]"
+    expect club.owner.get("{forward}/page").body.contains("<p>Every rule fired.</p>")
   })
 }
 
@@ -173,7 +200,70 @@ test "the frames that a relay lost are in the replay's order, and not the upload
   })
 }
 
-// ## On every route
+test "a relay that only one rule set has is unknown to the other, and loses what it heard"
+    with scenarios {
+  with_server(() => {
+    club = found_club("ann")
+    log = club.add_log(log_csv(["2027-01-07T09:00:00Z,K1,WIDE-1,d/2,a"]))
+    extended = forward_rules(more_relays: [relay_json("D/2", [], [wide])])
+    pair = versus(club.replay(extended, log), club.replay(forward_rules(), log))
+    compared = club.owner.get(pair)
+    expect compared.json_at("first.unknown_relays") == "[]"
+    expect compared.int_at("first.totals.unheard_frames") == 0
+    expect compared.json_at("second.unknown_relays") == `["D/2"]`
+    expect compared.int_at("second.totals.unheard_frames") == 1
+    expect frame_changes(club.owner.get("{pair}/heard?relay=d%2F2")) == ["1 lost"]
+  })
+}
+
+// ## Both kinds
+
+test "every list shows a frame with the same five fields first" with scenarios {
+  with_server(() => {
+    club = found_club("ann")
+    log = club.add_log(log_csv([
+      `2027-01-07T10:00:00.5+01:00,k1-7,local-0 wide-2,a,"Hi, ""José"""`,
+    ]))
+    forward = club.replay(forward_rules(), log)
+    pair = versus(forward, club.replay(mute_rules(), log))
+    fields = `"frame":1,"time":"2027-01-07T09:00:00.500Z","source":"K1-7",`
+      + `"path":"LOCAL-0 WIDE-2","content":"Hi, \"José\"",`
+    for (path, items) in [
+      ("{forward}/frames", "items"),
+      ("{pair}", "differences.items"),
+      ("{pair}/heard?relay=c", "items"),
+    ] {
+      page = club.owner.get(path)
+      expect page.int_at("{items}.size") == 1 and page.body.contains(`"items":[{` + fields)
+    }
+  })
+}
+
+test "a comparison's pages go on across the ends of its batches" with scenarios {
+  with_server(() => {
+    club = found_club("ann")
+    log = club.add_log(log_csv(List.filled_by(1_200, at => {
+      hops = if at + 1 is 500 | 501 | 1_001 { 1 } else { 0 }
+      "{Moment.from_seconds(60 * at)},K1,WIDE-{hops},A,a"
+    })))
+
+    pair = versus(club.replay(forward_rules(), log), club.replay(mute_rules(), log))
+    for (route, list) in [("?limit=1", "differences."), ("/heard?relay=B&limit=1", "")] {
+      var cursor = ""
+      for frame in [500, 501, 1_001] {
+        page = club.owner.get("{pair}{route}&from={cursor}")
+        expect page.int_at("{list}items.size") == 1 and page.int_at("{list}items.0.frame") == frame
+        if frame == 1_001 {
+          expect page.json_at("{list}next") == "null"
+        } else {
+          cursor = page.text_at("{list}next")
+        }
+      }
+    }
+
+    expect relay_changes(club.owner.get("{pair}/relays")) == ["A 0 0", "B 3 0", "C 0 0"]
+  })
+}
 
 const comparison_routes: List<Text> = ["", "/relays", "/relays.csv", "/heard?relay=FARM"]
 

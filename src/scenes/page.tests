@@ -1,7 +1,7 @@
 // A replay's web page, and its events.
 import server/scenarios { anonymous, set_disk_fault }
 import ./helpers { found_club, with_server }
-import ./samples { beacon_log, five_frames, line_of_relays, usual_rules }
+import ./samples { beacon_log, five_frames, forward_rules, line_of_relays, usual_rules }
 
 test "a member watches a replay's page move on to its end" with scenarios {
   with_server(() => {
@@ -28,6 +28,31 @@ test "a member watches a replay's page move on to its end" with scenarios {
     expect bo.get("{replay}/page").contains("HILL, rule 2: SPARE")
     expect bo.get("{replay}/page").body.contains(`data-status="finished"`)
     expect anonymous().get("/replay.js").contains("EventSource")
+  })
+}
+
+test "a replay's page has each total beside its own heading" with scenarios {
+  with_server(() => {
+    club = found_club("ann")
+    log = club.add_log("""
+      time,source,path,heard_by,content
+      2027-01-07T09:00:00Z,K1,WIDE-3,A B,a
+      2027-01-07T09:00:01Z,K1,WIDE-3,A B,a
+      2027-01-07T09:00:02Z,K1,WIDE-3,A,b
+      2027-01-07T09:00:03Z,K1,WIDE-1,X,c
+      2027-01-07T09:00:04Z,K1,WIDE-1,X,c
+      2027-01-07T09:00:05Z,K1,WIDE-1,X,c
+      """)
+    shown = club.owner.get("{club.replay(forward_rules(), log)}/page").body
+    for (heading, total) in [
+      ("Repeats", 6),
+      ("Duplicate transmissions", 1),
+      ("Stopped by a dupe window", 2),
+      ("Frames that no relay repeated", 4),
+      ("Frames that no relay heard", 3),
+    ] {
+      expect shown.contains("<tr><th>{heading}</th><td>{total}</td></tr>")
+    }
   })
 }
 

@@ -49,7 +49,21 @@ pub fn usual_rules(town_rules: [Text] = [wide]) -> Text {
 
 pub fn quiet_rules() -> Text { usual_rules(town_rules: []) }
 
+// A is heard by B, and B by C.
+pub fn forward_rules(a_rules: [Text] = [wide], more_relays: [Text] = []) -> Text {
+  rule_set_json(
+    "Forward",
+    more_relays + [
+      relay_json("A", ["B"], a_rules),
+      relay_json("B", ["C"], [wide]),
+      relay_json("C", [], [wide]),
+    ],
+  )
+}
+
 // ## Logs
+
+pub fn log_csv(rows: [Text]) -> Text { "time,source,path,heard_by,content\n" + rows.join("\n") }
 
 pub const morning_log = """
   time,source,path,heard_by,content
@@ -72,7 +86,7 @@ pub const five_frames = """
 // The same beacon once a second. With a window of 30 s, every 31st is repeated.
 pub fn beacon_log(frames: Int) -> Text {
   rows = List.filled_by(frames, second => "{Moment.from_seconds(second)},N0CALL,WIDE-3,HILL,beacon")
-  "time,source,path,heard_by,content\n" + rows.join("\n")
+  log_csv(rows)
 }
 
 pub fn steady_log() -> Text {

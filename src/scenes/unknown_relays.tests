@@ -3,6 +3,7 @@ import json
 import random
 import server/scenarios
 import ./helpers { Crash, found_club, go_on_after, listed, versus, with_server }
+import ./samples { log_csv }
 
 const pair_rules = """
   \{"name": "Pair", "relays": [
@@ -23,7 +24,7 @@ fn log_heard_by(hearers: [Text]) -> Text {
     hearers.size,
     at => "{Moment.from_seconds(60 * at)},N0CALL,WIDE-1,{hearers[at]},a",
   )
-  "time,source,path,heard_by,content\n" + rows.join("\n")
+  log_csv(rows)
 }
 
 const unknown_heading = "<h2>Relays in the log that the rule set lacks</h2>"
