@@ -1,15 +1,15 @@
 // The route that compares two replays of one log.
 import backoff
 import error
+import format { Flat }
 import json { Json }
 import server/http { SignedIn }
 import server/marks
 import server/store
 import server/verbs { Verbs }
 import ./access { Viewer }
-import ./aliases
 import ./flood { Outcome }
-import ./frames { Frame }
+import ./frames { Frame, FrameView }
 import ./network { Relay }
 import ./paging { Listing, Wanted }
 import ./replayer { Replayed }
@@ -30,15 +30,7 @@ pub fn add_routes(edit router: http.Router<Text>) {
 // What one rule set did with a frame. Relays are matched by name, and listed in order of it.
 data Side is Json { reach: Int, duplicates: Int, repeated_by: List<Text> }
 
-data Difference is Json {
-  frame: Int,
-  time: Moment,
-  source: Text,
-  path: Text,
-  content: Text,
-  first: Side,
-  second: Side,
-}
+data Difference is Json { frame: Flat<FrameView>, first: Side, second: Side }
 
 data Comparison is Json { first: ReplayView, second: ReplayView, differences: Listing<Difference> }
 
@@ -141,13 +133,5 @@ fn side(relays: [Relay], outcome: Outcome) -> Side {
 fn difference(frame: Frame, take first: Side, take second: Side) -> Difference? {
   if first == second { return none }
 
-  Difference {
-    frame: frame.number,
-    time: frame.at,
-    source: frame.message.source,
-    path: aliases.path_text(frame.path),
-    content: frame.message.content,
-    first,
-    second,
-  }
+  Difference { frame: Flat(frame.view()), first, second }
 }

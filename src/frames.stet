@@ -1,6 +1,7 @@
 // The frames in a club's log, and how they're read from CSV.
 import csv
 import error
+import json { Json }
 import time
 import ./aliases { Leg }
 import ./network
@@ -21,6 +22,20 @@ pub data Frame {
   // The relays that heard the source itself, in capitals and with one space between them. A list
   // would take many times the upload's size in memory.
   heard_by: Text,
+}
+
+// How a frame is shown, at the start of each item in a list of frames.
+pub data FrameView { number: Int, time: Moment, source: Text, path: Text, content: Text }
+pub FrameView is Json { number as "frame" }
+
+pub fn Frame.view(self) -> FrameView {
+  FrameView {
+    number: @number,
+    time: @at,
+    source: @message.source,
+    path: aliases.path_text(@path),
+    content: @message.content,
+  }
 }
 
 // A log's frames in order of time, with ties as they were uploaded.

@@ -2,14 +2,14 @@
 part proofs/relay_comparison
 
 import error
+import format { Flat }
 import json { Json }
 import server/http { Response, SignedIn }
 import server/sheets
 import server/verbs { Verbs }
 import ./access { Viewer }
-import ./aliases
 import ./comparison
-import ./frames { Frame }
+import ./frames { Frame, FrameView }
 import ./hearing { Hearing, name_hears, only_in_first }
 import ./network { Relay, id_of }
 import ./paging { Listing, Wanted }
@@ -178,7 +178,7 @@ fn download(caller: SignedIn<Text>, club: Str, id: Str, other: Str) -> Response 
     for count in Count.all { columns.push("{side}_{count.name}") }
   }
 
-  var sheet = relay_report.new_sheet(columns)
+  var sheet = relay_report.sheet_with_header(columns)
   for it in found {
     var cells: List<Text> = [it.relay, "{it.lost}", "{it.gained}"]
     for side in [it.first, it.second] {
@@ -200,14 +200,7 @@ data WhichRelay is http.Query { relay: GivenName }
 
 type Change = lost | gained
 
-data FrameChange is Json {
-  frame: Int,
-  time: Moment,
-  source: Text,
-  path: Text,
-  content: Text,
-  change: Change,
-}
+data FrameChange is Json { frame: Flat<FrameView>, change: Change }
 
 fn list_frames(
   caller: SignedIn<Text>,
@@ -233,12 +226,5 @@ fn list_frames(
 fn frame_change(frame: Frame, heard_before: Bool, heard_after: Bool) -> FrameChange? {
   if heard_before == heard_after { return none }
 
-  FrameChange {
-    frame: frame.number,
-    time: frame.at,
-    source: frame.message.source,
-    path: aliases.path_text(frame.path),
-    content: frame.message.content,
-    change: if heard_before { :lost } else { :gained },
-  }
+  FrameChange { frame: Flat(frame.view()), change: if heard_before { :lost } else { :gained } }
 }

@@ -108,7 +108,7 @@ fn list(
 
 fn download(caller: SignedIn<Text>, request: Request, club: Str, id: Str) -> Response {
   found = database.read(request, state => rows(state, access.viewer_for(state, caller, club), id))
-  var sheet = new_sheet(Count.all.map(count => "{count.name}"))
+  var sheet = sheet_with_header(Count.all.map(count => "{count.name}"))
   for row in found {
     sheet.write_cell(row.relay)
     for count in Count.all { sheet.write_cell("{row.count(count)}") }
@@ -131,7 +131,7 @@ pub fn RelayRow.count(self, count: Count) -> Int {
 }
 
 // Begins a sheet whose first column is a relay's name, and whose others are these numbers.
-pub fn new_sheet(numbers: [Text]) -> csv.Writer {
+pub fn sheet_with_header(numbers: [Text]) -> csv.Writer {
   var sheet = csv.Writer.for_people(',', [:words])
   sheet.write_cell("relay")
   for name in numbers { sheet.write_cell(name) }

@@ -1,12 +1,13 @@
 // The routes for a finished replay's results, frame by frame, in order of time.
 import csv
 import error
+import format { Flat }
 import json { Json }
 import server/http { Request, SignedIn }
 import server/sheets
 import server/verbs { Verbs }
 import ./access { Viewer }
-import ./aliases
+import ./frames { FrameView }
 import ./network { Relay }
 import ./paging { Listing, Wanted }
 import ./replayer { Replayed }
@@ -34,11 +35,7 @@ pub fn finished_replay(state: State, viewer: Viewer, id: Str) -> Replay {
 data RepeatView is Json { relay: Text, hops_left: Int }
 
 data FrameResult is Json {
-  frame: Int,
-  time: Moment,
-  source: Text,
-  path: Text,
-  content: Text,
+  frame: Flat<FrameView>,
   reach: Int,
   duplicates: Int,
   heard: Int,
@@ -49,7 +46,7 @@ data FrameResult is Json {
 // Whether this row gives that result's counts and repeats, with a reach of at most the relays.
 spec fn FrameResult.shows(self, relays: [Relay], replayed: Replayed) -> Bool {
   Replayed { frame, outcome } = replayed
-  @frame == frame.number
+  @frame.value.number == frame.number
     and @reach == outcome.repeats.size == @repeats.size
     and @reach <= relays.size
     and (@duplicates, @heard, @suppressed)
@@ -80,11 +77,7 @@ fn view(relays: [Relay], replayed: Replayed) -> FrameResult {
 
   Replayed { frame, outcome } = replayed
   FrameResult {
-    frame: frame.number,
-    time: frame.at,
-    source: frame.message.source,
-    path: aliases.path_text(frame.path),
-    content: frame.message.content,
+    frame: Flat(frame.view()),
     reach: outcome.reach(),
     duplicates: outcome.duplicates,
     heard: outcome.heard,
@@ -126,7 +119,7 @@ fn download(caller: SignedIn<Text>, edit out: http.Stream, club: Str, id: Str, r
   })
 
   out.send_with(http.bytes(200, sheets.content_type, []).as_attachment("replay.csv"), to => {
-    var header = new_sheet()
+    var header = blank_sheet()
     header.write_row(Column.all.map(column => "{column.name}"))
     to.add("\u{feff}{header.take_text()}")  // Without the mark, Excel misreads all but ASCII.
     for batch in 0..batches {
@@ -138,7 +131,7 @@ fn download(caller: SignedIn<Text>, edit out: http.Stream, club: Str, id: Str, r
 }
 
 fn sheet_rows(state: State, viewer: Viewer, id: Str, batch: Int) -> Text {
-  var sheet = new_sheet()
+  var sheet = blank_sheet()
   for row in batch_rows(state, viewer, id, batch) { sheet.write_row(cells(row)) }
   sheet.take_text()
 }
@@ -156,7 +149,7 @@ table Column  | format: csv.ColumnFormat {
   repeated_by | :words
 }
 
-fn new_sheet() -> csv.Writer {
+fn blank_sheet() -> csv.Writer {
   csv.Writer.for_people(',', Column.all.map(column => column.format))
 }
 
@@ -165,12 +158,13 @@ fn cells(row: FrameResult) -> List<Text> {
   claim result[Int(Column.reach)] == "{row.reach}"
   claim result[Int(Column.duplicates)] == "{row.duplicates}"
 
+  frame = row.frame.value
   Column.all.map(column => match column {
-    :frame => "{row.frame}"
-    :time => "{row.time}"
-    :source => row.source
-    :path => row.path
-    :content => row.content
+    :frame => "{frame.number}"
+    :time => "{frame.time}"
+    :source => frame.source
+    :path => frame.path
+    :content => frame.content
     :reach => "{row.reach}"
     :duplicates => "{row.duplicates}"
     :heard => "{row.heard}"
