@@ -344,7 +344,7 @@ pub fn marked(size: Size, ids: [RelayId]) -> List<Bool> {
   claim every id in 0..size { result[id] == ids.any(it => it == id) }
 
   var marks = List.filled(size, false)
-  for id in ids { marks[id] = true }
+  network.mark(edit marks, ids)
   marks
 }
 

@@ -1,23 +1,27 @@
 // Which relays heard a replayed frame. Its result only has how many, so this works them out again.
 import ./flood
 import ./network { Relay, RelayId, id_of }
-import ./replayer { Replayed, first_hearers, hears }
+import ./replayer { Replayed, hears }
+import ./roster { Roster }
 
-// A mark for each possible `RelayId`. With a fixed size, two merge in a few instructions.
-type Marked = [Bool; 256]
+// Says, for each possible `RelayId`, whether that relay hears. Keep its size fixed, so that two
+// merge in a few instructions.
+type Audience = [Bool; 256]
+
+const nobody: Audience = [false; 256]
 
 // Follows some relays, given by name, through one replay's results.
 pub type Hearing {
   pub readonly relays: ProofOnly<List<Relay>>,
   pub readonly names: ProofOnly<List<Text>>,
-  ids: Map<Text, RelayId>,
+  roster: Roster,
   pub readonly followed: List<RelayId?>,  // None for a name that the rule set lacks.
 
-  // By sender, and then by listener. Merging whole rows is many times faster than following each
-  // link, and a frame may cross 39,800 links.
-  audiences: List<Marked>,
+  // By sender. Merging whole audiences is many times faster than following each link, and a
+  // frame may cross 39,800 links.
+  audiences: List<Audience>,
 }
-  claim every name: Text { @ids.get(name) == id_of(@relays, name) }
+  claim @roster.relays == @relays
   claim @followed.size == @names.size
     and every at, name in @names { @followed[at] == id_of(@relays, name) }
   claim @audiences.size == @relays.size and every sender, audience in @audiences {
@@ -34,13 +38,16 @@ pub spec fn name_hears(relays: [Relay], it: Replayed, name: Str) -> Bool {
 pub fn Hearing.new(relays: [Relay], names: [Text]) -> Hearing {
   claim result.relays == relays and result.names == names
 
-  ids = network.ids_by_name(relays)
+  roster = Roster(relays)
+  var audiences = List.filled(relays.size, nobody)
+  for sender, relay in relays { network.mark(edit audiences[sender], relay.heard_by) }
+
   Hearing {
     relays: proof_only(relays),
     names: proof_only(names),
-    followed: names.map(name => ids.get(name)),
-    audiences: relays.map(relay => marked(relay.heard_by)),
-    ids,
+    followed: names.map(name => roster.find(name)),
+    audiences,
+    roster,
   }
 }
 
@@ -49,9 +56,9 @@ pub fn Hearing.hearers(self, replayed: Replayed) -> List<Bool> {
   claim result.size == @names.size
   claim every at, name in @names { result[at] == name_hears(@relays, replayed, name) }
 
-  first = replayed.frame.heard_by.words().filter_map(name => @ids.get(name))
-  prove first == first_hearers(@relays, replayed.frame)
-  var heard = marked(first)
+  first = @roster.find_first_hearers(replayed.frame)
+  var heard = nobody
+  network.mark(edit heard, first)
   for done, sent in replayed.outcome.repeats {
     invariant every id in 0..256 {
       heard[id] == flood.has_heard(@relays, first, replayed.outcome.repeats[..done], id)
@@ -63,18 +70,10 @@ pub fn Hearing.hearers(self, replayed: Replayed) -> List<Bool> {
   @followed.map(found => found is some(id) and heard[id])
 }
 
-fn marked(ids: [RelayId]) -> Marked {
-  claim every id, is_marked in result { is_marked == ids.any(it => it == id) }
+fn merge(edit heard: Audience, more: Audience) {
+  claim every id, is_listener in more { heard[id] == (is_listener or (old heard)[id]) }
 
-  var marks = [false; 256]
-  for id in ids { marks[id] = true }
-  marks
-}
-
-fn merge(edit marks: Marked, more: Marked) {
-  claim every id, is_marked in more { marks[id] == (is_marked or (old marks)[id]) }
-
-  for id, is_marked in more { marks[id] = is_marked or marks[id] }
+  for id, is_listener in more { heard[id] = is_listener or heard[id] }
 }
 
 // Adds to `lost` and `gained`, by name, what changed between two replays' results for one batch.

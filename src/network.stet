@@ -164,13 +164,11 @@ pub spec fn first_rule(relay: Relay, source: Str, leg: Leg) -> Int? {
   })
 }
 
-pub fn ids_by_name(relays: [Relay]) -> Map<Text, RelayId> {
-  claim every name: Text { result.get(name) == id_of(relays, name) }
+// Marks these relays, in a row that has a place for each one.
+pub fn mark(edit row: [Bool], ids: [RelayId]) {
+  claim every id in 0..row.size { row[id] == ((old row)[id] or ids.any(it => it == id)) }
 
-  var ids = Map<Text, RelayId>()
-  for id, relay in relays { ids[relay.name] = RelayId(id) }
-
-  ids
+  for id in ids { row[id] = true }
 }
 
 // `build` gives no two relays the same name, but if it did, the last would have it.

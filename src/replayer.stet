@@ -2,14 +2,15 @@
 import ./aliases { hops_left }
 import ./flood { Marks, Outcome, is_each_relay_once }
 import ./frames { Frame, Message }
-import ./network { Relay, RelayId, id_of }
+import ./network { Relay, RelayId }
+import ./roster { Roster, first_hearers }
 
 pub data Replayed { frame: Frame, outcome: Outcome }
 
 // `history` is every frame that it has replayed or recalled.
 pub type Replayer {
   pub readonly relays: List<Relay>,
-  ids: Map<Text, RelayId>,
+  roster: Roster,
   last_repeats: Map<Message, Map<RelayId, Moment>> = Map(),
   pub readonly history: ProofOnly<List<Replayed>> = proof_only([]),
 }
@@ -31,7 +32,7 @@ pub type Replayer {
     }
   }
 
-  claim every name: Text { @ids.get(name) == id_of(@relays, name) }
+  claim @roster.relays == @relays
 
 // Whether `replayed` is what the relays do with its frame, after the `earlier` ones.
 pub spec fn is_next(relays: [Relay], earlier: [Replayed], replayed: Replayed) -> Bool {
@@ -69,11 +70,6 @@ pub spec fn suppresses(relays: [Relay], earlier: [Replayed], it: Replayed, id: I
   flood.is_held_back(relays, it.frame, first, is_recent, it.outcome.repeats, id)
 }
 
-// The relays of the rule set that heard the source itself.
-pub spec fn first_hearers(relays: [Relay], frame: Frame) -> [RelayId] {
-  frame.heard_by.word_list().filter_map(name => id_of(relays, name))
-}
-
 // For each relay, whether it has repeated this frame's source and content within its dupe window.
 pub spec fn recent(relays: [Relay], earlier: [Replayed], frame: Frame) -> [Bool] {
   range_list(0, relays.size).map(id => earlier.any(it => holds_back(relays, it, frame, id)))
@@ -95,7 +91,7 @@ spec fn is_no_earlier(times: Map<RelayId, Moment>, id: RelayId, at: Moment) -> B
 pub fn Replayer.new(take relays: List<Relay>) -> Replayer {
   claim result.relays == old relays and result.history == []
 
-  Replayer { ids: network.ids_by_name(relays), relays }
+  Replayer { roster: Roster(relays), relays }
 }
 
 // Decides which relays repeat this frame. Those that aren't in the rule set don't hear it.
@@ -122,8 +118,7 @@ pub fn Replayer.replay(edit self, take frame: Frame) -> (Replayed, Marks) uses n
     }
   }
 
-  first = frame.heard_by.words().filter_map(name => @ids.get(name))
-  prove first == first_hearers(@relays, frame)
+  first = @roster.find_first_hearers(frame)
   (outcome, marks) = flood.spread(@relays, frame, first, @recent_repeaters(frame))
   replayed = Replayed { frame, outcome }
   @recall(replayed)

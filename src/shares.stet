@@ -3,10 +3,9 @@ part proofs/shares
 
 import ./flood { Marks, Repeat, is_each_relay_once }
 import ./network { Relay }
-import ./replayer {
-  Replayed, are_marks_of, duplicates, first_hearers, hears, is_replay, recent, suppresses,
-}
+import ./replayer { Replayed, are_marks_of, duplicates, hears, is_replay, recent, suppresses }
 import ./report { Report, has_rule }
+import ./roster { first_hearers }
 
 pub data Share {
   heard: Int,        // The frames that it heard, from their source or from a repeat.
