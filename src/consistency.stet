@@ -68,10 +68,9 @@ pub spec fn State.replay_follows(self, before: State, club: Str, id: Str) -> Boo
   replay = @replay_at(club, id) else return true
   was = before.replay_at(club, id) else return @is_blank_replay(club, id, replay)
   batch = batches_of(was.report.totals.frames)
-  replay == Replay { ..was, report: replay.report, unknown_relays: replay.unknown_relays }
-    and (if before.relays_at(club, was.rule_set) is some(relays) {
-      @relays_at(club, was.rule_set) == relays
-    })
+  (if before.relays_at(club, was.rule_set) is some(relays) {
+    @relays_at(club, was.rule_set) == relays
+  })
     and (if before.log_at(club, was.log) is some(log) { @log_at(club, was.log) == log })
     and (every done in 0..batch {
       @results_at(club, id, done) == before.results_at(club, id, done)
@@ -111,8 +110,8 @@ spec fn State.is_blank_replay(self, club: Str, id: Str, replay: Replay) -> Bool 
     and are_blank(counted, relays)
 }
 
-// Whether `now` is an unfinished replay with these frames' results added. Whether those are the
-// right results is for whole_replay.stet.
+// Whether `now` is an unfinished replay with these frames' results added, and nothing else changed.
+// Whether those are the right results is for whole_replay.stet.
 pub spec fn is_turn(
   was: Replay,
   now: Replay,
@@ -121,10 +120,11 @@ pub spec fn is_turn(
   results: [Replayed],
 ) -> Bool {
   was.report.totals.frames != was.frames
+    and now == Replay { ..was, report: now.report, unknown_relays: now.unknown_relays }
     and now.report.is_sum(was.report, results)
     and are_results_for(frames, was.report.has_fired.size, results)
     and match (was.unknown_relays, now.unknown_relays) {
-      (some(old_names), some(names)) => unknowns.is_sum(names, old_names, relays, results)
+      (some(old_names), some(names)) => unknowns.has_names_added(names, old_names, relays, results)
       (none, none) => true
       else => false
     }

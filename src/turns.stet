@@ -206,9 +206,8 @@ fn add_shares(edit state: State, viewer: Viewer, id: Str, more: [Share]) {
 // Returns the replay with a turn's results added. `frames` is the log's batch for that turn.
 fn advanced(replay: Replay, relays: [Relay], frames: [Frame], results: [Replayed]) -> Replay {
   proved require every it in results { is_each_relay_once(it.outcome.repeats) }
-  claim result == Replay { ..replay, report: result.report, unknown_relays: result.unknown_relays }
-    and result != replay
-  claim replay.is_finished() or is_turn(replay, result, relays, frames, results)
+  proved require not replay.is_finished()
+  claim is_turn(replay, result, relays, frames, results) and result != replay
 
   // The turn was read from an earlier state, and a proof can't tell that its log is this one.
   if frames.size != results.size or not (every at, it in results { it.frame == frames[at] }) {

@@ -31,7 +31,12 @@ spec fn accounts_for(listed: [Text], name: Str) -> Bool {
 }
 
 // Whether `now` is the list `was`, with these results' unknown relays added.
-pub spec fn is_sum(now: [Text], was: [Text], relays: [Relay], results: [Replayed]) -> Bool {
+pub spec fn has_names_added(
+  now: [Text],
+  was: [Text],
+  relays: [Relay],
+  results: [Replayed],
+) -> Bool {
   if is_short_and_in_order(was) {
     is_short_and_in_order(now)
       and (every name in now { was.has(name) or is_unknown(relays, results, name) })
@@ -42,7 +47,7 @@ pub spec fn is_sum(now: [Text], was: [Text], relays: [Relay], results: [Replayed
 }
 
 pub fn add_all(edit listed: List<Text>, relays: [Relay], results: [Replayed]) {
-  claim is_sum(listed, old listed, relays, results)
+  claim has_names_added(listed, old listed, relays, results)
 
   known = Set.of(relays.map(relay => relay.name))
   for done, it in results {
@@ -90,7 +95,7 @@ pub proof fn are_still_first(
   earlier: [Replayed],
   results: [Replayed],
 ) {
-  require are_first(was, relays, earlier), is_sum(now, was, relays, results)
+  require are_first(was, relays, earlier), has_names_added(now, was, relays, results)
   claim are_first(now, relays, earlier + results)
 }
 

@@ -188,7 +188,6 @@ proof fn turn_follows(
   }
 
   require before.replay_at(club, id) == was, after.replay_at(club, id) == now
-  require now == Replay { ..was, report: now.report, unknown_relays: now.unknown_relays }
   require before.relays_at(club, was.rule_set) is some(relays)
     and is_turn(
       was,
