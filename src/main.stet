@@ -13,8 +13,9 @@
 //   the tables as consistency.stet says, and `turns.same_report` allows only one report.
 // - A misspelled relay goes unreported, or a report names one that isn't unknown. `State.rules`
 //   keeps each replay's list as `unknowns.are_first` says.
-// - A relay is counted for what another did, or the relays' shares don't add up.
-//   `turns.has_right_shares` holds across all of a replay's turns, and `shares.add_up` follows.
+// - A relay is counted for what another did, or the figures by relay, which the code calls shares,
+//   don't add up. `turns.has_right_shares` holds across all of a replay's turns, and
+//   `shares.add_up` follows.
 // - A relay's figures leave out some turns. Only a new replay is given shares, by `State.follows`.
 // - A comparison loses track of a frame that a relay heard. `relay_comparison.changes` has claims
 //   against that.
@@ -23,7 +24,7 @@
 // - One club's work holds up another's. runner.stet gives clubs turns and keeps a worker for each,
 //   and logs.stet spaces out the saving of uploads.
 // - Someone signs up with a name that no owner can add. accounts.stet refuses an @, and a test in
-//   main.tests adds whoever gets in.
+//   scenes/accounts.tests adds whoever gets in.
 // - An outsider reads or changes a club's data. The claims below and `State.rules` refuse that.
 
 import cores

@@ -1,4 +1,4 @@
-// The routes for a finished replay's figures, relay by relay, in order of name.
+// The routes for a finished replay's figures by relay, which are its shares, in order of name.
 import csv
 import error
 import format { Flat }

@@ -1,4 +1,5 @@
-// Each relay's share of a replay. A list of shares has one for every relay of the rule set.
+// Each relay's share of a replay. Shares are what README.md, NOTES.md and the replies call "figures
+// by relay". A list of them has one for every relay of the rule set.
 part proofs/shares
 
 import ./flood { Marks, Repeat, is_each_relay_once }

@@ -1,5 +1,5 @@
 // The stored data, and the rules that it follows.
-part consistency, proofs/state
+part change_rules, consistency, proofs/state
 
 import server/private_rows { Private }
 import server/saved_state { Tx }
@@ -113,8 +113,9 @@ pub type State {
   pub results: store.Table<BatchKey, Private<List<Replayed>>, store.OnDisk> = store.Table(),
   pub leftovers: store.Table<Key, Leftovers, store.InMemory, LeftoverIndexes> = store.Table(),
 
-  // By replay, for the frames that it has done. One that was started before these were kept has
-  // none. They're apart from its report, which is in memory, since they're many times its size.
+  // Each replay's figures by relay, for the frames that it has done. One that was started before
+  // these were kept has none. They're apart from its report, which is in memory, since they're many
+  // times its size.
   pub shares: store.Table<Key, Private<List<Share>>, store.OnDisk> = store.Table(),
 }
 
@@ -128,74 +129,52 @@ pub State is saved_state.Stored {
   // These are proved for every route and job. They also run after every change, and if one is
   // broken, nothing is saved.
   fn rules(before: State, after: State, edit tx: Tx) {
-    // A new table won't compile until it's listed here. The batches' rule is `follows`, which never
-    // runs, since it would read a whole log while other writers wait.
-    State { clubs, roles, rule_sets, logs, frames: _, replays, results: _, leftovers, shares } =
-      after
+    // A new table won't compile until it's listed here, so give it a rule. The batches' rule is
+    // `follows`, which never runs, since it would read a whole log while other writers wait.
+    State {
+      clubs: _,
+      roles: _,
+      rule_sets: _,
+      logs: _,
+      frames: _,
+      replays: _,
+      results: _,
+      leftovers: _,
+      shares: _,
+    } = after
 
-    clubs_stay = clubs.all_old_rows(before.clubs, _ => false)
-    kept_clubs_stay = tx.keeps_rule("a club is never replaced", clubs_stay)
-    proved require kept_clubs_stay
+    kept_clubs = tx.keeps_rule("a club is never replaced", keeps_clubs(before, after))
+    proved require kept_clubs
 
-    by_owner = roles.all_changes(before.roles, ((member, club), was, now) => {
-      is_owner = before.roles.get((tx.user_id, club)) == :owner
-      match (was, now) {
-        (none, some(:owner)) => member == tx.user_id and not before.clubs.has(club)
-        (none, some(:member)) => is_owner
-        (some(:member), none) => is_owner or member == tx.user_id
-        else => was == now
-      }
-    })
-
-    kept_by_owner =
-      tx.keeps_rule("only its owner lets someone into a club, or puts them out", by_owner)
-    proved require kept_by_owner
-
-    by_member = rule_sets.all_changes(before.rule_sets, ((club, _), was, now) => {
-      before.is_members_change(tx, club, was, now)
-    })
-      and logs.all_changes(before.logs, ((club, _), was, now) => {
-        before.is_members_change(tx, club, was, now)
-      })
-
-    kept_by_member =
-      tx.keeps_rule("only a member adds or removes an upload, and nobody edits one", by_member)
-    proved require kept_by_member
-
-    fair_replays = replays.all_changes(before.replays, ((club, id), was, now) => {
-      is_turn = tx.user_id == ""
-        and now?.owner == club
-        and before.replays.count_by(it => it.unfinished, id) > 0
-      is_turn or before.is_members_change(tx, club, was, now)
-    })
-
-    kept_fair_replays = tx.keeps_rule(
-      "members start and remove replays, and the runner only edits unfinished ones",
-      fair_replays,
+    kept_roles = tx.keeps_rule(
+      "only its owner lets someone into a club, or puts them out",
+      may_change_roles(before, after, tx.user_id),
     )
-    proved require kept_fair_replays
+    proved require kept_roles
 
-    inputs_stay = rule_sets.all_changes(before.rule_sets, (key, _, now) => {
-      now is not none or replays.count_by(it => it.rule_set, key) == 0
-    })
-      and logs.all_changes(before.logs, (key, _, now) => {
-        now is not none or replays.count_by(it => it.log, key) == 0
-      })
+    kept_uploads = tx.keeps_rule(
+      "only a member adds or removes an upload, and nobody edits one",
+      may_change_uploads(before, after, tx.user_id),
+    )
+    proved require kept_uploads
 
-    kept_inputs_stay = tx.keeps_rule("a replay keeps its rule set and its log", inputs_stay)
-    proved require kept_inputs_stay
+    kept_replays = tx.keeps_rule(
+      "members start and remove replays, and the runner only edits unfinished ones",
+      may_change_replays(before, after, tx.user_id),
+    )
+    proved require kept_replays
 
-    shares_go = replays.all_changes(before.replays, (key, _, now) => {
-      now is not none or not shares.has(key)
-    })
+    kept_in_use =
+      tx.keeps_rule("a replay keeps its rule set and its log", keeps_uploads_in_use(before, after))
+    proved require kept_in_use
 
-    kept_shares_go = tx.keeps_rule("a replay's shares are removed with it", shares_go)
-    proved require kept_shares_go
+    kept_shares = tx.keeps_rule(
+      "a replay's shares are removed with it",
+      removes_shares_with_replays(before, after),
+    )
+    proved require kept_shares
 
-    only_removed = leftovers.all_changes(before.leftovers, (key, _, _) => {
-      not logs.has(key) and not replays.has(key)
-    })
-
+    only_removed = sweeps_only_removed(before, after)
     tx.guard_rule("only a removed log or replay has its batches swept", only_removed)
     if not tx.skips_proof {
       proved require if before.has_distinct_keys() { after.has_distinct_keys() and only_removed }
@@ -222,9 +201,4 @@ pub fn State.new_id(self, edit tx: Tx, club: Str) -> Text {
   key: Key = (club, id)
   if @logs.has(key) or @replays.has(key) or @leftovers.has(key) { panic("an id is never reused") }
   id
-}
-
-// Whether a member of `club` is adding a row that belongs to it, or removing one.
-fn State.is_members_change<T>(self, tx: Tx, club: Str, was: Private<T>?, now: Private<T>?) -> Bool {
-  @roles.has((tx.user_id, club)) and (now is none or (was is none and now?.owner == club))
 }
