@@ -75,63 +75,3 @@ fn merge(edit heard: Audience, more: Audience) {
 
   for id, is_listener in more { heard[id] = is_listener or heard[id] }
 }
-
-// Adds to `lost` and `gained`, by name, what changed between two replays' results for one batch.
-pub fn count_changes(
-  edit lost: [Int],
-  edit gained: [Int],
-  before: Hearing,
-  olds: [Replayed],
-  after: Hearing,
-  news: [Replayed],
-) {
-  proved require before.names == after.names and lost.size == gained.size == before.names.size
-  claim every at, name in before.names {
-    lost[at]
-        == (old lost)[at] + only_in_first(before.relays, olds, after.relays, news, name, olds.size)
-      and gained[at]
-        == (old gained)[at]
-          + only_in_first(after.relays, news, before.relays, olds, name, olds.size)
-  }
-
-  for frame in 0..olds.size {
-    invariant every at, name in before.names {
-      lost[at]
-          == (old lost)[at] + only_in_first(before.relays, olds, after.relays, news, name, frame)
-        and gained[at]
-          == (old gained)[at] + only_in_first(after.relays, news, before.relays, olds, name, frame)
-    }
-
-    count_frame(edit lost, edit gained, before.hearers(olds[frame]), after.hearers(news[frame]))
-  }
-}
-
-fn count_frame(edit lost: [Int], edit gained: [Int], before: [Bool], after: [Bool]) {
-  require lost.size == gained.size == before.size == after.size
-  claim every at in 0..lost.size {
-    lost[at] == (old lost)[at] + Int(before[at] and not after[at])
-      and gained[at] == (old gained)[at] + Int(after[at] and not before[at])
-  }
-
-  for at in 0..lost.size {
-    lost[at] += Int(before[at] and not after[at])
-    gained[at] += Int(after[at] and not before[at])
-  }
-}
-
-// How many of the first `frames` this relay heard in `firsts`, and not in `seconds`.
-pub spec fn only_in_first(
-  first_relays: [Relay],
-  firsts: [Replayed],
-  second_relays: [Relay],
-  seconds: [Replayed],
-  name: Str,
-  frames: Int,
-) -> Int {
-  range_list(0, frames).count(at => {
-    firsts.get(at) is some(first)
-      and seconds.get(at) is some(second)
-      and name_hears(first_relays, first, name)
-      and not name_hears(second_relays, second, name)
-  })
-}

@@ -10,7 +10,8 @@ import server/verbs { Verbs }
 import ./access { Viewer }
 import ./comparison
 import ./frames { Frame, FrameView }
-import ./hearing { Hearing, name_hears, only_in_first }
+import ./hearing { Hearing }
+import ./losses { only_in_first }
 import ./network { Relay, id_of }
 import ./paging { Listing, Wanted }
 import ./relay_report { Count, RelayRow, are_rows_of }
@@ -140,7 +141,7 @@ fn changes(caller: SignedIn<Text>, sides: Sides) -> List<RelayChange> {
 
     (olds, news) = comparison.read_batch(caller, club, id, other, batch)
     proof if state.is_valid() { line_up(state, club, id, other, first, second) }
-    hearing.count_changes(edit lost, edit gained, before, olds, after, news)
+    losses.count_batch(edit lost, edit gained, before, olds, after, news)
   }
 
   proof if state.is_valid() { line_up(state, club, id, other, first, second) }
