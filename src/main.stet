@@ -20,7 +20,7 @@
 // - A comparison loses track of a frame that a relay heard. `relay_comparison.changes` has claims
 //   against that.
 // - A comparison fails because another club is replaying, or is of part of a replay. It reads a
-//   batch at a time, by a claim below, and `comparison.read_batch` refuses a replay that has gone.
+//   batch at a time, by a claim below, and `Pair.read_batch` refuses a replay that has gone.
 // - One club's work holds up another's. runner.stet gives clubs turns and keeps a worker for each,
 //   and logs.stet spaces out the saving of uploads.
 // - Someone signs up with a name that no owner can add. accounts.stet refuses an @, and a test in
@@ -42,6 +42,7 @@ import ./accounts
 import ./clubs
 import ./comparison
 import ./logs
+import ./pairs
 import ./relay_comparison
 import ./relay_report
 import ./replay_page
@@ -69,7 +70,7 @@ claim never uses turns.save except [runner.take_turn]
 // The store ends a long read when it has to make room for others' writes. So a route gets results
 // only from functions that read a batch or a page of them at a time.
 claim never uses access.Viewer.results except [
-  comparison.read_batch,
+  pairs.Pair.read_batch,
   results.batch_rows,
   turns.next,
 ]

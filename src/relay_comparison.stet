@@ -7,20 +7,19 @@ import json { Json }
 import server/http { Response, SignedIn }
 import server/sheets
 import server/verbs { Verbs }
-import ./access { Viewer }
-import ./comparison
 import ./frames { Frame, FrameView }
 import ./hearing { Hearing }
 import ./losses { only_in_first }
 import ./network { Relay, id_of }
 import ./paging { Listing, Wanted }
+import ./pairs { Pair }
 import ./relay_report { Count, RelayRow, are_rows_of }
 import ./replayer { Replayed, hears }
-import ./state { Replay, State, batch_size, batches_of, database }
+import ./state { Replay, State, batch_size, batches_of }
 import ./turns { has_right_shares }
 
 pub fn add_routes(edit router: http.Router<Text>) {
-  router.with(comparison.limits, group => {
+  router.with(pairs.limits, group => {
     group.read("GET /clubs/:club/replays/:id/compare/:other/relays", list)
     group.read("GET /clubs/:club/replays/:id/compare/:other/relays.csv", download)
     group.read("GET /clubs/:club/replays/:id/compare/:other/heard", list_frames)
@@ -31,18 +30,17 @@ pub fn add_routes(edit router: http.Router<Text>) {
 data RelayChange { relay: Text, first: RelayRow?, second: RelayRow?, lost: Int, gained: Int }
 RelayChange is Json { writes_null = true }
 
-// How many frames this relay heard in the replay `id` and not in `other`, in their first batches.
-spec fn lost_by(state: State, club: Str, id: Str, other: Str, name: Str, batches: Int) -> Int {
+// How many frames this relay heard in the replay `first` and not in `second`, in this many batches.
+spec fn lost_by(state: State, club: Str, first: Str, second: Str, name: Str, batches: Int) -> Int {
   if batches <= 0 { return 0 }
-  (firsts, seconds) =
-    (state.results_at(club, id, batches - 1), state.results_at(club, other, batches - 1))
-  lost_by(state, club, id, other, name, batches - 1) + only_in_first(
-    relays_of(state, club, id),
-    firsts,
-    relays_of(state, club, other),
-    seconds,
+  first_results = state.results_at(club, first, batches - 1)
+  lost_by(state, club, first, second, name, batches - 1) + only_in_first(
+    relays_of(state, club, first),
+    first_results,
+    relays_of(state, club, second),
+    state.results_at(club, second, batches - 1),
     name,
-    firsts.size,
+    first_results.size,
   )
 }
 
@@ -51,66 +49,45 @@ spec fn relays_of(state: State, club: Str, id: Str) -> [Relay] {
   state.relays_at(club, replay.rule_set) else []
 }
 
-// What a comparison by relay reads first. `state` is the store as it was then.
-type Sides {
-  state: ProofOnly<State>,
-  club: Text,
-  id: Text,
-  other: Text,
-  first: Replay,
-  second: Replay,
-  firsts: List<RelayRow>,
-  seconds: List<RelayRow>,
-  first_relays: List<Relay>,
-  second_relays: List<Relay>,
-}
-  claim @state.replay_at(@club, @id) == @first and @state.replay_at(@club, @other) == @second
-  claim @first.is_finished() and @second.is_finished() and @first.log == @second.log
-  claim are_rows_of(@firsts, @state, @club, @id) and are_rows_of(@seconds, @state, @club, @other)
-  claim @state.relays_at(@club, @first.rule_set) == @first_relays
-  claim @state.relays_at(@club, @second.rule_set) == @second_relays
+// A pair whose summaries are its replays' figures by relay.
+type RelayPair = Pair<List<RelayRow>>
 
-fn Sides.new(state: State, viewer: Viewer, id: Str, other: Str) -> Sides {
-  claim if succeeds {
-    identical(result.state, state)
-      and (result.club, result.id, result.other) == (viewer.club(), id, other)
-  }
-
-  (first, second) = comparison.finished_pair(state, viewer, id, other)
-  Sides {
-    state: proof_only(state),
-    club: viewer.club(),
-    id,
-    other,
-    first,
-    second,
-    firsts: relay_report.rows(state, viewer, id),
-    seconds: relay_report.rows(state, viewer, other),
-    first_relays: viewer.rule_set(state, first.rule_set).relays,
-    second_relays: viewer.rule_set(state, second.rule_set).relays,
-  }
+spec fn has_saved_rows(pair: RelayPair) -> Bool {
+  are_rows_of(pair.first.summary, pair.state, pair.club, pair.first.id)
+    and are_rows_of(pair.second.summary, pair.state, pair.club, pair.second.id)
 }
 
-fn read_sides(caller: SignedIn<Text>, club: Str, id: Str, other: Str) -> Sides {
-  comparison.read_as_member(caller, club, (state, viewer) => Sides(state, viewer, id, other))
+fn read_figures(caller: SignedIn<Text>, club: Str, first_id: Str, second_id: Str) -> RelayPair {
+  claim if succeeds { has_saved_rows(result) }
+
+  pairs.read_pair(caller, club, first_id, second_id, relay_report.rows)
+}
+
+// Every relay of either rule set, in order of name.
+fn relay_names(pair: RelayPair) -> List<Text> {
+  Set.of((pair.first.summary + pair.second.summary).map(row => row.relay)).keys().sorted()
 }
 
 // Whether each batch that has been read since was as it is in `state`. No change to the store makes
 // it otherwise, by `State.follows`.
 spec fn has_read_from(state: State) -> Bool {
-  every comparison.read_batch(_, club, id, other, batch) returned found {
-    found.0 == state.results_at(club, id, batch) and found.1 == state.results_at(club, other, batch)
+  every Pair<List<RelayRow>>.read_batch(pair, _, batch) returned found {
+    found.first == state.results_at(pair.club, pair.first.id, batch)
+      and found.second == state.results_at(pair.club, pair.second.id, batch)
   }
 }
 
-// Every relay of either rule set, in order of name.
-fn changes(caller: SignedIn<Text>, sides: Sides) -> List<RelayChange> {
-  spec state = sides.state
-  spec batches = batches_of(sides.first.frames)
+fn changes(caller: SignedIn<Text>, pair: RelayPair) -> List<RelayChange> {
+  proved require has_saved_rows(pair)
+  spec state = pair.state
+  spec club = pair.club
+  spec first = pair.first
+  spec second = pair.second
+  spec batches = batches_of(pair.frames())
   claim if succeeds and state.is_valid() and has_read_from(state) {
     every it in result {
-      it.lost == lost_by(state, sides.club, sides.id, sides.other, it.relay, batches)
-        and it.gained == lost_by(state, sides.club, sides.other, sides.id, it.relay, batches)
+      it.lost == lost_by(state, club, first.id, second.id, it.relay, batches)
+        and it.gained == lost_by(state, club, second.id, first.id, it.relay, batches)
     }
   }
 
@@ -118,45 +95,44 @@ fn changes(caller: SignedIn<Text>, sides: Sides) -> List<RelayChange> {
   claim if succeeds
       and state.is_valid()
       and has_read_from(state)
-      and has_right_shares(state, sides.club, sides.id)
-      and has_right_shares(state, sides.club, sides.other) {
+      and has_right_shares(state, club, first.id)
+      and has_right_shares(state, club, second.id) {
     every it in result {
       (it.first?.heard else 0) - it.lost + it.gained == (it.second?.heard else 0)
     }
   }
 
-  Sides { club, id, other, first, second, firsts, seconds, .. } = sides
-  names = Set.of((firsts + seconds).map(row => row.relay)).keys().sorted()
-  (before, after) = (Hearing(sides.first_relays, names), Hearing(sides.second_relays, names))
+  names = relay_names(pair)
+  (in_first, in_second) = (Hearing(pair.first.relays, names), Hearing(pair.second.relays, names))
 
   var lost = List.filled(names.size, 0), gained = List.filled(names.size, 0)
-  for batch in 0..first.batches_done() {
+  for batch in 0..pair.first.replay.batches_done() {
     invariant lost.size == gained.size == names.size
     invariant if state.is_valid() and has_read_from(state) {
       every at, name in names {
-        lost[at] == lost_by(state, club, id, other, name, batch)
-          and gained[at] == lost_by(state, club, other, id, name, batch)
+        lost[at] == lost_by(state, club, first.id, second.id, name, batch)
+          and gained[at] == lost_by(state, club, second.id, first.id, name, batch)
       }
     }
 
-    (olds, news) = comparison.read_batch(caller, club, id, other, batch)
-    proof if state.is_valid() { line_up(state, club, id, other, first, second) }
-    losses.count_batch(edit lost, edit gained, before, olds, after, news)
+    results = pair.read_batch(caller, batch)
+    proof if state.is_valid() { line_up(pair) }
+    losses.count_batch(edit lost, edit gained, in_first, results.first, in_second, results.second)
   }
 
-  proof if state.is_valid() { line_up(state, club, id, other, first, second) }
+  proof if state.is_valid() { line_up(pair) }
   prove every name in names {
-    if state.is_valid() { is_balanced(state, club, id, other, name, batches) }
+    if state.is_valid() { is_balanced(state, club, first.id, second.id, name, batches) }
   } by {
-    if state.is_valid() { balancing(state, club, id, other, name, batches) }
+    if state.is_valid() { balancing(state, club, first.id, second.id, name, batches) }
   }
 
-  proof rows_count_hearing(state, club, id, first, firsts)
-  proof rows_count_hearing(state, club, other, second, seconds)
+  proof rows_count_hearing(state, club, first.id, first.replay, first.summary)
+  proof rows_count_hearing(state, club, second.id, second.replay, second.summary)
   List.filled_by(names.size, at => RelayChange {
     relay: names[at],
-    first: before.followed[at].map(found => firsts[found]),
-    second: after.followed[at].map(found => seconds[found]),
+    first: in_first.followed[at].map(found => pair.first.summary[found]),
+    second: in_second.followed[at].map(found => pair.second.summary[found]),
     lost: lost[at],
     gained: gained[at],
   })
@@ -169,11 +145,11 @@ fn list(
   other: Str,
   wanted: Wanted,
 ) -> Listing<RelayChange> {
-  wanted.page_of(changes(caller, read_sides(caller, club, id, other)))
+  wanted.page_of(changes(caller, read_figures(caller, club, id, other)))
 }
 
 fn download(caller: SignedIn<Text>, club: Str, id: Str, other: Str) -> Response {
-  found = changes(caller, read_sides(caller, club, id, other))
+  found = changes(caller, read_figures(caller, club, id, other))
   var columns: List<Text> = ["lost", "gained"]
   for side in ["first", "second"] {
     for count in Count.all { columns.push("{side}_{count.name}") }
@@ -211,21 +187,22 @@ fn list_frames(
   which: http.Later<WhichRelay>,  // So that an outsider gets 404 with or without it.
   wanted: Wanted,
 ) -> Listing<FrameChange> {
-  sides = read_sides(caller, club, id, other)
+  pair = read_figures(caller, club, id, other)
   name = which.read().relay.upper_ascii()
-  if not (sides.firsts + sides.seconds).any(row => row.relay == name) { fail error.not_found() }
+  if not relay_names(pair).has(name) { fail error.not_found() }
 
-  (before, after) = (Hearing(sides.first_relays, [name]), Hearing(sides.second_relays, [name]))
-  wanted.page_of_batches(sides.first.frames, batch_size, batch => {
-    (olds, news) = comparison.read_batch(caller, club, id, other, batch)
-    List.filled_by(olds.size, at => {
-      frame_change(olds[at].frame, before.hearers(olds[at])[0], after.hearers(news[at])[0])
+  (in_first, in_second) = (Hearing(pair.first.relays, [name]), Hearing(pair.second.relays, [name]))
+  wanted.page_of_batches(pair.frames(), batch_size, batch => {
+    results = pair.read_batch(caller, batch)
+    List.filled_by(results.first.size, at => {
+      (first, second) = (results.first[at], results.second[at])
+      frame_change(first.frame, in_first.hearers(first)[0], in_second.hearers(second)[0])
     })
   })
 }
 
-fn frame_change(frame: Frame, heard_before: Bool, heard_after: Bool) -> FrameChange? {
-  if heard_before == heard_after { return none }
+fn frame_change(frame: Frame, heard_in_first: Bool, heard_in_second: Bool) -> FrameChange? {
+  if heard_in_first == heard_in_second { return none }
 
-  FrameChange { frame: Flat(frame.view()), change: if heard_before { :lost } else { :gained } }
+  FrameChange { frame: Flat(frame.view()), change: if heard_in_first { :lost } else { :gained } }
 }

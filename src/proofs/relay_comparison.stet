@@ -1,19 +1,22 @@
 // Why what a relay lost and gained accounts for the difference in what it heard.
 part of relay_comparison
 
-spec fn are_lined_up(state: State, club: Str, id: Str, other: Str, batches: Int) -> Bool {
+spec fn are_lined_up(state: State, club: Str, first: Str, second: Str, batches: Int) -> Bool {
   every batch in 0..batches {
-    state.results_at(club, id, batch).size == state.results_at(club, other, batch).size
+    state.results_at(club, first, batch).size == state.results_at(club, second, batch).size
   }
 }
 
-proof fn line_up(state: State, club: Str, id: Str, other: Str, first: Replay, second: Replay) {
-  require state.is_valid(),
-    state.replay_at(club, id) == first,
-    state.replay_at(club, other) == second
-  require first.is_finished(), second.is_finished(), first.log == second.log
-  claim first.frames == second.frames
-    and are_lined_up(state, club, id, other, batches_of(first.frames))
+proof fn line_up(pair: RelayPair) {
+  require pair.state.is_valid()
+  claim pair.first.replay.frames == pair.second.replay.frames
+    and are_lined_up(
+      pair.state,
+      pair.club,
+      pair.first.id,
+      pair.second.id,
+      batches_of(pair.frames()),
+    )
 }
 
 spec fn heard_by(relays: [Relay], results: [Replayed], name: Str) -> Int {
@@ -32,49 +35,56 @@ proof fn rows_count_hearing(state: State, club: Str, id: Str, replay: Replay, ro
   }
 }
 
-spec fn is_balanced(state: State, club: Str, id: Str, other: Str, name: Str, batches: Int) -> Bool {
-  heard_by(relays_of(state, club, id), state.results_before(club, id, batches), name)
-      - lost_by(state, club, id, other, name, batches)
-      + lost_by(state, club, other, id, name, batches)
-    == heard_by(relays_of(state, club, other), state.results_before(club, other, batches), name)
+spec fn is_balanced(
+  state: State,
+  club: Str,
+  first: Str,
+  second: Str,
+  name: Str,
+  batches: Int,
+) -> Bool {
+  heard_by(relays_of(state, club, first), state.results_before(club, first, batches), name)
+      - lost_by(state, club, first, second, name, batches)
+      + lost_by(state, club, second, first, name, batches)
+    == heard_by(relays_of(state, club, second), state.results_before(club, second, batches), name)
 }
 
-proof fn balancing(state: State, club: Str, id: Str, other: Str, name: Str, batches: Int) {
-  require are_lined_up(state, club, id, other, batches)
+proof fn balancing(state: State, club: Str, first: Str, second: Str, name: Str, batches: Int) {
+  require are_lined_up(state, club, first, second, batches)
   decreases max(batches, 0)
-  claim is_balanced(state, club, id, other, name, batches)
+  claim is_balanced(state, club, first, second, name, batches)
 
   if batches > 0 {
-    balancing(state, club, id, other, name, batches - 1)
-    (olds, news) =
-      (state.results_at(club, id, batches - 1), state.results_at(club, other, batches - 1))
+    balancing(state, club, first, second, name, batches - 1)
+    (first_results, second_results) =
+      (state.results_at(club, first, batches - 1), state.results_at(club, second, batches - 1))
     balancing_a_batch(
-      relays_of(state, club, id),
-      olds,
-      relays_of(state, club, other),
-      news,
+      relays_of(state, club, first),
+      first_results,
+      relays_of(state, club, second),
+      second_results,
       name,
-      olds.size,
+      first_results.size,
     )
   }
 }
 
 proof fn balancing_a_batch(
-  before: [Relay],
-  olds: [Replayed],
-  after: [Relay],
-  news: [Replayed],
+  first_relays: [Relay],
+  first_results: [Replayed],
+  second_relays: [Relay],
+  second_results: [Replayed],
   name: Str,
   frames: Int,
 ) {
-  require 0 <= frames <= olds.size == news.size
+  require 0 <= frames <= first_results.size == second_results.size
   decreases frames
-  claim heard_by(before, olds[..frames], name)
-      - only_in_first(before, olds, after, news, name, frames)
-      + only_in_first(after, news, before, olds, name, frames)
-    == heard_by(after, news[..frames], name)
+  claim heard_by(first_relays, first_results[..frames], name)
+      - only_in_first(first_relays, first_results, second_relays, second_results, name, frames)
+      + only_in_first(second_relays, second_results, first_relays, first_results, name, frames)
+    == heard_by(second_relays, second_results[..frames], name)
 
   if frames > 0 {
-    balancing_a_batch(before, olds, after, news, name, frames - 1)
+    balancing_a_batch(first_relays, first_results, second_relays, second_results, name, frames - 1)
   }
 }
