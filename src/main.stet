@@ -17,10 +17,10 @@
 //   don't add up. `turns.has_right_shares` holds across all of a replay's turns, and
 //   `shares.add_up` follows.
 // - A relay's figures leave out some turns. Only a new replay is given shares, by `State.follows`.
-// - A comparison loses track of a frame that a relay heard. `relay_comparison.changes` has claims
-//   against that.
+// - A comparison reads the wrong replay or batch, or loses track of a frame that a relay heard.
+//   pairs.stet and `relay_comparison.changes` have claims against those.
 // - A comparison fails because another club is replaying, or is of part of a replay. It reads a
-//   batch at a time, by a claim below, and `Pair.read_batch` refuses a replay that has gone.
+//   batch at a time, by a claim below, and `pairs.Pair.read_batch` refuses a replay that has gone.
 // - One club's work holds up another's. runner.stet gives clubs turns and keeps a worker for each,
 //   and logs.stet spaces out the saving of uploads.
 // - Someone signs up with a name that no owner can add. accounts.stet refuses an @, and a test in

@@ -3,12 +3,14 @@ import backoff
 import error
 import server/http { SignedIn }
 import server/marks
+import server/saved_state { Database }
 import server/store
 import ./access { Viewer }
 import ./network { Relay }
 import ./replayer { Replayed }
 import ./results
 import ./state { Replay, State, database }
+import ./turns { carries_on }
 
 // One page of a comparison may look through both replays from end to end. How long that takes
 // depends on what else shares its core, so it goes on for as long as its caller waits.
@@ -34,6 +36,10 @@ spec fn Side.is_finished_in(self, state: State, club: Str) -> Bool {
     and state.relays_at(club, @replay.rule_set) == @relays
 }
 
+pub spec fn Pair.is_of(self, club: Str, first_id: Str, second_id: Str) -> Bool {
+  @club == club and @first.id == first_id and @second.id == second_id
+}
+
 // Both replays' results for the same frames.
 pub data Batch { first: List<Replayed>, second: List<Replayed> }
 
@@ -45,6 +51,11 @@ pub fn read_pair<T: Copy + Owned>(
   second_id: Str,
   summarize: pure fn(State, Viewer, Str) -> T fails error.Error allowing marks.Rows,
 ) -> Pair<T> {
+  claim if succeeds { result.is_of(club, first_id, second_id) }
+  claim before Pair<T>.new(state) {
+    last Database<State>.state returned found and identical(state, found.value)
+  }
+
   read_as_member(caller, club, (state, viewer) => {
     Pair(state, viewer, first_id, second_id, summarize)
   })
@@ -57,6 +68,10 @@ fn Pair.new(
   second_id: Str,
   summarize: pure fn(State, Viewer, Str) -> T fails error.Error allowing marks.Rows,
 ) -> Pair<T> {
+  claim if succeeds {
+    result.is_of(viewer.club(), first_id, second_id) and identical(result.state, state)
+  }
+
   (first, second) = comparable_replays(state, viewer, first_id, second_id)
   Pair {
     state: proof_only(state),
@@ -75,6 +90,13 @@ pub fn Pair.frames(self) -> Int { @first.replay.frames }
 // Each batch has a read of its own. A finished replay's results never change, so the batches fit
 // together. If either replay has been removed, or the caller has left, this fails with 404.
 pub fn Pair.read_batch(self, caller: SignedIn<Text>, batch: Int) -> Frozen<Batch> {
+  claim if succeeds {
+    any Database<State>.state(_) returned later {
+      are_saved_results(result.first, later, @club, @first.id, batch)
+        and are_saved_results(result.second, later, @club, @second.id, batch)
+    }
+  }
+
   (first_id, second_id) = (@first.id, @second.id)
   read_as_member(caller, @club, (state, viewer) => {
     _ = comparable_replays(state, viewer, first_id, second_id)
@@ -83,6 +105,22 @@ pub fn Pair.read_batch(self, caller: SignedIn<Text>, batch: Int) -> Frozen<Batch
       second: viewer.results(state, second_id, batch),
     })
   })
+}
+
+spec fn are_saved_results(found: [Replayed], state: State, club: Str, id: Str, batch: Int) -> Bool {
+  state.replay_at(club, id) is not none and found == state.results_at(club, id, batch)
+}
+
+// Whether the store has kept what both replays had saved, in each later state that still has them.
+// That's all that a claim about several reads supposes. By `turns.other_changes_keep_it`, no change
+// to the store breaks it, unless a removed replay's id comes back.
+pub spec fn Pair.is_kept(self) -> Bool {
+  every Database<State>.state(_) returned later {
+    if later.replay_at(@club, @first.id) is not none
+        and later.replay_at(@club, @second.id) is not none {
+      carries_on(later, @state, @club, @first.id) and carries_on(later, @state, @club, @second.id)
+    }
+  }
 }
 
 // Returns the two replays, unless they can't be compared.

@@ -58,7 +58,9 @@ spec fn has_saved_rows(pair: RelayPair) -> Bool {
 }
 
 fn read_figures(caller: SignedIn<Text>, club: Str, first_id: Str, second_id: Str) -> RelayPair {
-  claim if succeeds { has_saved_rows(result) }
+  claim if succeeds {
+    result.is_of(club, first_id, second_id) and has_saved_rows(result)
+  }
 
   pairs.read_pair(caller, club, first_id, second_id, relay_report.rows)
 }
@@ -68,15 +70,6 @@ fn relay_names(pair: RelayPair) -> List<Text> {
   Set.of((pair.first.summary + pair.second.summary).map(row => row.relay)).keys().sorted()
 }
 
-// Whether each batch that has been read since was as it is in `state`. No change to the store makes
-// it otherwise, by `State.follows`.
-spec fn has_read_from(state: State) -> Bool {
-  every Pair<List<RelayRow>>.read_batch(pair, _, batch) returned found {
-    found.first == state.results_at(pair.club, pair.first.id, batch)
-      and found.second == state.results_at(pair.club, pair.second.id, batch)
-  }
-}
-
 fn changes(caller: SignedIn<Text>, pair: RelayPair) -> List<RelayChange> {
   proved require has_saved_rows(pair)
   spec state = pair.state
@@ -84,7 +77,7 @@ fn changes(caller: SignedIn<Text>, pair: RelayPair) -> List<RelayChange> {
   spec first = pair.first
   spec second = pair.second
   spec batches = batches_of(pair.frames())
-  claim if succeeds and state.is_valid() and has_read_from(state) {
+  claim if succeeds and state.is_valid() and pair.is_kept() {
     every it in result {
       it.lost == lost_by(state, club, first.id, second.id, it.relay, batches)
         and it.gained == lost_by(state, club, second.id, first.id, it.relay, batches)
@@ -94,7 +87,7 @@ fn changes(caller: SignedIn<Text>, pair: RelayPair) -> List<RelayChange> {
   // No frame goes missing between the two sides.
   claim if succeeds
       and state.is_valid()
-      and has_read_from(state)
+      and pair.is_kept()
       and has_right_shares(state, club, first.id)
       and has_right_shares(state, club, second.id) {
     every it in result {
@@ -108,7 +101,7 @@ fn changes(caller: SignedIn<Text>, pair: RelayPair) -> List<RelayChange> {
   var lost = List.filled(names.size, 0), gained = List.filled(names.size, 0)
   for batch in 0..pair.first.replay.batches_done() {
     invariant lost.size == gained.size == names.size
-    invariant if state.is_valid() and has_read_from(state) {
+    invariant if state.is_valid() and pair.is_kept() {
       every at, name in names {
         lost[at] == lost_by(state, club, first.id, second.id, name, batch)
           and gained[at] == lost_by(state, club, second.id, first.id, name, batch)
