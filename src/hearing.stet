@@ -8,8 +8,6 @@ import ./roster { Roster }
 // merge in a few instructions.
 type Audience = [Bool; 256]
 
-const nobody: Audience = [false; 256]
-
 // Follows some relays, given by name, through one replay's results.
 pub type Hearing {
   pub readonly relays: ProofOnly<List<Relay>>,
@@ -39,14 +37,11 @@ pub fn Hearing.new(relays: [Relay], names: [Text]) -> Hearing {
   claim result.relays == relays and result.names == names
 
   roster = Roster(relays)
-  var audiences = List.filled(relays.size, nobody)
-  for sender, relay in relays { network.mark(edit audiences[sender], relay.heard_by) }
-
   Hearing {
     relays: proof_only(relays),
     names: proof_only(names),
     followed: names.map(name => roster.find(name)),
-    audiences,
+    audiences: relays.map(relay => audience_of(relay.heard_by)),
     roster,
   }
 }
@@ -57,8 +52,7 @@ pub fn Hearing.hearers(self, replayed: Replayed) -> List<Bool> {
   claim every at, name in @names { result[at] == name_hears(@relays, replayed, name) }
 
   first = @roster.find_first_hearers(replayed.frame)
-  var heard = nobody
-  network.mark(edit heard, first)
+  var heard = audience_of(first)
   for done, sent in replayed.outcome.repeats {
     invariant every id in 0..256 {
       heard[id] == flood.has_heard(@relays, first, replayed.outcome.repeats[..done], id)
@@ -68,6 +62,14 @@ pub fn Hearing.hearers(self, replayed: Replayed) -> List<Bool> {
   }
 
   @followed.map(found => found is some(id) and heard[id])
+}
+
+fn audience_of(ids: [RelayId]) -> Audience {
+  claim every id, is_listener in result { is_listener == ids.any(it => it == id) }
+
+  var audience = [false; 256]
+  network.mark(edit audience, ids)
+  audience
 }
 
 fn merge(edit heard: Audience, more: Audience) {
