@@ -13,7 +13,7 @@ import time
 
 sys.dont_write_bytecode = True
 sys.path.append(os.path.join(os.path.dirname(__file__), "../test"))
-from support.service import FRAMES, RELAYS, Club, log, rule_set, start_server, versus
+from support.service import FRAMES, RELAYS, Club, Server, log, rule_set, versus
 
 
 def star(prefix):
@@ -40,8 +40,7 @@ def check_routes(club, first, second):
 
 
 def main():
-    server = start_server()
-    try:
+    with Server():
         busy, quick = Club("ann"), Club("bo")
         month = busy.add("/logs?name=month", log(FRAMES))
         replays = [busy.start(busy.add("/rule-sets", star(prefix)), month) for prefix in "AB"]
@@ -70,9 +69,6 @@ def main():
 
         print(f"a check alone: {alone:.2f} s, and the slowest of {len(beside)} beside: {max(beside):.2f} s")
         assert statistics.median(beside) < 10 * alone + 0.2 and max(beside) < 2
-    finally:
-        server.kill()
-        server.wait()
 
 
 main()

@@ -14,7 +14,7 @@ import time
 
 sys.dont_write_bytecode = True
 sys.path.append(os.path.join(os.path.dirname(__file__), "../test"))
-from support.service import FRAMES, RELAYS, Club, log, rule_set, start_server, versus
+from support.service import FRAMES, RELAYS, Club, Server, log, rule_set, versus
 
 BY_FRAME, BY_RELAY = "", "/relays?limit=500"
 ROUTES = BY_FRAME, BY_RELAY, "/relays.csv", "/heard?relay=R7"
@@ -38,8 +38,7 @@ def check_no_change(by_frame, by_relay, sheet, heard):
 
 
 def main():
-    server = start_server()
-    try:
+    with Server():
         ann, busy, quick = Club("ann"), Club("bo"), Club("cy")
         star, busy_star = upload_star(ann), upload_star(busy)
         small = quick.add("/rule-sets", rule_set(3)), quick.add("/logs?name=day", log(5_000))
@@ -76,9 +75,6 @@ def main():
             assert max(checks) < 3
             for replay in backlog:
                 busy.send("DELETE", busy.path + replay)
-    finally:
-        server.kill()
-        server.wait()
 
 
 main()

@@ -8,7 +8,7 @@
 //   have claims against those.
 // - A station's rule fires on another station's frame, or the source matters where there's no such
 //   rule. `replayer.carries_only_its_station` and `Relay.rule_for` have claims against those, and
-//   test/upgrade_rules.py has the results from before there were stations' rules.
+//   test/upgrade_before_stations.py has the results from before there were stations' rules.
 // - A report doesn't match its results, or the same log and rules give another. `State.rules` keeps
 //   the tables as consistency.stet says, and `turns.same_report` allows only one report.
 // - A misspelled relay goes unreported, or a report names one that isn't unknown. `State.rules`

@@ -4,12 +4,11 @@ import json
 import sys
 
 sys.dont_write_bytecode = True
-from support.service import HEADER, RELAYS, Club, log, rule_set, start_server
+from support.service import HEADER, RELAYS, Club, Server, log, rule_set
 
 
 def main():
-    server = start_server(STET_MEMORY="96M")
-    try:
+    with Server(STET_MEMORY="96M"):
         full, other = Club("ann"), Club("bo")
         rules, day = full.add("/rule-sets", rule_set(RELAYS)), full.add("/logs?name=day", log(1))
         for path, room, body in [
@@ -24,9 +23,6 @@ def main():
 
         rules, day = other.add("/rule-sets", rule_set(3)), other.add("/logs?name=day", log(900))
         assert other.wait_for(other.start(rules, day), 900)["totals"]["repeats"] == 900
-    finally:
-        server.kill()
-        server.wait()
 
 
 main()

@@ -12,7 +12,7 @@ import threading
 import time
 
 sys.dont_write_bytecode = True
-from support.service import FRAMES, HEADER, MAX_LOG_BYTES, RELAYS, Club, log, rule_set, start_server, versus
+from support.service import FRAMES, HEADER, MAX_LOG_BYTES, RELAYS, Club, Server, log, rule_set, versus
 
 
 def timed(name, work):
@@ -99,8 +99,7 @@ def check_by_relay(club, first, second, sent):
 
 
 def main():
-    server = start_server()
-    try:
+    with Server() as server:
         busy, quick = Club("ann"), Club("bo")
         month = log(FRAMES)
         assert 0.99 * MAX_LOG_BYTES < len(month) <= MAX_LOG_BYTES
@@ -125,8 +124,7 @@ def main():
         first, second = backlog[:2]
         assert busy.get(first)["status"] == "running"
         server.kill()
-        server.wait()
-        server = start_server()
+        server.start()
         reports = timed("replays", lambda: [busy.wait_for(it, FRAMES) for it in (first, second)])
         sent = (FRAMES + 2) // 3
         for report in reports:
@@ -150,10 +148,7 @@ def main():
         for clubs, count, frames in (4, 30, FRAMES // 4), (2, 20, FRAMES // 2), (1, 12, FRAMES):
             check_beside_uploads(senders[:clubs], quick, count, frames)
 
-        server.terminate()
-        assert server.wait(60) == 0, "the server didn't stop cleanly"
-    finally:
-        server.kill()
+        server.stop_cleanly()
 
 
 main()

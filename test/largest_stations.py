@@ -4,7 +4,7 @@ import json
 import sys
 
 sys.dont_write_bytecode = True
-from support.service import FRAMES, RELAYS, Club, log, rule_set, start_server, versus
+from support.service import FRAMES, RELAYS, Club, Server, log, rule_set, versus
 
 # The log's station is last, and the others' call signs are the longest or differ only at the end.
 STATIONS = [f"N0CALL-{n:09}" for n in range(21)] + [f"N0CAL{n}" for n in range(10)] + ["N0CALL"]
@@ -16,8 +16,7 @@ def main():
     for relay in mesh["relays"]:
         relay["rules"] = rules
 
-    server = start_server()
-    try:
+    with Server():
         club = Club("ann")
         rules_id = club.add("/rule-sets", json.dumps(mesh))
         assert [it["rules"] for it in club.get("/rule-sets/" + rules_id)["relays"]] == [rules] * RELAYS
@@ -32,9 +31,6 @@ def main():
         fired = [{"rule": at + 1, "source": it, "fired": sent if it == "N0CALL" else 0} for at, it in enumerate(STATIONS)]
         assert [it["rules"] for it in rows] == [fired] * RELAYS
         assert [it["second"] for it in club.get(versus(replay, replay) + "/relays?limit=500")["items"]] == rows
-    finally:
-        server.kill()
-        server.wait()
 
 
 main()

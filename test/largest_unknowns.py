@@ -3,7 +3,7 @@
 import sys
 
 sys.dont_write_bytecode = True
-from support.service import HEADER, MAX_LOG_BYTES, RELAYS, Club, rule_set, start_server
+from support.service import HEADER, MAX_LOG_BYTES, RELAYS, Club, Server, rule_set
 
 FRAMES = 18_000
 
@@ -17,17 +17,13 @@ def main():
     log = HEADER + "".join(map(row, range(FRAMES)))
     assert 0.99 * MAX_LOG_BYTES < len(log) <= MAX_LOG_BYTES
 
-    server = start_server()
-    try:
+    with Server():
         club = Club("ann")
         replay = club.start(club.add("/rule-sets", rule_set(RELAYS)), club.add("/logs?name=day", log))
         report = club.wait_for(replay, FRAMES)
         assert report["totals"]["unheard_frames"] == FRAMES
         assert report["unknown_relays"] == [f"X{n:07}" for n in range(1, 21)]
         assert club.text(replay + "/page").count("<li>X") == 20
-    finally:
-        server.kill()
-        server.wait()
 
 
 main()

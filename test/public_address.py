@@ -8,7 +8,7 @@ import subprocess
 import sys
 
 sys.dont_write_bytecode = True
-from support.service import start_server
+from support.service import Server
 
 HOST = "radio.example"
 PROXIED = {"host": HOST, "x-forwarded-for": "203.0.113.7", "origin": "https://" + HOST}
@@ -31,8 +31,7 @@ def main():
     unencrypted = subprocess.run([os.environ["PROGRAM"]], env=os.environ | {"HOSTS": HOST}, capture_output=True, timeout=120)
     assert unencrypted.returncode == 2 and b"cookies would be sent unencrypted" in unencrypted.stderr
 
-    server = start_server(**readme_settings())
-    try:
+    with Server(**readme_settings()) as server:
         for route in "/join", "/login":
             reply = send("POST", route, json.dumps({"name": "ann", "password": "a long password"}))
             assert reply.status == 200, reply.read()
@@ -40,10 +39,7 @@ def main():
             assert "Secure" in attributes
             assert send("POST", "/clubs", '{"name":"Club"}', cookie=cookie).status == 201
         assert send("GET", "/clubs", cookie=cookie, host="other.example").status == 421
-        assert server.poll() is None
-    finally:
-        server.kill()
-        server.wait()
+        assert server.process.poll() is None
 
 
 main()

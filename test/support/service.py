@@ -9,6 +9,32 @@ FRAMES, RELAYS, MAX_LOG_BYTES = 250_000, 200, 32 << 20
 HEADER = "time,source,path,heard_by,content\n"
 
 
+class Server:
+    """Runs the built program for the length of a `with` block, with these environment variables."""
+
+    def __init__(self, **settings):
+        self.environment = os.environ | settings
+
+    def __enter__(self):
+        self.start()
+        return self
+
+    def __exit__(self, *_):
+        self.kill()
+
+    def start(self):
+        self.process = subprocess.Popen([os.environ["PROGRAM"]], stdout=subprocess.PIPE, env=self.environment)
+        assert self.process.stdout.readline(), "the server didn't start"
+
+    def kill(self):
+        self.process.kill()
+        self.process.wait()
+
+    def stop_cleanly(self):
+        self.process.terminate()
+        assert self.process.wait(60) == 0, "the server didn't stop cleanly"
+
+
 class Club:
     def __init__(self, name, is_new=True):
         self.headers = {"content-type": "application/json"}
@@ -48,17 +74,6 @@ class Club:
 
 def versus(first, second):
     return f"{first}/compare/{second.split('/')[-1]}"
-
-
-def with_unknown_relays(report, names):
-    """An older build's report, as text, with the field that it didn't have."""
-    return report[:-1] + ',"unknown_relays":' + json.dumps(names, separators=(",", ":")) + "}"
-
-
-def start_server(**settings):
-    server = subprocess.Popen([os.environ["PROGRAM"]], stdout=subprocess.PIPE, env=os.environ | settings)
-    assert server.stdout.readline(), "the server didn't start"
-    return server
 
 
 def rule_set(relays, window=30):

@@ -6,12 +6,11 @@ room. bob@example.org had founded a club, @k1abc had signed up, and Ann had repl
 with `pair_rules` from src/scenes. answers.json has what it said of that replay, by route.
 """
 import json
-import os
 import sys
-import tarfile
 
 sys.dont_write_bytecode = True
-from support.service import Club, log, rule_set, start_server, with_unknown_relays
+from support import old_data
+from support.service import Club, Server, log, rule_set
 
 
 def check_accounts(ann):
@@ -33,7 +32,7 @@ def check_replay(ann, answers):
     [replay] = ann.get("/replays")["items"]
     assert len(answers) == 6
     for route, answer in answers.items():
-        expected = answer if route else with_unknown_relays(answer, None)
+        expected = answer if route else old_data.with_unknown_relays(answer, None)
         assert ann.text(f"/replays/{replay['id']}{route}") == expected, route
 
     again = ann.wait_for(ann.start(replay["rule_set"], replay["log"]), 3)
@@ -41,19 +40,12 @@ def check_replay(ann, answers):
 
 
 def main():
-    with tarfile.open(os.path.join(os.path.dirname(__file__), "support/before_unknown_relays.tar.gz")) as old:
-        old.extractall()
-    with open("answers.json") as file:
-        answers = json.load(file)
-
-    server = start_server(DATA="data")
-    try:
+    old_data.unpack("before_unknown_relays")
+    answers = old_data.answers()
+    with Server(DATA="data"):
         ann = Club("ann", is_new=False)
         check_accounts(ann)
         check_replay(ann, answers)
-    finally:
-        server.kill()
-        server.wait()
 
 
 main()

@@ -6,12 +6,11 @@ Ann's club has two replays of `usual_rules` and `steady_log` from src/scenes. Th
 finished, and the second had done 500 of its 1,200 frames when the server was killed.
 """
 import json
-import os
 import sys
-import tarfile
 
 sys.dont_write_bytecode = True
-from support.service import Club, start_server, versus
+from support import old_data
+from support.service import Club, Server, versus
 
 
 def check_replay_again(club, path):
@@ -19,11 +18,8 @@ def check_replay_again(club, path):
 
 
 def main():
-    with tarfile.open(os.path.join(os.path.dirname(__file__), "support/before_shares.tar.gz")) as old:
-        old.extractall()
-
-    server = start_server(DATA="data")
-    try:
+    old_data.unpack("before_shares")
+    with Server(DATA="data"):
         club = Club("ann", is_new=False)
         replays = club.get("/replays")["items"]
         assert len(replays) == 2
@@ -49,9 +45,6 @@ def main():
             page = club.text(old + "/page")
             assert "Replay it again" in page and "relays.csv" not in page and "HILL, rule 2: LOCAL" in page
             club.send("DELETE", club.path + old, status=204)
-    finally:
-        server.kill()
-        server.wait()
 
 
 main()
