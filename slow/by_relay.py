@@ -5,7 +5,6 @@ The gate doesn't run this. After `stet build`, run it in an empty folder, with t
 PROGRAM and a free port in PORT.
 """
 import concurrent.futures
-import json
 import os
 import statistics
 import sys
@@ -13,16 +12,9 @@ import time
 
 sys.dont_write_bytecode = True
 sys.path.append(os.path.join(os.path.dirname(__file__), "../test"))
-from support.service import FRAMES, RELAYS, Club, Server, log, rule_set, versus
-
-
-def star(prefix):
-    """R0 and each of the others hear one another, and all of them repeat every frame."""
-    relays = json.loads(rule_set(RELAYS, window=0))["relays"]
-    for n, relay in enumerate(relays[1:]):
-        relay.update(name=f"{prefix}{n}", heard_by=["R0"])
-    relays[0]["heard_by"] = [relay["name"] for relay in relays[1:]]
-    return json.dumps({"name": "star", "relays": relays})
+from support.quick_check import QuickCheck
+from support.service import Club, Server, versus
+from support.uploads import FRAMES, RELAYS, log, star
 
 
 def check_routes(club, first, second):
@@ -47,22 +39,15 @@ def main():
         for replay in replays:
             busy.wait_for(replay, FRAMES)
 
-        rules, day = quick.add("/rule-sets", rule_set(3)), quick.add("/logs?name=day", log(5_000))
-
-        def check():
-            began = time.monotonic()
-            replay = quick.start(rules, day)
-            quick.wait_for(replay, 5_000)
+        def compare(replay):
             quick.get(versus(replay, replay) + "/relays")
-            took = time.monotonic() - began
-            quick.send("DELETE", quick.path + replay)
-            return took
 
-        alone, beside = statistics.median(check() for _ in range(5)), []
+        check = QuickCheck(quick, 5_000)
+        alone, beside = check.median_time(then=compare), []
         with concurrent.futures.ThreadPoolExecutor(8) as pool:
             readers = [pool.submit(check_routes, busy, *replays) for _ in range(8)]
             while not all(it.done() for it in readers):
-                beside.append(check())
+                beside.append(check.run(then=compare))
                 time.sleep(0.1)
         for it in readers:
             it.result()

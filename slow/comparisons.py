@@ -14,20 +14,16 @@ import time
 
 sys.dont_write_bytecode = True
 sys.path.append(os.path.join(os.path.dirname(__file__), "../test"))
-from support.service import FRAMES, RELAYS, Club, Server, log, rule_set, versus
+from support.quick_check import QuickCheck
+from support.service import Club, Server, versus
+from support.uploads import FRAMES, RELAYS, log, star
 
 BY_FRAME, BY_RELAY = "", "/relays?limit=500"
 ROUTES = BY_FRAME, BY_RELAY, "/relays.csv", "/heard?relay=R7"
 
 
 def upload_star(club):
-    """R0 and each of the others hear one another, and all of them repeat every frame."""
-    names = [f"R{n}" for n in range(RELAYS)]
-    star = {"name": "Star", "relays": [
-        {"name": name, "dupe_window_seconds": 0, "rules": [{"alias": "WIDE"}],
-         "heard_by": names[1:] if name == "R0" else ["R0"]}
-        for name in names]}
-    return club.add("/rule-sets", json.dumps(star)), club.add("/logs?name=month", log(FRAMES))
+    return club.add("/rule-sets", star(rules=[{"alias": "WIDE"}])), club.add("/logs?name=month", log(FRAMES))
 
 
 def check_no_change(by_frame, by_relay, sheet, heard):
@@ -39,10 +35,9 @@ def check_no_change(by_frame, by_relay, sheet, heard):
 
 def main():
     with Server():
-        ann, busy, quick = Club("ann"), Club("bo"), Club("cy")
-        star, busy_star = upload_star(ann), upload_star(busy)
-        small = quick.add("/rule-sets", rule_set(3)), quick.add("/logs?name=day", log(5_000))
-        replays = [ann.start(*star) for _ in range(2)]
+        ann, busy, check = Club("ann"), Club("bo"), QuickCheck(Club("cy"), 5_000)
+        anns_star, busy_star = upload_star(ann), upload_star(busy)
+        replays = [ann.start(*anns_star) for _ in range(2)]
         for replay in replays:
             ann.wait_for(replay, FRAMES)
         pair = versus(*replays)
@@ -54,27 +49,20 @@ def main():
             assert ann.text(pair + route) == alone[route], route
             return time.monotonic() - began
 
-        def check():
-            began = time.monotonic()
-            replay = quick.start(*small)
-            quick.wait_for(replay, 5_000)
-            quick.send("DELETE", quick.path + replay)
-            return time.monotonic() - began
-
         for at_once, routes in (1, ROUTES), (8, (BY_FRAME, BY_RELAY) * 4):
             backlog, times, checks = [busy.start(*busy_star) for _ in range(31)], [], []
             with concurrent.futures.ThreadPoolExecutor(at_once) as pool:
                 while any(it["status"] != "finished" for it in busy.get("/replays")["items"]):
                     asked = [pool.submit(compare, route) for route in routes]
                     while concurrent.futures.wait(asked, timeout=0.5).not_done:
-                        checks.append(check())
+                        checks.append(check.run())
                     times += [it.result() for it in asked]
 
             print(f"{at_once} at once: the slowest of {len(times)} comparisons took {max(times):.1f} s,"
                   f" and of {len(checks)} checks {max(checks):.2f} s", flush=True)
             assert max(checks) < 3
             for replay in backlog:
-                busy.send("DELETE", busy.path + replay)
+                busy.remove(replay)
 
 
 main()

@@ -6,13 +6,14 @@ Another club runs quick checks all the while. Behavior, races and faults are tes
 import concurrent.futures
 import csv
 import io
-import statistics
 import sys
 import threading
 import time
 
 sys.dont_write_bytecode = True
-from support.service import FRAMES, HEADER, MAX_LOG_BYTES, RELAYS, Club, Server, log, rule_set, versus
+from support.quick_check import QuickCheck
+from support.service import Club, Server, versus
+from support.uploads import FRAMES, HEADER, MAX_LOG_BYTES, RELAYS, full_mesh, log, repeated_frames
 
 
 def timed(name, work):
@@ -23,36 +24,27 @@ def timed(name, work):
 
 
 def check_quickly(club, is_done, waits):
-    rules, day = club.add("/rule-sets", rule_set(3)), club.add("/logs?name=day", log(900))
+    check = QuickCheck(club, 900)
     while not is_done.is_set():
-        began = time.monotonic()
-        replay = club.start(rules, day)
-        assert club.wait_for(replay, 900)["totals"]["repeats"] == 900
-        waits.append(time.monotonic() - began)
-        club.send("DELETE", club.path + replay)
+        waits.append(check.run())
         time.sleep(0.05)
 
 
 def check_beside_long_turns(busy, quick):
     """A day's log is all within a day's window, so each turn rereads every result before it."""
-    rules, day = quick.add("/rule-sets", rule_set(3)), quick.add("/logs?name=day", log(5_000))
-
-    def check():
-        began = time.monotonic()
-        quick.wait_for(quick.start(rules, day), 5_000)
-        return time.monotonic() - began
+    check = QuickCheck(quick, 5_000)
 
     def busy_frames():
         return sum(replay["frames_done"] for replay in busy.get("/replays")["items"])
 
-    alone = statistics.median(check() for _ in range(5))
-    long_rules = busy.add("/rule-sets", rule_set(RELAYS, window=86_400))
+    alone = check.median_time()
+    long_rules = busy.add("/rule-sets", full_mesh(RELAYS, window=86_400))
     full_day = busy.add("/logs?name=day", log(FRAMES, gap=1 / 3))
     backlog = [busy.start(long_rules, full_day) for _ in range(6)]
     busy.wait_for(backlog[-1], 20_000)
 
     frames_before = busy_frames()
-    beside = statistics.median(check() for _ in range(5))
+    beside = check.median_time()
     frames_meanwhile = busy_frames() - frames_before
     print(f"a check alone: {alone:.2f} s, and beside long turns: {beside:.2f} s")
     print(f"the long turns did {frames_meanwhile} frames to the checks' 25000")
@@ -61,12 +53,12 @@ def check_beside_long_turns(busy, quick):
     assert frames_meanwhile < 25_000 * 0.6
     assert beside < 10 * alone + 0.2
     for replay in backlog:
-        busy.send("DELETE", busy.path + replay)
+        busy.remove(replay)
 
 
 def check_beside_uploads(senders, quick, count, frames):
     """Many large logs are uploaded at once. Every other writer waits while one is saved."""
-    rules, day = quick.add("/rule-sets", rule_set(3)), quick.add("/logs?name=day", log(10_000))
+    check = QuickCheck(quick, 10_000)
     body = log(frames).encode()
 
     def upload(n):
@@ -76,14 +68,14 @@ def check_beside_uploads(senders, quick, count, frames):
     with concurrent.futures.ThreadPoolExecutor(count) as pool:
         uploads = [pool.submit(upload, n) for n in range(count)]
         next(concurrent.futures.as_completed(uploads))
-        quick.wait_for(quick.start(rules, day), 10_000)
+        check.run()
         saved = sum(it.done() for it in uploads)
     print(f"{saved} of {count} logs from {len(senders)} clubs were saved before a check ended")
 
     # If each of the check's 20 turns waited for a log to be saved, the uploads would have finished.
     assert saved <= count / 2
     for sender, log_id in (it.result() for it in uploads):
-        sender.send("DELETE", f"{sender.path}/logs/{log_id}")
+        sender.remove("/logs/" + log_id)
 
 
 def check_by_relay(club, first, second, sent):
@@ -109,12 +101,12 @@ def main():
             is_done, waits = threading.Event(), []
             checks = pool.submit(check_quickly, quick, is_done, waits)
             try:
-                rules = timed("rule set", lambda: busy.add("/rule-sets", rule_set(RELAYS)))
+                rules = timed("rule set", lambda: busy.add("/rule-sets", full_mesh(RELAYS)))
                 month_id = timed("upload", lambda: busy.add("/logs?name=month", month))
                 backlog = [busy.start(rules, month_id) for _ in range(30)]
                 busy.wait_for(backlog[-1], 2_500)
                 for replay in backlog[2:]:
-                    busy.send("DELETE", busy.path + replay)
+                    busy.remove(replay)
             finally:
                 is_done.set()
             checks.result()
@@ -126,7 +118,7 @@ def main():
         server.kill()
         server.start()
         reports = timed("replays", lambda: [busy.wait_for(it, FRAMES) for it in (first, second)])
-        sent = (FRAMES + 2) // 3
+        sent = repeated_frames(FRAMES)
         for report in reports:
             assert report["totals"]["repeats"] == sent * RELAYS
             assert report["totals"]["duplicates"] == sent * (RELAYS - 1)
@@ -141,7 +133,7 @@ def main():
         assert [int(row["reach"]) for row in rows] == [0 if n % 3 else RELAYS for n in range(FRAMES)]
 
         for path in first, second, f"/logs/{month_id}":
-            timed("removal", lambda: busy.send("DELETE", busy.path + path))
+            timed("removal", lambda: busy.remove(path))
 
         check_beside_long_turns(busy, quick)
         senders = [busy, Club("cy"), Club("di"), Club("ed")]

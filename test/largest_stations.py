@@ -1,28 +1,24 @@
 #!/usr/bin/env python3
 """Replays the largest log with the most stations' rules, and asks for all that shows them."""
-import json
 import sys
 
 sys.dont_write_bytecode = True
-from support.service import FRAMES, RELAYS, Club, Server, log, rule_set, versus
+from support.service import Club, Server, versus
+from support.uploads import FRAMES, RELAYS, full_mesh, log, repeated_frames
 
 # The log's station is last, and the others' call signs are the longest or differ only at the end.
 STATIONS = [f"N0CALL-{n:09}" for n in range(21)] + [f"N0CAL{n}" for n in range(10)] + ["N0CALL"]
 
 
 def main():
-    mesh = json.loads(rule_set(RELAYS))
     rules = [{"source": station} for station in STATIONS]
-    for relay in mesh["relays"]:
-        relay["rules"] = rules
-
     with Server():
         club = Club("ann")
-        rules_id = club.add("/rule-sets", json.dumps(mesh))
+        rules_id = club.add("/rule-sets", full_mesh(RELAYS, rules=rules))
         assert [it["rules"] for it in club.get("/rule-sets/" + rules_id)["relays"]] == [rules] * RELAYS
 
         replay = club.start(rules_id, club.add("/logs?name=month", log(FRAMES)))
-        report, sent = club.wait_for(replay, FRAMES), (FRAMES + 2) // 3
+        report, sent = club.wait_for(replay, FRAMES), repeated_frames(FRAMES)
         assert report["totals"]["repeats"] == sent * RELAYS
         assert [it["source"] for it in report["unfired_rules"]] == STATIONS[:-1] * RELAYS
         assert club.text(replay + "/page").count(": from N0CAL") == 31 * RELAYS

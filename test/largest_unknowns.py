@@ -3,7 +3,8 @@
 import sys
 
 sys.dont_write_bytecode = True
-from support.service import HEADER, MAX_LOG_BYTES, RELAYS, Club, Server, rule_set
+from support.service import Club, Server
+from support.uploads import HEADER, MAX_LOG_BYTES, RELAYS, full_mesh
 
 FRAMES = 18_000
 
@@ -19,7 +20,7 @@ def main():
 
     with Server():
         club = Club("ann")
-        replay = club.start(club.add("/rule-sets", rule_set(RELAYS)), club.add("/logs?name=day", log))
+        replay = club.start(club.add("/rule-sets", full_mesh(RELAYS)), club.add("/logs?name=day", log))
         report = club.wait_for(replay, FRAMES)
         assert report["totals"]["unheard_frames"] == FRAMES
         assert report["unknown_relays"] == [f"X{n:07}" for n in range(1, 21)]

@@ -44,7 +44,7 @@ def main():
 
             page = club.text(old + "/page")
             assert "Replay it again" in page and "relays.csv" not in page and "HILL, rule 2: LOCAL" in page
-            club.send("DELETE", club.path + old, status=204)
+            club.remove(old)
 
 
 main()

@@ -10,12 +10,13 @@ import sys
 
 sys.dont_write_bytecode = True
 from support import old_data
-from support.service import Club, Server, log, rule_set
+from support.service import Club, Server
+from support.uploads import full_mesh, log
 
 
 def check_accounts(ann):
     bob = Club("bob@example.org", is_new=False)
-    replay = bob.start(bob.add("/rule-sets", rule_set(3)), bob.add("/logs?name=day", log(3)))
+    replay = bob.start(bob.add("/rule-sets", full_mesh(3)), bob.add("/logs?name=day", log(3)))
     assert bob.wait_for(replay, 3)["totals"]["repeats"] == 3
 
     def add(name, status):

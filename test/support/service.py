@@ -1,12 +1,9 @@
-"""What the scripts share: the built server, a client for a club, and things to upload."""
+"""The built server, and a client for one of its clubs."""
 import http.client
 import json
 import os
 import subprocess
 import time
-
-FRAMES, RELAYS, MAX_LOG_BYTES = 250_000, 200, 32 << 20
-HEADER = "time,source,path,heard_by,content\n"
 
 
 class Server:
@@ -61,6 +58,9 @@ class Club:
     def add(self, path, body):
         return json.load(self.send("POST", self.path + path, body))["id"]
 
+    def remove(self, path):
+        self.send("DELETE", self.path + path, status=204)
+
     def start(self, rule_set, log):
         return "/replays/" + self.add("/replays", json.dumps({"rule_set": rule_set, "log": log}))
 
@@ -74,21 +74,3 @@ class Club:
 
 def versus(first, second):
     return f"{first}/compare/{second.split('/')[-1]}"
-
-
-def rule_set(relays, window=30):
-    """Every relay hears every other, and only the last of its 32 rules is for WIDE."""
-    names = [f"R{n}" for n in range(relays)]
-    rules = [{"alias": f"UNUSED{n}"} for n in range(31)] + [{"alias": "WIDE"}]
-    return json.dumps({"name": "mesh", "relays": [
-        {"name": name, "dupe_window_seconds": window, "rules": rules,
-         "heard_by": [other for other in names if other != name]}
-        for name in names]})
-
-
-def log(frames, gap=10):
-    """A frame every `gap` seconds. Ten make the largest log a month. Each is sent three times."""
-    def row(n):
-        at = time.strftime("%Y-%m-%dT%H:%M:%SZ", time.gmtime(1_800_000_000 + n * gap))
-        return f"{at},N0CALL,WIDE-2,R0,{n // 3:095}\n"
-    return HEADER + "".join(map(row, range(frames)))
