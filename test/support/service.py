@@ -7,7 +7,10 @@ import time
 
 
 class Server:
-    """Runs the built program for the length of a `with` block, with these environment variables."""
+    """Runs the built program for the length of a `with` block, with these environment variables.
+
+    If the block passes, the program then has to stop cleanly, whatever it was left doing.
+    """
 
     def __init__(self, **settings):
         self.environment = os.environ | settings
@@ -16,8 +19,12 @@ class Server:
         self.start()
         return self
 
-    def __exit__(self, *_):
-        self.kill()
+    def __exit__(self, failure, *_):
+        try:
+            if not failure:
+                self.stop_cleanly()
+        finally:
+            self.kill()
 
     def start(self):
         self.process = subprocess.Popen([os.environ["PROGRAM"]], stdout=subprocess.PIPE, env=self.environment)
