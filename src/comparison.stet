@@ -7,7 +7,7 @@ import ./flood { Outcome }
 import ./frames { Frame, FrameView }
 import ./network { Relay }
 import ./paging { Listing, Wanted }
-import ./pairs
+import ./pairs { Pair }
 import ./replays { ReplayView }
 import ./state { batch_size }
 
@@ -25,7 +25,7 @@ data Difference is Json { frame: Flat<FrameView>, first: OutcomeView, second: Ou
 data Comparison is Json { first: ReplayView, second: ReplayView, differences: Listing<Difference> }
 
 fn compare(caller: SignedIn<Text>, club: Str, id: Str, other: Str, wanted: Wanted) -> Comparison {
-  pair = pairs.read_pair(caller, club, id, other, replays.view)
+  pair = read_reports(caller, club, id, other)
   differences = wanted.page_of_batches(pair.frames(), batch_size, batch => {
     results = pair.read_batch(caller, batch)
     List.filled_by(results.first.size, at => {
@@ -40,6 +40,20 @@ fn compare(caller: SignedIn<Text>, club: Str, id: Str, other: Str, wanted: Wante
   })
 
   Comparison { first: pair.first.summary, second: pair.second.summary, differences }
+}
+
+fn read_reports(
+  caller: SignedIn<Text>,
+  club: Str,
+  first_id: Str,
+  second_id: Str,
+) -> Pair<ReplayView> {
+  claim if succeeds { result.is_of(club, first_id, second_id) }
+  claim before Pair<ReplayView>.new(state) { pairs.is_latest(state) }
+
+  pairs.read_as_member(caller, club, (state, viewer) => {
+    Pair(state, viewer, first_id, second_id, replays.view)
+  })
 }
 
 // Whether the same relays repeated a frame in the same order, with as many duplicates. That's true

@@ -43,25 +43,8 @@ pub spec fn Pair.is_of(self, club: Str, first_id: Str, second_id: Str) -> Bool {
 // Both replays' results for the same frames.
 pub data Batch { first: List<Replayed>, second: List<Replayed> }
 
-// Finds both replays and summarizes each, in one read.
-pub fn read_pair<T: Copy + Owned>(
-  caller: SignedIn<Text>,
-  club: Str,
-  first_id: Str,
-  second_id: Str,
-  summarize: pure fn(State, Viewer, Str) -> T fails error.Error allowing marks.Rows,
-) -> Pair<T> {
-  claim if succeeds { result.is_of(club, first_id, second_id) }
-  claim before Pair<T>.new(state) {
-    last Database<State>.state returned found and identical(state, found.value)
-  }
-
-  read_as_member(caller, club, (state, viewer) => {
-    Pair(state, viewer, first_id, second_id, summarize)
-  })
-}
-
-fn Pair.new(
+// Finds both replays and summarizes each. It fails if they can't be compared.
+pub fn Pair.new(
   state: State,
   viewer: Viewer,
   first_id: Str,
@@ -149,7 +132,7 @@ fn comparable_replays(
 
 // Makes one of a comparison's many short reads. A busy store may end even one of those, so it's
 // tried again. Under `database.read`, that would end the whole request.
-fn read_as_member<T: Copy + Owned>(
+pub fn read_as_member<T: Copy + Owned>(
   caller: SignedIn<Text>,
   club: Str,
   look: pure fn(State, Viewer) -> T fails error.Error allowing marks.Rows,
@@ -161,4 +144,9 @@ fn read_as_member<T: Copy + Owned>(
     ),
     should_retry: failure => failure.status == 503,
   )
+}
+
+// Whether this is the state that the store last gave.
+pub spec fn is_latest(state: State) -> Bool {
+  last Database<State>.state returned found and identical(state, found.value)
 }

@@ -7,6 +7,7 @@ import json { Json }
 import server/http { Response, SignedIn }
 import server/sheets
 import server/verbs { Verbs }
+import ./access { Viewer }
 import ./frames { Frame, FrameView }
 import ./hearing { Hearing }
 import ./losses { only_in_first }
@@ -62,7 +63,19 @@ fn read_figures(caller: SignedIn<Text>, club: Str, first_id: Str, second_id: Str
     result.is_of(club, first_id, second_id) and has_saved_rows(result)
   }
 
-  pairs.read_pair(caller, club, first_id, second_id, relay_report.rows)
+  claim before Pair<List<RelayRow>>.new(state) { pairs.is_latest(state) }
+
+  pairs.read_as_member(caller, club, (state, viewer) => {
+    find_figures(state, viewer, first_id, second_id)
+  })
+}
+
+fn find_figures(state: State, viewer: Viewer, first_id: Str, second_id: Str) -> RelayPair {
+  claim if succeeds {
+    result.is_of(viewer.club(), first_id, second_id) and has_saved_rows(result)
+  }
+
+  Pair(state, viewer, first_id, second_id, relay_report.rows)
 }
 
 // Every relay of either rule set, in order of name.
